@@ -1,0 +1,1 @@
+// Assembles page readings into two-sided ballot sheets and balanced batches.
