@@ -1,0 +1,88 @@
+// Pairs the readings of one feed into a sheet, or says what's wrong with them.
+
+must not panic
+
+// The side as it's printed, whichever way up the sheet was fed.
+pub type Side = front | back
+
+// One side of a sheet, as a scanner read it. `style` is empty if the scanner couldn't read it.
+pub data Page { feed: u32, side: Side, style: Text, length: u32 }
+
+// A ballot style, and the lengths that one sheet of it may measure, in the scanners' own unit.
+pub data Style { name: Text, min_length: u32, max_length: u32 }
+
+// A feed that had one front and one back. It's flipped if the back was read first.
+pub data Sheet { feed: u32, style: Text, is_flipped: Bool }
+
+// A reason to hold a batch.
+pub table Fault | is_double_feed: Bool | description: Str {
+  too_long      | true                 | "suspected double feed: too long for its style"
+  mixed_styles  | true                 | "suspected double feed: its sides have different styles"
+  same_side     | true                 | "suspected double feed: two fronts or two backs"
+  too_short     | false                | "too short for its style, so it may be torn or folded"
+  unknown_style | false                | "its style is unreadable, or isn't in this election"
+  missing_side  | false                | "only one side was read"
+  extra_side    | false                | "more than two sides were read"
+}
+
+pub type Pairing = sheet(Sheet) | fault(Fault)
+
+// Each holds the name of the style that was refused.
+pub type BadStyle = blank_name(Text) | repeated_name(Text) | empty_range(Text)
+
+// An election's styles, by name.
+pub type Styles = Map<Text, Style>
+
+pub fn index_styles(listed: [Style]) -> Styles fails BadStyle {
+  var styles = Styles()
+  for style in listed {
+    // A blank name would make an unreadable side pass for a ballot.
+    if style.name.is_blank() { fail :blank_name(style.name) }
+    if styles.has(style.name) { fail :repeated_name(style.name) }
+    if style.min_length > style.max_length { fail :empty_range(style.name) }
+    styles[style.name] = style
+  }
+
+  styles
+}
+
+// Whether these readings are one front and one back of the same known style, each at its length.
+pub spec fn are_matching_sides(pages: [Page], styles: Styles) -> Bool {
+  pages.size == 2
+    and pages[0].side != pages[1].side
+    and pages[0].style == pages[1].style
+    and styles.get(pages[0].style) is some(style)
+    and style.min_length <= pages[0].length <= style.max_length
+    and style.min_length <= pages[1].length <= style.max_length
+}
+
+// Whether the sheet says what these readings do.
+pub spec fn is_sheet_of(sheet: Sheet, pages: [Page]) -> Bool {
+  pages.size == 2
+    and sheet.feed == pages[0].feed
+    and sheet.style == pages[0].style
+    and sheet.is_flipped == (pages[0].side == :back)
+}
+
+// `pages` has the readings of one feed, in the order that they arrived.
+pub fn pair(pages: [Page], styles: Styles) -> Pairing {
+  claim (result is :sheet(_)) == are_matching_sides(pages, styles)
+  claim if result is :sheet(sheet) { is_sheet_of(sheet, pages) }
+
+  // Overlapping sheets often spoil a side too, so their length is looked at first.
+  if pages.any(page => is_too_long(page, styles)) { return :fault(:too_long) }
+  if pages.size > 2 { return :fault(:extra_side) }
+  [first, second] = pages else return :fault(:missing_side)
+
+  style = styles.get(first.style) else return :fault(:unknown_style)
+  if not styles.has(second.style) { return :fault(:unknown_style) }
+  if first.style != second.style { return :fault(:mixed_styles) }
+  if first.side == second.side { return :fault(:same_side) }
+  if min(first.length, second.length) < style.min_length { return :fault(:too_short) }
+
+  :sheet(Sheet { feed: first.feed, style: first.style, is_flipped: first.side == :back })
+}
+
+fn is_too_long(page: Page, styles: Styles) -> Bool {
+  styles.get(page.style) is some(style) and page.length > style.max_length
+}
