@@ -14,3 +14,6 @@ pub fn front(feed: u32, style: Str = "city", length: u32 = 280) -> Page {
 pub fn back(feed: u32, style: Str = "city", length: u32 = 280) -> Page {
   Page { feed, side: :back, style, length }
 }
+
+// Both sides of a good sheet, for each of these feeds.
+pub fn clean(feeds: [u32]) -> List<Page> { feeds.flat_map(feed => [front(feed), back(feed)]) }

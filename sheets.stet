@@ -15,14 +15,18 @@ pub data Style { name: Text, min_length: u32, max_length: u32 }
 pub data Sheet { feed: u32, style: Text, is_flipped: Bool }
 
 // A reason to hold a batch.
-pub table Fault | is_double_feed: Bool | description: Str {
-  too_long      | true                 | "suspected double feed: too long for its style"
-  mixed_styles  | true                 | "suspected double feed: its sides have different styles"
-  same_side     | true                 | "suspected double feed: two fronts or two backs"
-  too_short     | false                | "too short for its style, so it may be torn or folded"
-  unknown_style | false                | "its style is unreadable, or isn't in this election"
-  missing_side  | false                | "only one side was read"
-  extra_side    | false                | "more than two sides were read"
+pub table Fault   | is_double_feed: Bool | description: Str {
+  too_long        | true                 | "suspected double feed: too long for its style"
+  mixed_styles    | true                 | "suspected double feed: its sides have different styles"
+  same_side       | true                 | "suspected double feed: two fronts or two backs"
+  too_short       | false                | "too short for its style, so it may be torn or folded"
+  unknown_style   | false                | "its style is unreadable, or isn't in this election"
+  missing_side    | false                | "only one side was read"
+  extra_side      | false                | "more than two sides were read"
+  unread          | false                | "a sheet was fed, but neither side was read"
+  out_of_sequence | false                | "a feed number isn't after the separator card's"
+  too_few         | false                | "fewer sheets than the separator card says"
+  too_many        | false                | "more sheets than the separator card says, or a card was missed"
 }
 
 pub type Pairing = sheet(Sheet) | fault(Fault)

@@ -1,0 +1,190 @@
+// One pass of a batch through a scanner, and the verdict on it.
+
+must not panic
+
+import ./sheets { Fault, Page, Pairing, Sheet, Styles, are_matching_sides, is_sheet_of, pair }
+
+// A separator card, which is fed ahead of its batch's `count` sheets. Its first sheet's feed number
+// is `feed + 1`.
+pub data Card { batch: Text, count: u32, feed: u32 }
+
+// A batch that may be counted. Its sheets are in stack order.
+pub data Batch { card: Card, scanner: Text, sheets: List<Sheet> }
+
+// The stack positions to inspect for one fault, including both ends. The sheet after the card is 1.
+pub data Finding { fault: Fault, first: Int, last: Int }
+
+// A batch that mustn't be counted. `fed` is how many feeds the scanner made for it.
+pub data Hold { card: Card, scanner: Text, fed: Int, findings: List<Finding> }
+
+pub type Verdict = released(Batch) | held(Hold)
+
+pub type Attempt {
+  pub readonly card: Card,
+  pub readonly scanner: Text,
+  readings: Map<Int, List<Page>> = Map(),
+}
+  claim every position, pages in @readings {
+    pages.size > 0 and every page in pages { page.feed == @card.feed + position }
+  }
+
+// The readings for a position, in the order that they arrived.
+pub spec fn Attempt.pages_at(self, position: Int) -> [Page] { @readings.get(position) else [] }
+
+pub spec fn Attempt.is_empty(self) -> Bool {
+  every position: Int { @pages_at(position).size == 0 }
+}
+
+// Whether each sheet that the card counts was read with matching sides, and nothing else was read.
+pub spec fn Attempt.is_balanced(self, styles: Styles) -> Bool {
+  every position: Int {
+    if 1 <= position <= @card.count {
+      are_matching_sides(@pages_at(position), styles)
+    } else {
+      @pages_at(position).size == 0
+    }
+  }
+}
+
+// Whether the batch is this attempt's, with a sheet for each position that its card counts.
+pub spec fn Attempt.is_source_of(self, batch: Batch) -> Bool {
+  batch.card == @card
+    and batch.scanner == @scanner
+    and batch.sheets.size == @card.count
+    and every at, sheet in batch.sheets { is_sheet_of(sheet, @pages_at(at + 1)) }
+}
+
+// Whether the findings point at every position that was read without matching sides.
+pub spec fn Attempt.is_explained_by(self, findings: [Finding], styles: Styles) -> Bool {
+  every position: Int {
+    if position >= 1 and @pages_at(position).size > 0 {
+      are_matching_sides(@pages_at(position), styles) or points_at(findings, position)
+    }
+  }
+}
+
+spec fn points_at(findings: [Finding], position: Int) -> Bool {
+  any finding in findings { finding.first <= position <= finding.last }
+}
+
+pub fn Attempt.new(card: Card, scanner: Str) -> Attempt {
+  claim result.card == card and result.scanner == scanner and result.is_empty()
+
+  Attempt { card, scanner }
+}
+
+pub fn Attempt.add(edit self, page: Page) {
+  claim @card == old @card and @scanner == old @scanner
+
+  claim every position: Int {
+    @pages_at(position)
+      == (old self).pages_at(position)
+        + if page.feed == @card.feed + position { [page] } else { [] }
+  }
+
+  @readings.get_or_insert(Int(page.feed) - @card.feed, []).push(page)
+}
+
+pub fn Attempt.judge(self, styles: Styles) -> Verdict {
+  claim (result is :released(_)) == @is_balanced(styles)
+  claim if result is :released(batch) { @is_source_of(batch) }
+  claim if result is :held(hold) { hold.card == @card and hold.findings.size > 0 }
+  claim if result is :held(hold) { @is_explained_by(hold.findings, styles) }
+
+  var stack = @pair_all(styles)
+  prove if stack.fed < @card.count { @pages_at(@card.count).size == 0 }
+  stack.compare_with(@card.count)
+  if @readings.any((position, _) => position <= 0) {
+    stack.flag(:out_of_sequence, 1, max(stack.fed, 1))
+  }
+
+  if stack.findings.is_empty() {
+    :released(Batch { card: @card, scanner: @scanner, sheets: stack.sheets })
+  } else {
+    :held(Hold { card: @card, scanner: @scanner, fed: stack.fed, findings: stack.findings })
+  }
+}
+
+fn Attempt.pair_all(self, styles: Styles) -> Stack {
+  claim @is_paired_in(result, styles)
+  claim result.fed == 0 or @pages_at(result.fed).size > 0
+  claim every position: Int {
+    if position > result.fed { @pages_at(position).size == 0 }
+  }
+
+  positions = @readings.keys().filter(position => position > 0).sorted()
+  var stack = Stack {}
+  for at, position in positions {
+    invariant stack.fed == if at == 0 { 0 } else { positions[at - 1] }
+    invariant @is_paired_in(stack, styles)
+
+    prove position > stack.fed
+    prove every skipped in stack.fed + 1..position { not @readings.has(skipped) }
+    stack.skip_to(position - 1)
+    prove @is_paired_in(stack, styles)
+    stack.add(pair(@readings[position], styles))
+  }
+
+  stack
+}
+
+// Whether the stack is right about every feed down to its last.
+spec fn Attempt.is_paired_in(self, stack: Stack, styles: Styles) -> Bool {
+  if stack.findings.is_empty() {
+    stack.double_feeds == 0
+      and stack.sheets.size == stack.fed
+      and (every position in 1..=stack.fed { are_matching_sides(@pages_at(position), styles) })
+      and every at, sheet in stack.sheets { is_sheet_of(sheet, @pages_at(at + 1)) }
+  } else {
+    (any position in 1..=stack.fed { not are_matching_sides(@pages_at(position), styles) })
+      and every position in 1..=stack.fed {
+        are_matching_sides(@pages_at(position), styles) or points_at(stack.findings, position)
+      }
+  }
+}
+
+// A number of feeds after a card.
+type Depth = Int where 0 <= it <= u32.max_value()
+
+// What's known of a stack, as far down as its first `fed` feeds.
+type Stack {
+  fed: Depth = 0,
+  double_feeds: Depth = 0,
+  sheets: List<Sheet> = [],
+  findings: List<Finding> = [],
+}
+  claim @double_feeds <= @fed
+
+// Each double feed so far may have put a second sheet in the stack, which moves the rest down one.
+fn Stack.flag(edit self, fault: Fault, first: Size, last: Size) {
+  @findings.push(Finding { fault, first, last: last + @double_feeds })
+}
+
+// Accounts for feeds that left no readings. They make one finding, however many there are.
+fn Stack.skip_to(edit self, position: Depth) {
+  if position <= @fed { return }
+  @flag(:unread, @fed + 1, position)
+  @fed = position
+}
+
+fn Stack.add(edit self, pairing: Pairing) {
+  require @fed < u32.max_value()
+
+  @fed += 1
+  match pairing {
+    :sheet(sheet) => @sheets.push(sheet)
+    :fault(fault) => {
+      if fault.is_double_feed { @double_feeds += 1 }
+      @flag(fault, @fed, @fed)
+    }
+  }
+}
+
+fn Stack.compare_with(edit self, count: u32) {
+  if @fed > count { @flag(:too_many, Int(count) + 1, @fed) }
+
+  // A missing sheet could be anywhere, so staff are spared this if the double feeds explain it.
+  if @fed + @double_feeds < count {
+    @findings.push(Finding { fault: :too_few, first: 1, last: count })
+  }
+}

@@ -1,0 +1,64 @@
+import ./samples { back, clean, election, front }
+import ./sheets { index_styles }
+
+// The card's feed number is 100, so 101 is at position 1.
+fn judged(count: u32, pages: [Page]) -> Verdict {
+  var attempt = Attempt(Card { batch: "A", count, feed: 100 }, "north")
+  for page in pages { attempt.add(page) }
+  attempt.judge(index_styles(election))
+}
+
+fn found(verdict: Verdict) -> List<(Fault, Int, Int)> {
+  :held(hold) = verdict else return []
+  hold.findings.map(finding => (finding.fault, finding.first, finding.last))
+}
+
+test "a balanced batch is released in stack order, however its sides were interleaved" {
+  pages = [back(102, "rural"), front(101), front(102, "rural"), back(101)]
+  expect judged(2, pages) == :released(Batch {
+    card: Card { batch: "A", count: 2, feed: 100 },
+    scanner: "north",
+    sheets: [
+      Sheet { feed: 101, style: "city", is_flipped: false },
+      Sheet { feed: 102, style: "rural", is_flipped: true },
+    ],
+  })
+}
+
+test "a card that counts no sheets balances only with none" {
+  expect judged(0, []) is :released(_)
+  expect found(judged(0, clean([101]))) == [(:too_many, 1, 1)]
+}
+
+test "a short stack has to be counted again, and a long one is inspected past its count" {
+  expect found(judged(3, clean([101, 102]))) == [(:too_few, 1, 3)]
+  expect found(judged(3, [])) == [(:too_few, 1, 3)]
+  expect found(judged(1, clean([101, 102, 103]))) == [(:too_many, 2, 3)]
+}
+
+test "a bad sheet holds a batch whose count is right" {
+  verdict = judged(3, clean([101, 103]) + [front(102)])
+  expect found(verdict) == [(:missing_side, 2, 2)]
+  expect verdict is :held(Hold { fed: 3, .. })
+}
+
+test "feeds that left no readings are found, even if the rest match the count" {
+  expect found(judged(4, clean([102, 104]))) == [(:unread, 1, 1), (:unread, 3, 3)]
+  expect found(judged(2, clean([101, 104]))) == [(:unread, 2, 3), (:too_many, 3, 4)]
+}
+
+test "a double feed explains one missing sheet, and may move the later ones down" {
+  pages = clean([101, 103]) + [front(102, length: 410), back(102, length: 410), back(104)]
+  expect found(judged(5, pages)) == [(:too_long, 2, 3), (:missing_side, 4, 5)]
+  expect found(judged(6, pages)) == [(:too_long, 2, 3), (:missing_side, 4, 5), (:too_few, 1, 6)]
+}
+
+test "a reading from before the card holds the whole stack" {
+  expect found(judged(2, clean([101, 102]) + [back(each(0, 100))])) == [(:out_of_sequence, 1, 2)]
+  expect found(judged(0, [back(100)])) == [(:out_of_sequence, 1, 1)]
+}
+
+test "the largest numbers take no longer than small ones" {
+  last = u32.max_value()
+  expect found(judged(last, clean([last]))) == [(:unread, 1, last - 101), (:too_few, 1, last)]
+}
