@@ -35,6 +35,14 @@ pub spec fn Attempt.is_empty(self) -> Bool {
   every position: Int { @pages_at(position).size == 0 }
 }
 
+// Whether this is the earlier attempt with just that one reading added.
+pub spec fn Attempt.is_extension_of(self, earlier: Attempt, page: Page) -> Bool {
+  @card == earlier.card and @scanner == earlier.scanner and every position: Int {
+    @pages_at(position)
+      == earlier.pages_at(position) + if page.feed == @card.feed + position { [page] } else { [] }
+  }
+}
+
 // Whether each sheet that the card counts was read with matching sides, and nothing else was read.
 pub spec fn Attempt.is_balanced(self, styles: Styles) -> Bool {
   every position: Int {
@@ -74,13 +82,7 @@ pub fn Attempt.new(card: Card, scanner: Str) -> Attempt {
 }
 
 pub fn Attempt.add(edit self, page: Page) {
-  claim @card == old @card and @scanner == old @scanner
-
-  claim every position: Int {
-    @pages_at(position)
-      == (old self).pages_at(position)
-        + if page.feed == @card.feed + position { [page] } else { [] }
-  }
+  claim @is_extension_of(old self, page)
 
   @readings.get_or_insert(Int(page.feed) - @card.feed, []).push(page)
 }

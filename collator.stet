@@ -1,1 +1,189 @@
-// Assembles page readings into two-sided ballot sheets and balanced batches.
+// Assembles scanners' page readings into two-sided ballot sheets and balanced batches.
+
+// A panic would cost the caller every batch that's open or held.
+must not panic
+
+import ./attempts { Attempt, Card, Hold, Verdict }
+import ./sheets { BadStyle, Fault, Page, Style, Styles, index_styles }
+
+// What a scanner reports. Push `end_of_stack` when the operator has no more sheets for the batch,
+// and not when the hopper merely needs filling.
+pub type Record = page(Page) | separator(Card) | end_of_stack
+
+// What staff should know about the record that was just pushed.
+pub table Notice   | description: Str {
+  rescan           | "this rescan replaces the batch's earlier attempt"
+  already_released | "this batch was already released, so its sheets won't be counted again"
+  unreadable_card  | "this card names no batch, so its sheets won't be counted"
+  stray_page       | "no batch is open on this scanner, so this reading won't be counted"
+}
+
+// `verdict` is on the batch that the record closed. For a card, that's the batch before it.
+pub data Outcome { verdict: Verdict? = none, notice: Notice? = none }
+
+// One election's batches, on all of its scanners.
+pub type Collator {
+  styles: Styles,
+  released: Set<Text>,
+  open: Map<Text, Attempt> = Map(),  // By scanner.
+  held: Map<Text, Hold> = Map(),     // By batch.
+}
+  // A batch is in one state at most, and open on one scanner at most.
+  claim every scanner, attempt in @open {
+    attempt.scanner == scanner
+      and not @released.has(attempt.card.batch)
+      and not @held.has(attempt.card.batch)
+  }
+  claim every one, a in @open {
+    every other, b in @open { one == other or a.card.batch != b.card.batch }
+  }
+  claim every batch, hold in @held { hold.card.batch == batch and not @released.has(batch) }
+  // No release is forgotten, and the styles never change.
+  claim every method {
+    identical(@styles, old @styles) and every batch in old @released { @released.has(batch) }
+  }
+
+// `counted` names the batches that the tally already has, which this collator will never release.
+export fn Collator.new(styles: [Style], counted: [Text]) -> Collator fails BadStyle {
+  claim if succeeds {
+    every batch: Text { result.is_released(batch) == counted.has(batch) }
+  }
+
+  claim if succeeds { result.open.is_empty() and result.held.is_empty() }
+
+  Collator { styles: index_styles(styles), released: Set.of(counted) }
+}
+
+export fn Collator.is_released(self, batch: Str) -> Bool { @released.has(batch) }
+
+// The batches that are waiting for a rescan, in order of name.
+export fn Collator.holds(self) -> List<Hold> {
+  @held.values().sorted_by(hold => hold.card.batch[..])
+}
+
+// The names of the batches that are still being fed, in order.
+export fn Collator.open_batches(self) -> List<Text> {
+  @open.map((_, attempt) => attempt.card.batch).sorted()
+}
+
+// Takes a scanner's next record. A released batch is given out once, here, and isn't kept.
+export fn Collator.push(edit self, scanner: Str, record: Record) -> Outcome {
+  spec before = old self
+
+  // A batch is released exactly when this record closes it and it balances.
+  claim (result.verdict is some(:released(_)))
+    == (before.closed_by(scanner, record) is some(attempt) and attempt.is_balanced(@styles))
+
+  claim if result.verdict is some(:released(batch)) {
+    before.open.get(scanner) is some(attempt) and attempt.is_source_of(batch)
+  }
+
+  // Any other that it closes is held, and staff are told where to look.
+  claim (result.verdict is not none) == (before.closed_by(scanner, record) is not none)
+
+  claim if result.verdict is some(:held(hold)) {
+    @held.get(hold.card.batch) == hold
+      and hold.findings.size > 0
+      and before.open.get(scanner) is some(attempt)
+      and hold.card == attempt.card
+      and attempt.is_explained_by(hold.findings, @styles)
+  }
+
+  // No batch is released twice, and none is marked as released without being given out.
+  claim if result.verdict is some(:released(batch)) { not before.is_released(batch.card.batch) }
+
+  claim every name: Text {
+    @is_released(name)
+      == (before.is_released(name)
+        or result.verdict is some(:released(batch)) and batch.card.batch == name)
+  }
+
+  // A card starts its batch from nothing, so a rescan keeps nothing of an earlier attempt.
+  claim if record is :separator(card)
+      and not card.batch.is_blank()
+      and not @is_released(card.batch) {
+    @open.get(scanner) is some(attempt) and attempt.card == card and attempt.is_empty()
+  } else if record is not :page(_) {
+    not @open.has(scanner)
+  }
+
+  // A reading joins the batch that's open on its scanner, or else is reported.
+  claim if record is :page(page) {
+    if before.open.get(scanner) is some(earlier) {
+      @open.get(scanner) is some(attempt) and attempt.is_extension_of(earlier, page)
+    } else {
+      result.notice == :stray_page and not @open.has(scanner)
+    }
+  }
+
+  // Other scanners' attempts and the holds stay as they are, until their own card is fed again.
+  claim every other: Text {
+    other == scanner
+      or if before.open.get(other) is some(attempt) and is_card_of(record, attempt.card) {
+        not @open.has(other)
+      } else {
+        identical(@open.get(other), before.open.get(other))
+      }
+  }
+
+  claim every batch, hold in before.held {
+    is_card_of(record, hold.card) or @held.get(batch) == hold
+  }
+
+  match record {
+    :page(page) => {
+      edit attempt = @open.get(scanner) else return Outcome { notice: :stray_page }
+      attempt.add(page)
+      Outcome {}
+    }
+    :separator(card) => @start(scanner, card)
+    :end_of_stack => Outcome { verdict: @close(scanner) }
+  }
+}
+
+spec fn is_card_of(record: Record, card: Card) -> Bool {
+  record is :separator(fed) and fed.batch == card.batch
+}
+
+// The attempt that this record brings to a verdict. Its own card replaces it instead.
+spec fn Collator.closed_by(self, scanner: Str, record: Record) -> Attempt? {
+  attempt = @open.get(scanner) else return none
+  if record is :page(_) or is_card_of(record, attempt.card) { none } else { attempt }
+}
+
+fn Collator.start(edit self, scanner: Str, card: Card) -> Outcome {
+  // This comes first, since staff who start a batch again don't want its open attempt released.
+  is_rescan = @discard(card.batch)
+  verdict = @close(scanner)
+
+  // A stack that was released with no name could be counted again under its real one.
+  if card.batch.is_blank() { return Outcome { verdict, notice: :unreadable_card } }
+  if @released.has(card.batch) { return Outcome { verdict, notice: :already_released } }
+
+  @open[scanner] = Attempt(card, scanner)
+  Outcome { verdict, notice: if is_rescan { :rescan } else { none } }
+}
+
+// Drops the batch's held or open attempt, and returns whether it had one.
+fn Collator.discard(edit self, batch: Str) -> Bool {
+  open_before = @open.size
+  @open.retain((_, attempt) => attempt.card.batch != batch)
+  @held.swap_remove(batch) is not none or @open.size < open_before
+}
+
+fn Collator.close(edit self, scanner: Str) -> Verdict? {
+  attempt = try @open.swap_remove(scanner)
+  verdict = attempt.judge(@styles)
+  match verdict {
+    :released(_) => _ = @released.add(attempt.card.batch)
+    :held(hold) => @held[attempt.card.batch] = hold
+  }
+
+  verdict
+}
+
+// Says what a fault means, in words for staff.
+export fn describe_fault(fault: Fault) -> Str { fault.description }
+
+// Says what a notice means, in words for staff.
+export fn describe_notice(notice: Notice) -> Str { notice.description }

@@ -1,0 +1,106 @@
+import ./samples { back, clean, election, front }
+
+fn card(batch: Str, count: u32, feed: u32 = 0) -> Record { :separator(Card { batch, count, feed }) }
+
+fn pages(readings: [Page]) -> List<Record> { readings.map(page => Record.page(page)) }
+
+// A card, followed by good sheets at these feeds.
+fn stack(batch: Str, count: u32, feeds: [u32]) -> List<Record> {
+  [card(batch, count)] + pages(clean(feeds))
+}
+
+const end: List<Record> = [:end_of_stack]
+
+// Pushes the records, and returns a line for each verdict and notice.
+fn Collator.feed(edit self, records: [Record], scanner: Str = "north") -> List<Text> {
+  var lines = List<Text>()
+  for record in records {
+    outcome = @push(scanner, record)
+    match outcome.verdict {
+      some(:released(batch)) => {
+        lines.push("released {batch.card.batch} {batch.sheets.map(sheet => sheet.style).join(",")}")
+      }
+      some(:held(hold)) => {
+        findings = hold.findings.map(found => "{found.fault.name} {found.first}-{found.last}")
+        lines.push("held {hold.card.batch} {findings.join(",")}")
+      }
+      none => {}
+    }
+
+    if outcome.notice is some(notice) { lines.push(notice.name) }
+  }
+
+  lines
+}
+
+fn Collator.held_batches(self) -> List<Text> { @holds().map(hold => hold.card.batch) }
+
+test "a batch is closed by the next card or the end of the stack, and not by reaching its count" {
+  var collator = Collator(election, [])
+  expect collator.feed(stack("A", 2, [1, 2])) == []
+  expect collator.open_batches() == ["A"] and not collator.is_released("A")
+  expect collator.feed(stack("B", 1, [1])) == ["released A city,city"]
+  expect collator.feed(pages(clean([2])) + end) == ["held B too_many 2-2"]
+  expect collator.is_released("A") and not collator.is_released("B")
+  expect collator.open_batches() == [] and collator.held_batches() == ["B"]
+}
+
+test "scanners that run at the same time don't share sheets" {
+  var collator = Collator(election, [])
+  expect collator.feed([card("B", 1), :page(front(1))], "north") == []
+  expect collator.feed([card("A", 1), :page(back(1))], "south") == []
+  expect collator.open_batches() == ["A", "B"]
+  expect collator.feed(end, "north") == ["held B missing_side 1-1"]
+  expect collator.feed(end, "south") == ["held A missing_side 1-1"]
+  expect collator.held_batches() == ["A", "B"]
+}
+
+test "a released batch isn't released again, on any scanner" {
+  var collator = Collator(election, [])
+  expect collator.feed(stack("A", 1, [1]) + end) == ["released A city"]
+  expect collator.feed(stack("A", 1, [1]) + end, each("north", "south"))
+    == ["already_released", "stray_page", "stray_page"]
+  expect collator.held_batches() == [] and collator.open_batches() == []
+}
+
+test "a batch that was counted before a restart isn't released again" {
+  var collator = Collator(election, ["A"])
+  expect collator.feed(stack("B", 1, [1]) + stack("A", 1, [1]) + end)
+    == ["released B city", "already_released", "stray_page", "stray_page"]
+}
+
+test "a rescan replaces the held attempt, and its card's count too" {
+  var collator = Collator(election, [])
+  expect collator.feed(stack("A", 3, [1, 2]) + end) == ["held A too_few 1-3"]
+  expect collator.feed([card("A", 1)] + pages([front(1, "rural"), back(1, "rural")]) + end, "south")
+    == ["rescan", "released A rural"]
+  expect collator.held_batches() == []
+}
+
+test "two bad attempts don't add up to a good one" {
+  var collator = Collator(election, [])
+  expect collator.feed(stack("A", 2, [1]) + end) == ["held A too_few 1-2"]
+  expect collator.feed(stack("A", 2, [2]) + end) == ["rescan", "held A unread 1-1"]
+  expect collator.holds().map(hold => hold.fed) == [2]
+}
+
+test "a batch's own card replaces its open attempt, even one that would balance" {
+  var collator = Collator(election, [])
+  expect collator.feed(stack("A", 1, [1]) + stack("A", 1, []) + end)
+    == ["rescan", "held A too_few 1-1"]
+}
+
+test "a rescan on another scanner takes the batch from the first" {
+  var collator = Collator(election, [])
+  expect collator.feed(stack("A", 1, [1]), "north") == []
+  expect collator.feed(stack("A", 1, [1]), "south") == ["rescan"]
+  expect collator.feed(pages([front(2)]) + end, "north") == ["stray_page"]
+  expect collator.feed(end, "south") == ["released A city"]
+}
+
+test "readings with no usable card are reported" {
+  var collator = Collator(election, [])
+  expect collator.feed(pages([front(1)]) + end) == ["stray_page"]
+  expect collator.feed(stack("A", 1, [1]) + stack(each("", " "), 1, [1]) + end)
+    == ["released A city", "unreadable_card", "stray_page", "stray_page"]
+}
