@@ -19,6 +19,9 @@ pub data Hold { card: Card, scanner: Text, fed: Int, findings: List<Finding> }
 
 pub type Verdict = released(Batch) | held(Hold)
 
+// What closed an attempt. `next_card` holds that card's feed number.
+pub type Ending = next_card(u32) | end_of_stack | jam
+
 pub type Attempt {
   pub readonly card: Card,
   pub readonly scanner: Text,
@@ -51,6 +54,15 @@ pub spec fn Attempt.is_balanced(self, styles: Styles) -> Bool {
     } else {
       @pages_at(position).size == 0
     }
+  }
+}
+
+// Whether the attempt balances, with no jam, and with no more feeds before the next card.
+pub spec fn Attempt.is_clean(self, ending: Ending, styles: Styles) -> Bool {
+  @is_balanced(styles) and match ending {
+    :next_card(feed) => feed <= @card.feed + @card.count + 1
+    :end_of_stack => true
+    :jam => false
   }
 }
 
@@ -87,15 +99,29 @@ pub fn Attempt.add(edit self, page: Page) {
   @readings.get_or_insert(Int(page.feed) - @card.feed, []).push(page)
 }
 
-pub fn Attempt.judge(self, styles: Styles) -> Verdict {
-  claim (result is :released(_)) == @is_balanced(styles)
+pub fn Attempt.judge(self, ending: Ending, styles: Styles) -> Verdict {
+  claim (result is :released(_)) == @is_clean(ending, styles)
   claim if result is :released(batch) { @is_source_of(batch) }
   claim if result is :held(hold) { hold.card == @card and hold.findings.size > 0 }
   claim if result is :held(hold) { @is_explained_by(hold.findings, styles) }
 
   var stack = @pair_all(styles)
   prove if stack.fed < @card.count { @pages_at(@card.count).size == 0 }
-  stack.compare_with(@card.count)
+
+  // The next card's number gives away sheets at the bottom of the stack that left no readings.
+  if ending is :next_card(feed) and feed > @card.feed { stack.skip_to(feed - @card.feed - 1) }
+
+  if stack.fed > @card.count { stack.flag(:too_many, Int(@card.count) + 1, stack.fed) }
+
+  if ending is :jam {
+    // It's either the last sheet that was read, or the one after it.
+    stack.flag(:jammed, max(stack.fed, 1), stack.fed + 1)
+  } else if stack.fed + stack.double_feeds < @card.count {
+    // A missing sheet could be anywhere, so staff are spared this if a jam or double feeds explain
+    // it.
+    stack.findings.push(Finding { fault: :too_few, first: 1, last: @card.count })
+  }
+
   if @readings.any((position, _) => position <= 0) {
     stack.flag(:out_of_sequence, 1, max(stack.fed, 1))
   }
@@ -179,14 +205,5 @@ fn Stack.add(edit self, pairing: Pairing) {
       if fault.is_double_feed { @double_feeds += 1 }
       @flag(fault, @fed, @fed)
     }
-  }
-}
-
-fn Stack.compare_with(edit self, count: u32) {
-  if @fed > count { @flag(:too_many, Int(count) + 1, @fed) }
-
-  // A missing sheet could be anywhere, so staff are spared this if the double feeds explain it.
-  if @fed + @double_feeds < count {
-    @findings.push(Finding { fault: :too_few, first: 1, last: count })
   }
 }

@@ -2,10 +2,10 @@ import ./samples { back, clean, election, front }
 import ./sheets { index_styles }
 
 // The card's feed number is 100, so 101 is at position 1.
-fn judged(count: u32, pages: [Page]) -> Verdict {
+fn judged(count: u32, pages: [Page], ending: Ending = :end_of_stack) -> Verdict {
   var attempt = Attempt(Card { batch: "A", count, feed: 100 }, "north")
   for page in pages { attempt.add(page) }
-  attempt.judge(index_styles(election))
+  attempt.judge(ending, index_styles(election))
 }
 
 fn found(verdict: Verdict) -> List<(Fault, Int, Int)> {
@@ -56,6 +56,20 @@ test "a double feed explains one missing sheet, and may move the later ones down
 test "a reading from before the card holds the whole stack" {
   expect found(judged(2, clean([101, 102]) + [back(each(0, 100))])) == [(:out_of_sequence, 1, 2)]
   expect found(judged(0, [back(100)])) == [(:out_of_sequence, 1, 1)]
+}
+
+test "a jam holds a batch even if it balances, and points at where it stopped" {
+  expect found(judged(2, clean([101, 102]), :jam)) == [(:jammed, 2, 3)]
+  expect found(judged(9, [], :jam)) == [(:jammed, 1, 1)]
+  expect found(judged(9, clean([101]) + [front(102)], :jam))
+    == [(:missing_side, 2, 2), (:jammed, 2, 3)]
+}
+
+test "the next card shows whether the last sheets went through unread" {
+  expect judged(2, clean([101, 102]), :next_card(each(0, 100, 103))) is :released(_)
+  expect found(judged(3, clean([101, 102]), :next_card(104))) == [(:unread, 3, 3)]
+  expect found(judged(2, clean([101, 102]), :next_card(104)))
+    == [(:unread, 3, 3), (:too_many, 3, 3)]
 }
 
 test "the largest numbers take no longer than small ones" {

@@ -3,12 +3,12 @@
 // A panic would cost the caller every batch that's open or held.
 must not panic
 
-import ./attempts { Attempt, Card, Hold, Verdict }
+import ./attempts { Attempt, Card, Ending, Hold, Verdict }
 import ./sheets { BadStyle, Fault, Page, Style, Styles, index_styles }
 
 // What a scanner reports. Push `end_of_stack` when the operator has no more sheets for the batch,
 // and not when the hopper merely needs filling.
-pub type Record = page(Page) | separator(Card) | end_of_stack
+pub type Record = page(Page) | separator(Card) | end_of_stack | jam
 
 // What staff should know about the record that was just pushed.
 pub table Notice   | description: Str {
@@ -70,9 +70,10 @@ export fn Collator.open_batches(self) -> List<Text> {
 export fn Collator.push(edit self, scanner: Str, record: Record) -> Outcome {
   spec before = old self
 
-  // A batch is released exactly when this record closes it and it balances.
+  // A batch is released exactly when this record closes it and it was fed cleanly.
   claim (result.verdict is some(:released(_)))
-    == (before.closed_by(scanner, record) is some(attempt) and attempt.is_balanced(@styles))
+    == (before.closed_by(scanner, record) is some(attempt)
+      and attempt.is_clean(ending_of(record), @styles))
 
   claim if result.verdict is some(:released(batch)) {
     before.open.get(scanner) is some(attempt) and attempt.is_source_of(batch)
@@ -137,12 +138,21 @@ export fn Collator.push(edit self, scanner: Str, record: Record) -> Outcome {
       Outcome {}
     }
     :separator(card) => @start(scanner, card)
-    :end_of_stack => Outcome { verdict: @close(scanner) }
+    :end_of_stack => Outcome { verdict: @close(scanner, :end_of_stack) }
+    :jam => Outcome { verdict: @close(scanner, :jam) }
   }
 }
 
 spec fn is_card_of(record: Record, card: Card) -> Bool {
   record is :separator(fed) and fed.batch == card.batch
+}
+
+spec fn ending_of(record: Record) -> Ending {
+  match record {
+    :separator(card) => :next_card(card.feed)
+    :jam => :jam
+    :end_of_stack | :page(_) => :end_of_stack
+  }
 }
 
 // The attempt that this record brings to a verdict. Its own card replaces it instead.
@@ -154,7 +164,7 @@ spec fn Collator.closed_by(self, scanner: Str, record: Record) -> Attempt? {
 fn Collator.start(edit self, scanner: Str, card: Card) -> Outcome {
   // This comes first, since staff who start a batch again don't want its open attempt released.
   is_rescan = @discard(card.batch)
-  verdict = @close(scanner)
+  verdict = @close(scanner, :next_card(card.feed))
 
   // A stack that was released with no name could be counted again under its real one.
   if card.batch.is_blank() { return Outcome { verdict, notice: :unreadable_card } }
@@ -171,9 +181,9 @@ fn Collator.discard(edit self, batch: Str) -> Bool {
   @held.swap_remove(batch) is not none or @open.size < open_before
 }
 
-fn Collator.close(edit self, scanner: Str) -> Verdict? {
+fn Collator.close(edit self, scanner: Str, ending: Ending) -> Verdict? {
   attempt = try @open.swap_remove(scanner)
-  verdict = attempt.judge(@styles)
+  verdict = attempt.judge(ending, @styles)
   match verdict {
     :released(_) => _ = @released.add(attempt.card.batch)
     :held(hold) => @held[attempt.card.batch] = hold

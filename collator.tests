@@ -104,3 +104,24 @@ test "readings with no usable card are reported" {
   expect collator.feed(stack("A", 1, [1]) + stack(each("", " "), 1, [1]) + end)
     == ["released A city", "unreadable_card", "stray_page", "stray_page"]
 }
+
+test "a jam holds the batch at once, and only a whole rescan releases it" {
+  var collator = Collator(election, [])
+  expect collator.feed(stack("A", 2, [1]) + [Record.jam]) == ["held A jammed 1-2"]
+  expect collator.feed(pages(clean([2])) + end) == ["stray_page", "stray_page"]
+  expect collator.feed([card("A", 2, feed: 3)] + pages(clean([4, 5])) + end)
+    == ["rescan", "released A city,city"]
+}
+
+test "a jam touches only the batch that's open on its scanner" {
+  var collator = Collator(election, [])
+  expect collator.feed(stack("A", 1, [1]), "north") == []
+  expect collator.feed([:jam], "south") == []
+  expect collator.feed([:end_of_stack, :jam], "north") == ["released A city"]
+}
+
+test "an unread sheet just before the next card holds the batch" {
+  var collator = Collator(election, [])
+  expect collator.feed(stack("A", 1, [1]) + [card("B", 1, feed: 3)])
+    == ["held A unread 2-2,too_many 2-2"]
+}

@@ -27,6 +27,7 @@ pub table Fault   | is_double_feed: Bool | description: Str {
   out_of_sequence | false                | "a feed number isn't after the separator card's"
   too_few         | false                | "fewer sheets than the separator card says"
   too_many        | false                | "more sheets than the separator card says, or a card was missed"
+  jammed          | false                | "the scanner jammed here"
 }
 
 pub type Pairing = sheet(Sheet) | fault(Fault)
