@@ -1,0 +1,178 @@
+// Plays generated nights on two scanners. The model follows the paper and not the readings, so it
+// knows what really went through, and where each bad sheet lies in its stack.
+
+import ../attempts { Card, Verdict }
+import ../collator { Collator, Record }
+import ../samples { back, election, front }
+import ../sheets { Page, Sheet }
+
+type Scanner = north | south
+type Name = a | b | c
+type Count = u32 where it <= 3
+
+table Feed      | sheets: Int {
+  upright       | 1
+  flipped       | 1
+  overlapped    | 2
+  stuck_pair    | 2
+  back_to_back  | 2
+  torn          | 1
+  smudged       | 1
+  side_lost     | 1
+  side_repeated | 1
+  both_lost     | 1
+}
+
+// `stack` is a card and then its count of good sheets, flipped or not, which makes releases common.
+type Step = card(Name, Count) | stack(Name, Count, Bool) | feed(Feed) | end | jam | restart
+
+fn readings(kind: Feed, feed: u32) -> List<Page> {
+  match kind {
+    :upright => [front(feed), back(feed)]
+    :flipped => [back(feed), front(feed)]
+    :overlapped => [front(feed, length: 390), back(feed, length: 390)]
+    :stuck_pair => [front(feed), back(feed, "rural")]
+    :back_to_back => [front(feed), front(feed)]
+    :torn => [front(feed, length: 200), back(feed, length: 200)]
+    :smudged => [front(feed), back(feed, "")]
+    :side_lost => [back(feed)]
+    :side_repeated => [front(feed), back(feed), back(feed)]
+    :both_lost => []
+  }
+}
+
+// The paper that has gone through a scanner since a card.
+type Pile { card: Card, feeds: List<Feed> = [] }
+
+type Night {
+  collator: Collator,
+  counters: Map<Scanner, u32> = Map(),
+  piles: Map<Scanner, Pile> = Map(),
+  held: Set<Text> = Set(),
+  counted: List<Text> = [],
+}
+
+fn Night.next_feed(edit self, scanner: Scanner) -> u32 {
+  @counters.get_or_insert(scanner, 0) += 1
+  @counters[scanner]
+}
+
+fn Night.feed(edit self, scanner: Scanner, kind: Feed) {
+  if edit @piles.get(scanner) is some(pile) { pile.feeds.push(kind) }
+  for page in readings(kind, @next_feed(scanner)) {
+    outcome = @collator.push(scanner.name, :page(page))
+    expect outcome.verdict is none
+    expect outcome.notice == if @piles.has(scanner) { none } else { :stray_page }
+  }
+}
+
+fn Night.card(edit self, scanner: Scanner, batch: Str, count: u32) {
+  card = Card { batch, count, feed: @next_feed(scanner) }
+  was_tried = @held.has(batch) or @piles.any((_, pile) => pile.card.batch == batch)
+  @held.retain(name => name != batch)
+  @piles.retain((_, pile) => pile.card.batch != batch)
+
+  outcome = @collator.push(scanner.name, :separator(card))
+  @settle(scanner, outcome.verdict, is_jammed: false)
+  if @counted.has(batch) {
+    expect outcome.notice == :already_released
+  } else {
+    expect outcome.notice == if was_tried { :rescan } else { none }
+    @piles[scanner] = Pile { card }
+  }
+}
+
+fn Night.stop(edit self, scanner: Scanner, record: Record) {
+  // With no later feed number, nothing shows that the last sheets went through unread.
+  if edit @piles.get(scanner) is some(pile) {
+    while pile.feeds.last() == :both_lost { _ = pile.feeds.pop() }
+  }
+
+  outcome = @collator.push(scanner.name, record)
+  expect outcome.notice is none
+  @settle(scanner, outcome.verdict, is_jammed: record is :jam)
+}
+
+// Takes the pile off the scanner, and compares it with the verdict.
+fn Night.settle(edit self, scanner: Scanner, verdict: Verdict?, is_jammed: Bool = false) {
+  pile = @piles.swap_remove(scanner) else {
+    expect verdict is none
+    return
+  }
+
+  var depth = 0, bad_positions = List<Int>()
+  for kind in pile.feeds {
+    for _ in 0..kind.sheets {
+      depth += 1
+      if kind is not (:upright | :flipped) { bad_positions.push(depth) }
+    }
+  }
+
+  if not is_jammed and bad_positions.is_empty() and depth == pile.card.count {
+    some(:released(batch)) = verdict else panic("a clean batch wasn't released")
+    expect batch.card == pile.card and batch.scanner == scanner.name
+    expect batch.sheets == List.filled_by(depth, at => Sheet {
+      feed: pile.card.feed + u32(at) + 1,
+      style: "city",
+      is_flipped: pile.feeds[at] == :flipped,
+    })
+
+    expect not @counted.has(batch.card.batch)
+    @counted.push(batch.card.batch)
+  } else {
+    some(:held(hold)) = verdict else panic("a bad batch wasn't held")
+    expect hold.card == pile.card and hold.scanner == scanner.name and hold.fed == pile.feeds.size
+    expect hold.findings.all(found => 1 <= found.first <= found.last)
+    expect hold.findings.any(found => found.fault == :jammed) == is_jammed
+    for position in bad_positions {
+      expect hold.findings.any(found => found.first <= position <= found.last)
+    }
+
+    @held.add(hold.card.batch)
+  }
+}
+
+test "exactly the clean stacks are counted, once each, and every bad sheet is pointed at" (
+  steps: List<(Scanner, Step)>,
+) {
+  var night = Night { collator: Collator(election, []) }
+  for (scanner, step) in steps {
+    match step {
+      :card(name, count) => night.card(scanner, name.name, count)
+      :stack(name, count, is_flipped) => {
+        night.card(scanner, name.name, count)
+        for _ in 0..count {
+          night.feed(scanner, if is_flipped { :flipped } else { :upright })
+        }
+      }
+      :feed(kind) => night.feed(scanner, kind)
+      :end => night.stop(scanner, :end_of_stack)
+      :jam => night.stop(scanner, :jam)
+      :restart => night = Night {
+        collator: Collator(election, night.counted),
+        counted: night.counted,
+      }
+    }
+
+    expect night.collator.holds().map(hold => hold.card.batch) == night.held.keys().sorted()
+    expect night.collator.open_batches() == night.piles.map((_, pile) => pile.card.batch).sorted()
+  }
+}
+
+test "every stack of up to three feeds gets the right verdict" {
+  var night = Night { collator: Collator(election, []) }
+  var stacks: List<List<Feed>> = [[]]
+  for size in 0..3 {
+    shorter = stacks.filter(feeds => feeds.size == size)
+    stacks += shorter.flat_map(feeds => Feed.all.map(kind => feeds + [kind]))
+  }
+
+  count: u32 = each(0, 1, 2, 3, 4)
+  closer = each(Step.card(:a, 0), Step.end, Step.jam)
+  for at, feeds in stacks {
+    night.card(:north, "stack {at}", count)
+    for kind in feeds { night.feed(:north, kind) }
+    if closer is :end { night.stop(:north, :end_of_stack) }
+    if closer is :jam { night.stop(:north, :jam) }
+  }
+}
