@@ -195,5 +195,8 @@ fn Collator.close(edit self, scanner: Str, ending: Ending) -> Verdict? {
 // Says what a fault means, in words for staff.
 export fn describe_fault(fault: Fault) -> Str { fault.description }
 
+// Whether a fault suggests that two sheets went through together.
+export fn is_double_feed(fault: Fault) -> Bool { fault.is_double_feed }
+
 // Says what a notice means, in words for staff.
 export fn describe_notice(notice: Notice) -> Str { notice.description }

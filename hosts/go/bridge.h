@@ -1,0 +1,35 @@
+// The parts of a call that cgo can't express, which are mostly reading and building unions.
+#include <stdlib.h>
+#include "lib/collator.h"
+
+// This lives in C's memory, because the library keeps pointers to its heap.
+typedef struct {
+  collator_Heap heap;
+  collator_CollatorOrBadStyle made;
+  collator_Outcome outcome;
+} State;
+
+static inline collator_Collator *handle(State *state) { return &state->made.ok; }
+
+// Every case of BadStyle holds the style's name, at the same place.
+static inline collator_BadStyle *bad_style(State *state) { return &state->made.failed; }
+static inline collator_Text bad_style_name(State *state) { return state->made.failed.blank_name; }
+
+static inline collator_Batch *released(State *state) { return &state->outcome.verdict.value.released; }
+static inline collator_Hold *held(State *state) { return &state->outcome.verdict.value.held; }
+
+static inline collator_TryStatus push(State *state, collator_Str scanner, collator_Record record) {
+  return collator_try_Collator_push(&state->heap, handle(state), scanner, &record, &state->outcome);
+}
+
+static inline collator_TryStatus push_page(State *state, collator_Str scanner, collator_Page page) {
+  return push(state, scanner, (collator_Record){.kind = collator_Record_page, .page = page});
+}
+
+static inline collator_TryStatus push_card(State *state, collator_Str scanner, collator_Card card) {
+  return push(state, scanner, (collator_Record){.kind = collator_Record_separator, .separator = card});
+}
+
+static inline collator_TryStatus push_kind(State *state, collator_Str scanner, uint8_t kind) {
+  return push(state, scanner, (collator_Record){.kind = kind});
+}

@@ -1,0 +1,224 @@
+// Package collator assembles scanners' page readings into two-sided ballot sheets and balanced
+// batches. The rules are in the Stet library, which this package calls through cgo.
+package collator
+
+// #cgo LDFLAGS: ${SRCDIR}/lib/libcollator.a
+// #include "bridge.h"
+import "C"
+
+import (
+	_ "embed"
+	"errors"
+	"fmt"
+	"runtime"
+	"sync"
+	"unicode/utf8"
+	"unsafe"
+)
+
+// Go's build cache ignores an archive in LDFLAGS, so this makes it notice a new one.
+//
+//go:embed lib/libcollator.a
+var _ string
+
+var (
+	// ErrInvalid means that an argument was refused, and nothing changed.
+	ErrInvalid = errors.New("collator: invalid argument")
+
+	// ErrClosed means that the collator was closed.
+	ErrClosed = errors.New("collator: closed")
+
+	// ErrLost means that a call was cut short, as by a lack of memory, and the collator's contents
+	// are gone. Close it, make a new one from the tally, and rescan what wasn't counted.
+	ErrLost = errors.New("collator: lost")
+)
+
+// Collator has one election's batches, on all of its scanners. Any number of goroutines may use it
+// at once, as long as each scanner's records are pushed in order.
+type Collator struct {
+	mutex sync.Mutex
+	state *C.State
+}
+
+// New makes a collator. counted names the batches that the tally already has, which this collator
+// will never release.
+func New(styles []Style, counted []string) (*Collator, error) {
+	var pinner runtime.Pinner
+	defer pinner.Unpin()
+
+	cStyles := make([]C.collator_Style, len(styles))
+	for i, style := range styles {
+		if err := checkName("style", style.Name); err != nil {
+			return nil, err
+		}
+		cStyles[i] = C.collator_Style{
+			name:       text(style.Name),
+			min_length: C.uint32_t(style.MinLength),
+			max_length: C.uint32_t(style.MaxLength),
+		}
+		pinner.Pin(cStyles[i].name.data)
+	}
+
+	cCounted := make([]C.collator_Text, len(counted))
+	for i, batch := range counted {
+		if err := checkName("batch", batch); err != nil {
+			return nil, err
+		}
+		cCounted[i] = text(batch)
+		pinner.Pin(cCounted[i].data)
+	}
+
+	c := &Collator{state: (*C.State)(C.malloc(C.sizeof_State))}
+	clear(unsafe.Slice((*byte)(unsafe.Pointer(c.state)), C.sizeof_State))
+	err := c.use(func(state *C.State) error {
+		styleSlice := C.collator_StyleSlice{data: unsafe.SliceData(cStyles), size: C.size_t(len(cStyles))}
+		countedSlice := C.collator_TextSlice{data: unsafe.SliceData(cCounted), size: C.size_t(len(cCounted))}
+		if err := check(C.collator_try_Collator_new(&state.heap, styleSlice, countedSlice, &state.made)); err != nil {
+			return err
+		}
+		if state.made.kind == C.collator_CollatorOrBadStyle_failed {
+			problem := styleProblems[C.bad_style(state).kind]
+			return fmt.Errorf("%w: style %q %s", ErrInvalid, goText(C.bad_style_name(state)), problem)
+		}
+		return nil
+	})
+	if err != nil {
+		c.Close()
+		return nil, err
+	}
+	return c, nil
+}
+
+var styleProblems = map[C.uint8_t]string{
+	C.collator_BadStyle_blank_name:    "has a blank name",
+	C.collator_BadStyle_repeated_name: "is listed twice",
+	C.collator_BadStyle_empty_range:   "has a MinLength above its MaxLength",
+}
+
+// Push takes a scanner's next record. A released batch is given out once, here, and isn't kept.
+func (c *Collator) Push(scanner string, record Record) (outcome Outcome, err error) {
+	if err := checkName("scanner", scanner); err != nil {
+		return Outcome{}, err
+	}
+	err = c.use(func(state *C.State) error {
+		if err := push(state, str(scanner), record); err != nil {
+			return err
+		}
+		outcome = goOutcome(state)
+		C.collator_try_drop_Outcome(&state.heap, &state.outcome)
+		return nil
+	})
+	return outcome, err
+}
+
+func push(state *C.State, scanner C.collator_Str, record Record) error {
+	switch record := record.(type) {
+	case Page:
+		page := C.collator_Page{
+			feed:   C.uint32_t(record.Feed),
+			style:  scanned(record.Style),
+			length: C.uint32_t(record.Length),
+		}
+		switch record.Side {
+		case Front:
+			page.side = C.collator_Side_front
+		case Back:
+			page.side = C.collator_Side_back
+		default:
+			return fmt.Errorf("%w: side %d is neither Front nor Back", ErrInvalid, record.Side)
+		}
+		return check(C.push_page(state, scanner, page))
+	case Card:
+		return check(C.push_card(state, scanner, C.collator_Card{
+			batch: scanned(record.Batch),
+			count: C.uint32_t(record.Count),
+			feed:  C.uint32_t(record.Feed),
+		}))
+	case EndOfStack:
+		return check(C.push_kind(state, scanner, C.collator_Record_end_of_stack))
+	case Jam:
+		return check(C.push_kind(state, scanner, C.collator_Record_jam))
+	}
+	return fmt.Errorf("%w: a %T isn't a Page, Card, EndOfStack or Jam", ErrInvalid, record)
+}
+
+// Holds lists the batches that are waiting for a rescan, in order of name.
+func (c *Collator) Holds() (holds []Hold, err error) {
+	err = c.use(func(state *C.State) error {
+		var list C.collator_HoldList
+		if err := check(C.collator_try_Collator_holds(&state.heap, C.handle(state), &list)); err != nil {
+			return err
+		}
+		holds = goList(list.data, list.size, goHold)
+		C.collator_try_drop_HoldList(&state.heap, &list)
+		return nil
+	})
+	return holds, err
+}
+
+// OpenBatches lists the names of the batches that are still being fed, in order.
+func (c *Collator) OpenBatches() (batches []string, err error) {
+	err = c.use(func(state *C.State) error {
+		var list C.collator_TextList
+		if err := check(C.collator_try_Collator_open_batches(&state.heap, C.handle(state), &list)); err != nil {
+			return err
+		}
+		batches = goList(list.data, list.size, goText)
+		C.collator_try_drop_TextList(&state.heap, &list)
+		return nil
+	})
+	return batches, err
+}
+
+// IsReleased reports whether the batch was released, or was given to [New] as counted.
+func (c *Collator) IsReleased(batch string) (bool, error) {
+	if err := checkName("batch", batch); err != nil {
+		return false, err
+	}
+	var answer C.bool
+	err := c.use(func(state *C.State) error {
+		return check(C.collator_try_Collator_is_released(&state.heap, C.handle(state), str(batch), &answer))
+	})
+	return bool(answer), err
+}
+
+// Close frees the collator's memory. Batches that are open or held aren't released.
+func (c *Collator) Close() {
+	c.mutex.Lock()
+	defer c.mutex.Unlock()
+	if c.state != nil {
+		C.collator_free_heap(&c.state.heap)
+		C.free(unsafe.Pointer(c.state))
+		c.state = nil
+	}
+}
+
+// use runs calls on the library one at a time, and on one thread, which is where the library
+// leaves its reason for stopping.
+func (c *Collator) use(calls func(*C.State) error) error {
+	c.mutex.Lock()
+	defer c.mutex.Unlock()
+	if c.state == nil {
+		return ErrClosed
+	}
+	runtime.LockOSThread()
+	defer runtime.UnlockOSThread()
+	return calls(c.state)
+}
+
+// check isn't used on a drop, whose result has been copied and must still reach the caller. If a
+// drop stopped, the next call would say so.
+func check(status C.collator_TryStatus) error {
+	if status != C.collator_RETURNED {
+		return fmt.Errorf("%w: %s", ErrLost, C.GoString(C.collator_stopped()))
+	}
+	return nil
+}
+
+// The library stops a call that has invalid UTF-8, which would lose the whole collator.
+func checkName(kind, name string) error {
+	if !utf8.ValidString(name) {
+		return fmt.Errorf("%w: %s %q isn't UTF-8", ErrInvalid, kind, name)
+	}
+	return nil
+}

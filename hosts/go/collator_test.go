@@ -1,0 +1,127 @@
+package collator_test
+
+import (
+	"errors"
+	"fmt"
+	"reflect"
+	"testing"
+
+	. "collator"
+)
+
+var election = []Style{{Name: "city", MinLength: 275, MaxLength: 285}}
+
+func start(t *testing.T, counted ...string) *Collator {
+	t.Helper()
+	c, err := New(election, counted)
+	if err != nil {
+		t.Fatal(err)
+	}
+	t.Cleanup(c.Close)
+	return c
+}
+
+func front(feed uint32) Page { return Page{Feed: feed, Side: Front, Style: "city", Length: 280} }
+func back(feed uint32) Page  { return Page{Feed: feed, Side: Back, Style: "city", Length: 280} }
+
+// last pushes the records, and returns the outcome of the last one.
+func last(t *testing.T, c *Collator, scanner string, records ...Record) (outcome Outcome) {
+	t.Helper()
+	for _, record := range records {
+		var err error
+		if outcome, err = c.Push(scanner, record); err != nil {
+			t.Error(err)
+		}
+	}
+	return outcome
+}
+
+func same[T any](t *testing.T, got, want T) {
+	t.Helper()
+	if !reflect.DeepEqual(got, want) {
+		t.Errorf("got %+v, want %+v", got, want)
+	}
+}
+
+func must[T any](value T, err error) T {
+	if err != nil {
+		panic(err)
+	}
+	return value
+}
+
+func notice(n Notice) *Notice { return &n }
+
+func TestJamAndRescan(t *testing.T) {
+	c := start(t)
+	card := Card{Batch: "Peña 7", Count: 2, Feed: 10}
+	hold := Hold{Card: card, Scanner: "north", Fed: 2, Findings: []Finding{{MissingSide, 2, 2}, {Jammed, 2, 3}}}
+	same(t, last(t, c, "north", card, front(11), back(11), front(12), Jam{}), Outcome{Held: &hold})
+	same(t, must(c.Holds()), []Hold{hold})
+
+	same(t, last(t, c, "south", card), Outcome{Notice: notice(Rescan)})
+	same(t, must(c.Holds()), []Hold{})
+	same(t, must(c.OpenBatches()), []string{"Peña 7"})
+	same(t, must(c.IsReleased("Peña 7")), false)
+
+	batch := Batch{Card: card, Scanner: "south", Sheets: []Sheet{{11, "city", false}, {12, "city", true}}}
+	same(t, last(t, c, "south", front(11), back(11), back(12), front(12), EndOfStack{}), Outcome{Released: &batch})
+	same(t, must(c.IsReleased("Peña 7")), true)
+	same(t, last(t, c, "north", card), Outcome{Notice: notice(AlreadyReleased)})
+}
+
+func TestCountedBeforeARestart(t *testing.T) {
+	c := start(t, "", "A", fmt.Sprint("B", 2))
+	same(t, last(t, c, "", Card{Batch: "B2"}), Outcome{Notice: notice(AlreadyReleased)})
+	same(t, last(t, c, "", front(1)), Outcome{Notice: notice(StrayPage)})
+}
+
+func TestGarbledNamesAreUnreadable(t *testing.T) {
+	c := start(t)
+	garbled := Page{Feed: 1, Side: Back, Style: "ci\xffty", Length: 280}
+	outcome := last(t, c, "north", Card{Batch: "A", Count: 1}, front(1), garbled, Card{Batch: "\xc3"})
+	same(t, outcome.Held.Findings, []Finding{{UnknownStyle, 1, 1}})
+	same(t, outcome.Notice, notice(UnreadableCard))
+}
+
+func TestInvalidArgumentsChangeNothing(t *testing.T) {
+	c := start(t)
+	last(t, c, "north", Card{Batch: "A", Count: 1}, front(1), back(1))
+	for _, record := range []Record{nil, &Jam{}, Page{Feed: 1}, Page{Feed: 1, Side: 3}} {
+		_, err := c.Push("north", record)
+		same(t, errors.Is(err, ErrInvalid), true)
+	}
+	_, err := c.Push("\xff", Jam{})
+	same(t, errors.Is(err, ErrInvalid), true)
+	_, err = c.IsReleased("\xff")
+	same(t, errors.Is(err, ErrInvalid), true)
+	same(t, last(t, c, "north", EndOfStack{}).Released.Sheets, []Sheet{{1, "city", false}})
+}
+
+func TestInvalidElections(t *testing.T) {
+	for want, styles := range map[string][]Style{
+		`style "" has a blank name`:                     {{}},
+		`style "city" is listed twice`:                  {election[0], election[0]},
+		`style "a" has a MinLength above its MaxLength`: {{"a", 2, 1}},
+		`style "\xff" isn't UTF-8`:                      {{"\xff", 1, 2}},
+	} {
+		_, err := New(styles, nil)
+		same(t, fmt.Sprint(err), "collator: invalid argument: "+want)
+	}
+	_, err := New(nil, []string{"\xff"})
+	same(t, errors.Is(err, ErrInvalid), true)
+}
+
+func TestClosed(t *testing.T) {
+	c := start(t)
+	c.Close()
+	_, err := c.Push("north", Jam{})
+	same(t, err, ErrClosed)
+}
+
+func TestWordsForStaff(t *testing.T) {
+	same(t, Jammed.String(), "the scanner jammed here")
+	same(t, Rescan.String(), "this rescan replaces the batch's earlier attempt")
+	same(t, fmt.Sprint(Fault(99), Notice(99)), "Fault(99) Notice(99)")
+	same(t, []bool{TooLong.IsDoubleFeed(), TooShort.IsDoubleFeed()}, []bool{true, false})
+}

@@ -1,0 +1,3 @@
+module collator
+
+go 1.24

@@ -1,0 +1,142 @@
+package collator
+
+// #include "bridge.h"
+import "C"
+
+import "fmt"
+
+// Style is a ballot style, and the lengths that one sheet of it may measure, including both ends.
+// Lengths are in the scanners' own unit.
+type Style struct {
+	Name                 string
+	MinLength, MaxLength uint32
+}
+
+// Side is the side as it's printed, whichever way up the sheet was fed. Its zero value is refused.
+type Side uint8
+
+const (
+	Front Side = iota + 1
+	Back
+)
+
+// Record is what a scanner reports: a [Page], a [Card], an [EndOfStack] or a [Jam].
+type Record interface{ isRecord() }
+
+// Page is one side of a sheet. Push the face that was up first, and leave Style empty if the
+// scanner couldn't read it.
+type Page struct {
+	Feed   uint32
+	Side   Side
+	Style  string
+	Length uint32
+}
+
+// Card is a separator card, which is fed ahead of its batch's Count sheets. Its first sheet's feed
+// number is Feed + 1.
+type Card struct {
+	Batch       string
+	Count, Feed uint32
+}
+
+// EndOfStack says that the operator has no more sheets for the batch. Don't push it when the
+// hopper merely needs filling.
+type EndOfStack struct{}
+
+// Jam says that the scanner jammed, which holds the batch that's open on it.
+type Jam struct{}
+
+func (Page) isRecord()       {}
+func (Card) isRecord()       {}
+func (EndOfStack) isRecord() {}
+func (Jam) isRecord()        {}
+
+// Outcome is what came of one record. At most one of Released and Held is set, and it's the batch
+// that the record closed, which for a card is the batch before it. Notice is about the record itself.
+type Outcome struct {
+	Released *Batch
+	Held     *Hold
+	Notice   *Notice
+}
+
+// Batch is a batch that may be counted. Its sheets are in stack order.
+type Batch struct {
+	Card    Card
+	Scanner string
+	Sheets  []Sheet
+}
+
+// Sheet is a feed that had one front and one back. It's flipped if the back was read first.
+type Sheet struct {
+	Feed      uint32
+	Style     string
+	IsFlipped bool
+}
+
+// Hold is a batch that mustn't be counted. Fed is how many feeds the scanner made for it.
+type Hold struct {
+	Card     Card
+	Scanner  string
+	Fed      int64
+	Findings []Finding
+}
+
+// Finding has the stack positions to inspect for one fault, including both ends. The sheet after
+// the card is 1.
+type Finding struct {
+	Fault       Fault
+	First, Last int64
+}
+
+// Fault is a reason to hold a batch.
+type Fault uint8
+
+const (
+	TooLong       Fault = C.collator_Fault_too_long
+	MixedStyles   Fault = C.collator_Fault_mixed_styles
+	SameSide      Fault = C.collator_Fault_same_side
+	TooShort      Fault = C.collator_Fault_too_short
+	UnknownStyle  Fault = C.collator_Fault_unknown_style
+	MissingSide   Fault = C.collator_Fault_missing_side
+	ExtraSide     Fault = C.collator_Fault_extra_side
+	Unread        Fault = C.collator_Fault_unread
+	OutOfSequence Fault = C.collator_Fault_out_of_sequence
+	TooFew        Fault = C.collator_Fault_too_few
+	TooMany       Fault = C.collator_Fault_too_many
+	Jammed        Fault = C.collator_Fault_jammed
+)
+
+// String says what the fault means, in words for staff.
+func (f Fault) String() string {
+	var words C.collator_Str
+	if C.collator_try_describe_fault(nil, C.collator_Fault(f), &words) != C.collator_RETURNED {
+		return fmt.Sprintf("Fault(%d)", uint8(f))
+	}
+	return goString(words.data, words.size)
+}
+
+// IsDoubleFeed reports whether the fault suggests that two sheets went through together.
+func (f Fault) IsDoubleFeed() bool {
+	var answer C.bool
+	status := C.collator_try_is_double_feed(nil, C.collator_Fault(f), &answer)
+	return status == C.collator_RETURNED && bool(answer)
+}
+
+// Notice is what staff should know about the record that was just pushed.
+type Notice uint8
+
+const (
+	Rescan          Notice = C.collator_Notice_rescan
+	AlreadyReleased Notice = C.collator_Notice_already_released
+	UnreadableCard  Notice = C.collator_Notice_unreadable_card
+	StrayPage       Notice = C.collator_Notice_stray_page
+)
+
+// String says what the notice means, in words for staff.
+func (n Notice) String() string {
+	var words C.collator_Str
+	if C.collator_try_describe_notice(nil, C.collator_Notice(n), &words) != C.collator_RETURNED {
+		return fmt.Sprintf("Notice(%d)", uint8(n))
+	}
+	return goString(words.data, words.size)
+}
