@@ -1,0 +1,92 @@
+package collator_test
+
+import (
+	"fmt"
+	"math"
+	"sync"
+	"sync/atomic"
+	"testing"
+
+	. "collator"
+)
+
+// cleanStack is a card, its good sheets, and the end of the stack.
+func cleanStack(batch string, count uint32) []Record {
+	records := []Record{Card{Batch: batch, Count: count}}
+	for feed := uint32(1); feed <= count; feed++ {
+		records = append(records, front(feed), back(feed))
+	}
+	return append(records, EndOfStack{})
+}
+
+// Every scanner feeds every batch, so they take open batches from each other.
+func TestScannersRaceForTheSameBatches(t *testing.T) {
+	c := start(t)
+	var releases [1000]atomic.Int32
+	feedAll := func(scanner string) {
+		for batch := range releases {
+			name := fmt.Sprint(batch)
+			if released := last(t, c, scanner, cleanStack(name, 2)...).Released; released != nil {
+				same(t, released.Card.Batch, name)
+				same(t, released.Sheets, []Sheet{{1, "city", false}, {2, "city", false}})
+				releases[batch].Add(1)
+			}
+			same(t, must(c.Holds()), []Hold{})
+		}
+	}
+
+	var scanners sync.WaitGroup
+	for scanner := range 8 {
+		scanners.Add(1)
+		go func() {
+			defer scanners.Done()
+			feedAll(fmt.Sprint(scanner))
+		}()
+	}
+	scanners.Wait()
+
+	// The last scanner to feed a batch's card has nobody to lose it to, so each one was released.
+	for batch := range releases {
+		same(t, releases[batch].Load(), 1)
+	}
+	same(t, must(c.OpenBatches()), []string{})
+}
+
+// Half a million sheets go through 20 scanners, and every tenth batch jams once.
+func TestACountysNight(t *testing.T) {
+	c := start(t)
+	var sheets atomic.Int64
+	var scanners sync.WaitGroup
+	for scanner := range 20 {
+		scanners.Add(1)
+		go func() {
+			defer scanners.Done()
+			name := fmt.Sprint(scanner)
+			for batch := range 100 {
+				records := cleanStack(fmt.Sprint(scanner, "-", batch), 250)
+				if batch%10 == 0 {
+					last(t, c, name, records[:101]...)
+					same(t, last(t, c, name, Jam{}).Held.Findings, []Finding{{Jammed, 50, 51}})
+				}
+				sheets.Add(int64(len(last(t, c, name, records...).Released.Sheets)))
+			}
+		}()
+	}
+	scanners.Wait()
+
+	same(t, sheets.Load(), 500_000)
+	same(t, must(c.Holds()), []Hold{})
+}
+
+func TestAHugeStackReadInReverse(t *testing.T) {
+	const count = 200_000
+	c := start(t)
+	last(t, c, "north", Card{Batch: "A", Count: count, Feed: math.MaxUint32 - count})
+	for i := range uint32(count) {
+		last(t, c, "north", front(math.MaxUint32-i), back(math.MaxUint32-i))
+	}
+
+	sheets := last(t, c, "north", EndOfStack{}).Released.Sheets
+	same(t, len(sheets), count)
+	same(t, sheets[count-1].Feed, math.MaxUint32)
+}
