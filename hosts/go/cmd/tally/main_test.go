@@ -1,0 +1,60 @@
+package main
+
+import (
+	_ "embed"
+	"fmt"
+	"io"
+	"strings"
+	"testing"
+)
+
+//go:embed night.txt
+var night string
+
+func expectRun(t *testing.T, input string, counted []string, wantSettled bool, want string) {
+	t.Helper()
+	var out strings.Builder
+	isSettled, err := run(strings.NewReader(input), &out, counted)
+	if err != nil || isSettled != wantSettled || out.String() != want {
+		t.Errorf("got %v, %v and:\n%s", isSettled, err, out.String())
+	}
+}
+
+func TestTheSampleNight(t *testing.T) {
+	expectRun(t, night, nil, false, `north released P1: 2 counted, 1 flipped
+south HELD P3: 1 fed, and the card says 2
+  inspect position 1: only one side was read
+  inspect positions 1 to 2: the scanner jammed here
+north HELD P2: 2 fed, and the card says 3
+  inspect positions 2 to 3: suspected double feed: too long for its style
+south 3 card P2 3: this rescan replaces the batch's earlier attempt
+south released P2: 3 counted, 0 flipped
+north 7 card P1 2: this batch was already released, so its sheets won't be counted again
+north 8 front city 280: no batch is open on this scanner, so this reading won't be counted
+counted city: 4
+counted rural: 1
+still held: P3
+`)
+}
+
+func TestInputThatStopsEarlyCountsNothing(t *testing.T) {
+	expectRun(t, "n 0 card A 1\nn 1 front city 280\nn 1 back city 280\n", nil, false, "still open: A\n")
+}
+
+func TestCountedInAnEarlierRun(t *testing.T) {
+	expectRun(t, "n 0 card A 0\nn end\n", []string{"A"}, true,
+		"n 0 card A 0: this batch was already released, so its sheets won't be counted again\n")
+}
+
+func TestABadLineStopsTheRun(t *testing.T) {
+	for input, want := range map[string]string{
+		"n":                     `line 1: "" isn't a record`,
+		"\nn 1 top city 280":    `line 2: "1 top city 280" isn't a record`,
+		"n -1 front city 280":   `line 1: "-1" isn't a number from 0 to 4294967295`,
+		"n 1 card A 4294967296": `line 1: "4294967296" isn't a number from 0 to 4294967295`,
+	} {
+		if _, err := run(strings.NewReader(input), io.Discard, nil); fmt.Sprint(err) != want {
+			t.Errorf("%q gave %v", input, err)
+		}
+	}
+}
