@@ -4,7 +4,7 @@
 must not panic
 
 import ./attempts { Attempt, Card, Ending, Hold, Verdict }
-import ./sheets { BadStyle, Fault, Page, Style, Styles, index_styles }
+import ./sheets { BadStyle, Fault, Page, Style, Styles, index_styles, is_index_of }
 
 // What a scanner reports. Push `end_of_stack` when the operator has no more sheets for the batch,
 // and not when the hopper merely needs filling.
@@ -31,13 +31,16 @@ pub type Collator {
   // A batch is in one state at most, and open on one scanner at most.
   claim every scanner, attempt in @open {
     attempt.scanner == scanner
+      and not attempt.card.batch.is_blank()
       and not @released.has(attempt.card.batch)
       and not @held.has(attempt.card.batch)
   }
   claim every one, a in @open {
     every other, b in @open { one == other or a.card.batch != b.card.batch }
   }
-  claim every batch, hold in @held { hold.card.batch == batch and not @released.has(batch) }
+  claim every batch, hold in @held {
+    hold.card.batch == batch and not batch.is_blank() and not @released.has(batch)
+  }
   // No release is forgotten, and the styles never change.
   claim every method {
     identical(@styles, old @styles) and every batch in old @released { @released.has(batch) }
@@ -49,6 +52,7 @@ export fn Collator.new(styles: [Style], counted: [Text]) -> Collator fails BadSt
     every batch: Text { result.is_released(batch) == counted.has(batch) }
   }
 
+  claim if succeeds { is_index_of(result.styles, styles) }
   claim if succeeds { result.open.is_empty() and result.held.is_empty() }
 
   Collator { styles: index_styles(styles), released: Set.of(counted) }
@@ -58,11 +62,15 @@ export fn Collator.is_released(self, batch: Str) -> Bool { @released.has(batch) 
 
 // The batches that are waiting for a rescan, in order of name.
 export fn Collator.holds(self) -> List<Hold> {
+  claim result.size == @held.size and every _, hold in @held { result.has(hold) }
+
   @held.values().sorted_by(hold => hold.card.batch[..])
 }
 
 // The names of the batches that are still being fed, in order.
 export fn Collator.open_batches(self) -> List<Text> {
+  claim result.size == @open.size and every _, attempt in @open { result.has(attempt.card.batch) }
+
   @open.map((_, attempt) => attempt.card.batch).sorted()
 }
 
@@ -131,6 +139,11 @@ export fn Collator.push(edit self, scanner: Str, record: Record) -> Outcome {
     is_card_of(record, hold.card) or @held.get(batch) == hold
   }
 
+  // No batch is forgotten.
+  claim every batch: Text {
+    if before.accounts_for(batch) { @accounts_for(batch) }
+  }
+
   match record {
     :page(page) => {
       edit attempt = @open.get(scanner) else return Outcome { notice: :stray_page }
@@ -141,6 +154,12 @@ export fn Collator.push(edit self, scanner: Str, record: Record) -> Outcome {
     :end_of_stack => Outcome { verdict: @close(scanner, :end_of_stack) }
     :jam => Outcome { verdict: @close(scanner, :jam) }
   }
+}
+
+spec fn Collator.accounts_for(self, batch: Str) -> Bool {
+  @released.has(batch)
+    or @held.has(batch)
+    or any _, attempt in @open { attempt.card.batch == batch }
 }
 
 spec fn is_card_of(record: Record, card: Card) -> Bool {

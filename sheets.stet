@@ -38,9 +38,19 @@ pub type BadStyle = blank_name(Text) | repeated_name(Text) | empty_range(Text)
 // An election's styles, by name.
 pub type Styles = Map<Text, Style>
 
+// Whether the index has these styles, and no others.
+pub spec fn is_index_of(styles: Styles, listed: [Style]) -> Bool {
+  (every style in listed { styles.get(style.name) == style })
+    and every name, style in styles { style.name == name and listed.has(style) }
+}
+
 pub fn index_styles(listed: [Style]) -> Styles fails BadStyle {
+  claim if succeeds { is_index_of(result, listed) }
+
   var styles = Styles()
-  for style in listed {
+  for at, style in listed {
+    invariant is_index_of(styles, listed[..at])
+
     // A blank name would make an unreadable side pass for a ballot.
     if style.name.is_blank() { fail :blank_name(style.name) }
     if styles.has(style.name) { fail :repeated_name(style.name) }
