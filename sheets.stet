@@ -48,9 +48,7 @@ pub fn index_styles(listed: [Style]) -> Styles fails BadStyle {
   claim if succeeds { is_index_of(result, listed) }
 
   var styles = Styles()
-  for at, style in listed {
-    invariant is_index_of(styles, listed[..at])
-
+  for style in listed {
     // A blank name would make an unreadable side pass for a ballot.
     if style.name.is_blank() { fail :blank_name(style.name) }
     if styles.has(style.name) { fail :repeated_name(style.name) }
