@@ -23,3 +23,24 @@ SPEC.md is silent on these. Each has the answer that the library gives today.
 4. A rescan replaces the earlier attempt entirely. Nothing of that attempt reaches the count.
 5. A batch that was fed cleanly is released. Any other is held, and staff are told where to look.
 6. No reading is dropped silently, and no batch is forgotten.
+
+## Other rules
+- Names of batches, styles and scanners are compared exactly, so "P1" and "p1" are different batches.
+- A style or a card's name that isn't UTF-8 counts as unreadable. Any other invalid argument from Go
+  is refused, and changes nothing.
+- A blank back still has to be reported, with its sheet's style. Each sheet of a longer ballot is
+  counted by itself.
+- Sides are paired by feed number, so different sheets' readings may be interleaved.
+- Feed numbers, lengths and counts have 32 bits. A counter that wraps within a batch holds it.
+- If a scanner's numbers jump ahead between batches, push the end of the stack before the next card.
+  Otherwise the jump counts as unread sheets.
+- A last sheet that left no readings, just before the end of the stack, shows only in the count.
+- A batch's own card replaces its open attempt even if that would have balanced. If the attempt was on
+  another scanner, that scanner's further readings are strays.
+- A rescan uses its own card's count. A card that counts 0 releases an empty batch.
+- After a jam, the whole batch is rescanned. A jam with no batch open does nothing.
+- A feed gets one fault, and a length that's too long comes before any other.
+- Position 1 is the sheet after the card. A finding's last position is one deeper for each suspected
+  double feed down to it, since each may have put a second sheet in the stack.
+- A short count points at the whole stack, unless a jam or double feeds explain it. A reading that's
+  out of sequence does too. A long count points at the sheets past the card's count.

@@ -1,4 +1,96 @@
 # Scanned ballot side collator
 
-A library for Go that assembles scanners' page readings into two-sided ballot sheets and balanced
-batches. SPEC.md describes it, and NOTES.md has its rules.
+A library for Go that assembles scanners' page readings into two-sided ballot sheets. It releases a
+batch that balances, once. It holds any other until a rescan, and says which stack positions to
+inspect. It keeps nothing on disk, and your program keeps the scanners and the tally.
+
+## Build and try it
+You need Stet, Go 1.24 or later, and a C compiler.
+
+    stet release collator.stet --lib c -o hosts/go/lib
+    cd hosts/go
+    go test ./...
+    go run ./cmd/tally < cmd/tally/night.txt
+
+cmd/tally is a small caller. Its sample night has a flipped sheet, a double feed, a jam and a rescan,
+and it exits with 1 because one batch is still held.
+
+## Call it
+Add `require collator v0.0.0` and `replace collator => PATH/hosts/go` to your go.mod, and import
+`"collator"`. Use one Collator for all the scanners, and push each scanner's records in order. A
+separator `Card` opens a batch, and the next card, an `EndOfStack` or a `Jam` closes it.
+
+```go
+styles := []collator.Style{{Name: "city", MinLength: 275, MaxLength: 285}}
+counted := []string{"P0"} // The batches that your tally already has.
+c, err := collator.New(styles, counted)
+if err != nil {
+	log.Fatal(err)
+}
+defer c.Close()
+
+for _, record := range []collator.Record{
+	collator.Card{Batch: "P1", Count: 1, Feed: 40},
+	collator.Page{Feed: 41, Side: collator.Back, Style: "city", Length: 280},
+	collator.Page{Feed: 41, Side: collator.Front, Style: "city", Length: 280},
+	collator.EndOfStack{},
+} {
+	outcome, err := c.Push("north", record)
+	if err != nil {
+		log.Fatal(err)
+	}
+	if batch := outcome.Released; batch != nil {
+		fmt.Println("count", batch.Card.Batch, batch.Sheets)
+	}
+	if hold := outcome.Held; hold != nil {
+		fmt.Println("inspect", hold.Card.Batch, hold.Findings)
+	}
+	if notice := outcome.Notice; notice != nil {
+		fmt.Println(notice)
+	}
+}
+// Output: count P1 [{41 city true}]
+```
+
+A released sheet names its feed number, which you match to that scanner's images. Save a batch's name
+together with its votes, and pass those names to `New` after a restart. Batches that were open or
+held then have to be rescanned. `Holds` and `OpenBatches` list what's still uncounted.
+
+| What was read | What happens |
+|-|-|
+| The back before the front | Accepted, and marked as flipped |
+| A sheet that's too long, sides of different styles, two fronts or two backs | Held as a suspected double feed |
+| A sheet that's too short, an unknown style, a missing or extra side | Held |
+| A skipped feed number, or one that isn't after the card's | Held |
+| More or fewer sheets than the card says, or a jam | Held |
+| The card of a batch that's held or still open, on any scanner | A rescan, which starts the batch from nothing |
+| The card of a released batch, or one with no name | A notice, and no batch is opened |
+| A reading with no batch open | A notice, and it isn't counted |
+
+NOTES.md has the questions that the spec leaves open, and the finer rules.
+
+## What's proved
+These hold for any records, in any order, from any number of scanners.
+- A batch is released only if each sheet that its card counts was read as one front and one back of
+  the same style, at a length that you allowed, and nothing else was read for it. The released sheets
+  have those readings' feed numbers and styles, and are marked as flipped if the back came first.
+- Such a batch is released when it's closed, unless it jammed or the next card's feed number shows
+  that more sheets went through.
+- Any other batch that's closed is held, with at least one finding. The findings cover every feed
+  after the card that was read without matching sides.
+- A collator never releases a batch twice, or one that it was told is already counted.
+- A rescan starts from nothing, and the earlier attempt is gone. Other scanners' batches are untouched.
+- Each reading joins its scanner's open batch, or is reported. A batch that was opened is always
+  released, or listed as held or open.
+- The library doesn't panic, though it can run out of memory.
+
+## What's only tested
+- Which fault is named, how narrow its positions are, the positions for unread sheets, jams and wrong
+  counts, and how a double feed shifts them. Also the notices about cards, and which styles are refused.
+  tests/election_night.tests compares whole nights with a model that follows the paper.
+- The Go package and its lock, and the caller. Their tests race eight scanners for the same batches,
+  and feed 500,000 sheets, which takes about a second.
+
+Counting a batch only once across a restart depends on the names that your program saves. And the
+library sees only readings: two sheets of one style that overlap exactly show up only in the count,
+and a stack that's fed again under another batch's card looks like new ballots.
