@@ -125,3 +125,47 @@ func TestWordsForStaff(t *testing.T) {
 	same(t, fmt.Sprint(Fault(99), Notice(99)), "Fault(99) Notice(99)")
 	same(t, []bool{TooLong.IsDoubleFeed(), TooShort.IsDoubleFeed()}, []bool{true, false})
 }
+
+// Names that were trimmed, folded or cut at a zero byte would make two batches or scanners into one.
+func TestNamesCrossUnchanged(t *testing.T) {
+	names := []string{" p1", "P1", "p1", "p1\x00", "p1\x00b", "p1 ", "p1\ufffd"} // In order.
+	var styles []Style
+	for _, name := range names {
+		styles = append(styles, Style{name, 280, 280})
+	}
+	c := must(New(styles, nil))
+	defer c.Close()
+
+	var holds []Hold
+	for _, name := range names {
+		card := Card{Batch: name, Count: 1}
+		same(t, last(t, c, name, card), Outcome{})
+		holds = append(holds, Hold{card, name, 0, []Finding{{Jammed, 1, 1}}})
+	}
+	same(t, must(c.OpenBatches()), names)
+
+	for _, name := range names {
+		last(t, c, name, Jam{})
+	}
+	same(t, must(c.Holds()), holds)
+
+	for i, name := range names {
+		card := Card{Batch: name, Count: 1}
+		last(t, c, name, card)
+		last(t, c, name, sheet(1, name, 280, 280)...)
+		same(t, last(t, c, name, EndOfStack{}).Released, &Batch{card, name, []Sheet{{1, name, false}}})
+
+		restarted := start(t, names[:i+1]...)
+		for j, other := range names {
+			same(t, must(c.IsReleased(other)), j <= i)
+			same(t, must(restarted.IsReleased(other)), j <= i)
+		}
+	}
+}
+
+func TestACardGivesTheLastBatchsVerdictWithItsOwnNotice(t *testing.T) {
+	c := start(t, "counted")
+	card := Card{Batch: "A"}
+	same(t, last(t, c, "north", card, Card{Batch: "counted"}),
+		Outcome{Released: &Batch{card, "north", []Sheet{}}, Notice: notice(AlreadyReleased)})
+}

@@ -1,0 +1,143 @@
+package collator_test
+
+import (
+	"fmt"
+	"math"
+	"testing"
+
+	. "collator"
+)
+
+// sheet is both sides of one feed, front first.
+func sheet(feed uint32, style string, frontLength, backLength uint32) []Record {
+	return []Record{Page{feed, Front, style, frontLength}, Page{feed, Back, style, backLength}}
+}
+
+// judged feeds a card and then the records, and returns what came of the batch.
+func judged(t *testing.T, styles []Style, card Card, records ...Record) Outcome {
+	t.Helper()
+	c := must(New(styles, nil))
+	defer c.Close()
+	last(t, c, "north", card)
+	if outcome := last(t, c, "north", records...); outcome != (Outcome{}) {
+		return outcome
+	}
+	return last(t, c, "north", EndOfStack{})
+}
+
+func TestEachStyleAllowsExactlyItsOwnLengths(t *testing.T) {
+	styles := []Style{
+		{"stub", 1, 1},
+		{"city", 275, 285},
+		{"rural", 352, 360},
+		{"in microns", 279_401, 279_999},
+		{"longest", math.MaxUint32 - 2, math.MaxUint32 - 1},
+	}
+	card := Card{Batch: "A", Count: 1}
+	for _, style := range styles {
+		t.Run(style.Name, func(t *testing.T) {
+			expect := func(length uint32, want Outcome) {
+				t.Helper()
+				same(t, judged(t, styles, card, sheet(1, style.Name, length, style.MinLength)...), want)
+				same(t, judged(t, styles, card, sheet(1, style.Name, style.MaxLength, length)...), want)
+			}
+			released := Outcome{Released: &Batch{card, "north", []Sheet{{1, style.Name, false}}}}
+			torn := Outcome{Held: &Hold{card, "north", 1, []Finding{{TooShort, 1, 1}}}}
+			overlapped := Outcome{Held: &Hold{card, "north", 1, []Finding{{TooLong, 1, 2}}}}
+
+			expect(0, torn)
+			expect(style.MinLength-1, torn)
+			expect(style.MinLength, released)
+			expect(style.MaxLength, released)
+			expect(style.MaxLength+1, overlapped)
+			expect(math.MaxUint32, overlapped)
+		})
+	}
+}
+
+// Each case's card counts two sheets, and its records follow one good sheet.
+func TestEachFaultHasItsConstantAndItsWords(t *testing.T) {
+	styles := []Style{{"city", 275, 285}, {"rural", 275, 360}}
+	card := Card{Batch: "A", Count: 2}
+	cases := []struct {
+		records      []Record
+		want         Finding
+		isDoubleFeed bool
+		words        string
+	}{
+		{sheet(2, "city", 400, 400), Finding{TooLong, 2, 3}, true,
+			"suspected double feed: too long for its style"},
+		{[]Record{front(2), Page{2, Back, "rural", 280}}, Finding{MixedStyles, 2, 3}, true,
+			"suspected double feed: its sides have different styles"},
+		{[]Record{back(2), back(2)}, Finding{SameSide, 2, 3}, true,
+			"suspected double feed: two fronts or two backs"},
+		{sheet(2, "city", 200, 200), Finding{TooShort, 2, 2}, false,
+			"too short for its style, so it may be torn or folded"},
+		{sheet(2, "City", 280, 280), Finding{UnknownStyle, 2, 2}, false,
+			"its style is unreadable, or isn't in this election"},
+		{[]Record{front(2)}, Finding{MissingSide, 2, 2}, false,
+			"only one side was read"},
+		{[]Record{front(2), back(2), back(2)}, Finding{ExtraSide, 2, 2}, false,
+			"more than two sides were read"},
+		{[]Record{Card{Batch: "B", Feed: 3}}, Finding{Unread, 2, 2}, false,
+			"a sheet was fed, but neither side was read"},
+		{[]Record{front(2), back(2), back(0)}, Finding{OutOfSequence, 1, 2}, false,
+			"a feed number isn't after the separator card's"},
+		{nil, Finding{TooFew, 1, 2}, false,
+			"fewer sheets than the separator card says"},
+		{[]Record{front(2), back(2), front(3), back(3)}, Finding{TooMany, 3, 3}, false,
+			"more sheets than the separator card says, or a card was missed"},
+		{[]Record{Jam{}}, Finding{Jammed, 1, 2}, false,
+			"the scanner jammed here"},
+	}
+	for _, test := range cases {
+		t.Run(test.words, func(t *testing.T) {
+			outcome := judged(t, styles, card, append([]Record{front(1), back(1)}, test.records...)...)
+			same(t, outcome.Released, nil)
+			same(t, outcome.Held.Findings, []Finding{test.want})
+			same(t, test.want.Fault.String(), test.words)
+			same(t, test.want.Fault.IsDoubleFeed(), test.isDoubleFeed)
+		})
+	}
+
+	// A fault that's added to the library needs a constant, and a case above.
+	unknown := Fault(len(cases))
+	same(t, unknown.String(), fmt.Sprintf("Fault(%d)", len(cases)))
+	same(t, unknown.IsDoubleFeed(), false)
+}
+
+func TestEachNoticeHasItsConstantAndItsWords(t *testing.T) {
+	cases := []struct {
+		records []Record
+		want    Notice
+		words   string
+	}{
+		{[]Record{Card{Batch: "A"}, Card{Batch: "A"}}, Rescan,
+			"this rescan replaces the batch's earlier attempt"},
+		{[]Record{Card{Batch: "counted"}}, AlreadyReleased,
+			"this batch was already released, so its sheets won't be counted again"},
+		{[]Record{Card{Batch: " "}}, UnreadableCard,
+			"this card names no batch, so its sheets won't be counted"},
+		{[]Record{front(1)}, StrayPage,
+			"no batch is open on this scanner, so this reading won't be counted"},
+	}
+	for _, test := range cases {
+		same(t, last(t, start(t, "counted"), "north", test.records...), Outcome{Notice: &test.want})
+		same(t, test.want.String(), test.words)
+	}
+	same(t, Notice(len(cases)).String(), fmt.Sprintf("Notice(%d)", len(cases)))
+}
+
+func TestTheLargestNumbersComeBackWhole(t *testing.T) {
+	const most = math.MaxUint32
+	card := Card{Batch: "A", Count: most}
+	same(t, judged(t, election, card, back(most), back(most), Jam{}).Held, &Hold{card, "north", most, []Finding{
+		{Unread, 1, most - 1},
+		{SameSide, most, most + 1},
+		{Jammed, most, most + 2},
+	}})
+
+	card = Card{Batch: "A", Count: 1, Feed: most - 1}
+	same(t, judged(t, election, card, back(most), front(most)).Released,
+		&Batch{card, "north", []Sheet{{most, "city", true}}})
+}
