@@ -209,10 +209,14 @@ func (c *Collator) use(calls func(*C.State) error) error {
 // check isn't used on a drop, whose result has been copied and must still reach the caller. If a
 // drop stopped, the next call would say so.
 func check(status C.collator_TryStatus) error {
-	if status != C.collator_RETURNED {
-		return fmt.Errorf("%w: %s", ErrLost, C.GoString(C.collator_stopped()))
+	switch status {
+	case C.collator_RETURNED:
+		return nil
+	case C.collator_HEAP_LOST:
+		// That call's reason was left on its own thread, which may not be this one.
+		return fmt.Errorf("%w: an earlier call was cut short", ErrLost)
 	}
-	return nil
+	return fmt.Errorf("%w: %s", ErrLost, C.GoString(C.collator_stopped()))
 }
 
 // The library stops a call that has invalid UTF-8, which would lose the whole collator.

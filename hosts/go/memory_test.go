@@ -1,0 +1,153 @@
+package collator_test
+
+import (
+	"errors"
+	"fmt"
+	"maps"
+	"os"
+	"slices"
+	"strings"
+	"testing"
+
+	. "collator"
+)
+
+func TestResultsAreFreed(t *testing.T) {
+	c := start(t)
+	rescan := func(times int) {
+		for range times {
+			last(t, c, "north", Card{Batch: "A", Count: 2}, front(1))
+			same(t, len(must(c.OpenBatches())), 1)
+			same(t, last(t, c, "north", Jam{}).Held.Fed, 1)
+			same(t, len(must(c.Holds())), 1)
+		}
+	}
+	rescan(10)
+	before := c.HeapSize()
+	rescan(2000)
+	same(t, c.HeapSize(), before)
+}
+
+func TestOnlyAReleasedBatchsNameIsKept(t *testing.T) {
+	const batches, sheets = 200, 100
+	c := start(t)
+	release := func(batch int) {
+		same(t, len(last(t, c, "north", cleanStack(fmt.Sprint(batch), sheets)...).Released.Sheets), sheets)
+	}
+	release(-1)
+	before := c.HeapSize()
+	for batch := range batches {
+		release(batch)
+	}
+
+	// A batch's sheets would take thousands of bytes.
+	if each := (c.HeapSize() - before) / batches; each > 256 {
+		t.Errorf("each released batch kept %d bytes", each)
+	}
+}
+
+func residentBytes(t *testing.T) int {
+	statm, err := os.ReadFile("/proc/self/statm")
+	if err != nil {
+		t.Skip("this system doesn't report a process's memory: ", err)
+	}
+	var total, resident int
+	must(fmt.Sscan(string(statm), &total, &resident))
+	return resident * os.Getpagesize()
+}
+
+// The heap is gone after Close, so only the process's size can show a leak.
+func TestCloseFreesTheHeap(t *testing.T) {
+	const megabyte = 1 << 20
+	long := []Style{{strings.Repeat("x", 4*megabyte), 1, 2}}
+	before := residentBytes(t)
+	for range 100 {
+		must(New(long, nil)).Close()
+	}
+	if grown := (residentBytes(t) - before) / megabyte; grown > 100 {
+		t.Errorf("the process grew by %d MB", grown)
+	}
+}
+
+func TestEachCallReportsALoss(t *testing.T) {
+	long := strings.Repeat("x", 1<<20)
+	type call func(*Collator) error
+	pushing := func(record Record) call {
+		return func(c *Collator) error {
+			outcome, err := c.Push("north", record)
+			same(t, outcome, Outcome{})
+			return err
+		}
+	}
+	calls := map[string]call{
+		"page":         pushing(Page{1, Front, long, 280}),
+		"card":         pushing(Card{Batch: long + "next"}),
+		"end of stack": pushing(EndOfStack{}),
+		"jam":          pushing(Jam{}),
+		"holds":        func(c *Collator) error { _, err := c.Holds(); return err },
+		"open batches": func(c *Collator) error { _, err := c.OpenBatches(); return err },
+	}
+	for name, first := range calls {
+		t.Run(name, func(t *testing.T) {
+			// Each of those calls has to copy a long name.
+			c := start(t, "counted")
+			last(t, c, "north", Card{Batch: long + "held"}, Jam{}, Card{Batch: long + "open", Count: 1})
+			c.LimitHeap(c.HeapSize())
+			err := first(c)
+			same(t, errors.Is(err, ErrLost), true)
+			same(t, fmt.Sprint(err), "collator: lost: Memory")
+
+			// It stays lost even with memory to spare, since it has forgotten what was released.
+			c.LimitHeap(0)
+			for _, later := range calls {
+				err = later(c)
+				same(t, errors.Is(err, ErrLost), true)
+				same(t, fmt.Sprint(err), "collator: lost: an earlier call was cut short")
+			}
+			_, err = c.IsReleased("counted")
+			same(t, errors.Is(err, ErrLost), true)
+		})
+	}
+}
+
+// This recovers as ErrLost's comment says to, with memory running out later and later in the night.
+func TestEachBatchIsCountedOnceWhereverMemoryRunsOut(t *testing.T) {
+	want := map[string]int{}
+	var night []Record
+	for _, count := range []uint32{1, 10, 40, 160} {
+		name := strings.Repeat("x", int(count)*20)
+		stack := cleanStack(name, count)
+		night = append(append(append(night, stack[:2]...), Jam{}), stack...)
+		want[name] = int(count)
+	}
+
+	lostAfter := map[int]bool{}
+	for limit := 1; !lostAfter[len(want)]; limit += 128 {
+		tally := map[string]int{}
+		play := func(c *Collator) error {
+			defer c.Close()
+			for _, record := range night {
+				outcome, err := c.Push("north", record)
+				if batch := outcome.Released; batch != nil {
+					tally[batch.Card.Batch] += len(batch.Sheets)
+				}
+				if err != nil {
+					return err
+				}
+			}
+			return nil
+		}
+
+		limited := must(New(election, nil))
+		limited.LimitHeap(limit)
+		if err := play(limited); errors.Is(err, ErrLost) != (len(tally) < len(want)) {
+			t.Fatalf("a limit of %d counted %d batches, and gave %v", limit, len(tally), err)
+		}
+		lostAfter[len(tally)] = true
+		same(t, play(must(New(election, slices.Collect(maps.Keys(tally))))), nil)
+		same(t, tally, want)
+	}
+
+	// Memory ran out in each of the batches, and at last in none.
+	same(t, len(lostAfter), len(want)+1)
+}
