@@ -6,3 +6,24 @@ stet build --lib c collator.stet -o hosts/go/lib
 cd hosts/go
 go vet ./...
 go test -race -count=1 ./...
+
+# Only the built caller shows its exit codes, and that its arguments are the counted batches.
+folder=$(mktemp -d)
+trap 'rm -rf "$folder"' EXIT
+go build -o "$folder/tally" ./cmd/tally
+
+expect_exit() {
+  want=$1 input=$2 got=0
+  shift 2
+  printf "$input" | "$folder/tally" "$@" > /dev/null 2>&1 || got=$?
+  if [ "$got" != "$want" ]; then
+    echo "tally $* exited with $got and not $want, for: $input" >&2
+    exit 1
+  fi
+}
+
+expect_exit 0 'n 0 card A 0\nn end\n'
+expect_exit 1 'n 0 card A 0\n'
+expect_exit 1 'n 0 card A 1\nn end\n'
+expect_exit 0 'n 0 card A 1\nn end\n' A
+expect_exit 2 'n 0 card A\n'

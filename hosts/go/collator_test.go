@@ -117,6 +117,12 @@ func TestClosed(t *testing.T) {
 	c.Close()
 	_, err := c.Push("north", Jam{})
 	same(t, err, ErrClosed)
+	_, err = c.Holds()
+	same(t, err, ErrClosed)
+	_, err = c.OpenBatches()
+	same(t, err, ErrClosed)
+	_, err = c.IsReleased("A")
+	same(t, err, ErrClosed)
 }
 
 func TestWordsForStaff(t *testing.T) {

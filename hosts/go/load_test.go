@@ -90,3 +90,29 @@ func TestAHugeStackReadInReverse(t *testing.T) {
 	same(t, len(sheets), count)
 	same(t, sheets[count-1].Feed, math.MaxUint32)
 }
+
+// A call that overlaps Close either finishes first or is refused, and never sees freed memory.
+func TestClosingWhileScannersRun(t *testing.T) {
+	for range 50 {
+		c := start(t)
+		var started, scanners sync.WaitGroup
+		for scanner := range 4 {
+			started.Add(1)
+			scanners.Add(1)
+			go func() {
+				defer scanners.Done()
+				name := fmt.Sprint(scanner)
+				last(t, c, name, Card{Batch: name})
+				started.Done()
+				var err error
+				for round := 0; err == nil && round < 1_000_000; round++ {
+					_, err = c.Push(name, Card{Batch: name})
+				}
+				same(t, err, ErrClosed)
+			}()
+		}
+		started.Wait()
+		c.Close()
+		scanners.Wait()
+	}
+}
