@@ -42,5 +42,7 @@ SPEC.md is silent on these. Each has the answer that the library gives today.
 - A feed gets one fault, and a length that's too long comes before any other.
 - Position 1 is the sheet after the card. A finding's last position is one deeper for each suspected
   double feed down to it, since each may have put a second sheet in the stack.
-- A short count points at the whole stack, unless a jam or double feeds explain it. A reading that's
-  out of sequence does too. A long count points at the sheets past the card's count.
+- A short count points at the whole stack, unless the batch jammed or has a suspected double feed for
+  each missing sheet. A reading that's out of sequence always does. The whole stack goes down to the
+  card's count or the last feed, whichever is deeper.
+- A long count points at the sheets past the card's count. A jam points at the last feed and the next.

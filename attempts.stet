@@ -123,7 +123,9 @@ pub fn Attempt.judge(self, ending: Ending, styles: Styles) -> Verdict {
   }
 
   if @readings.any((position, _) => position <= 0) {
-    stack.flag(:out_of_sequence, 1, max(stack.fed, 1))
+    // Sheets with such numbers aren't among those fed, so the card may know of a deeper stack.
+    last = max(stack.fed + stack.double_feeds, max(Int(@card.count), 1))
+    stack.findings.push(Finding { fault: :out_of_sequence, first: 1, last })
   }
 
   if stack.findings.is_empty() {

@@ -58,6 +58,12 @@ test "a reading from before the card holds the whole stack" {
   expect found(judged(0, [back(100)])) == [(:out_of_sequence, 1, 1)]
 }
 
+test "a counter that starts again points at the whole stack, and not just the feeds before that" {
+  pages = clean([101, 1, 2, 3])
+  expect found(judged(4, pages, :jam)) == [(:jammed, 1, 2), (:out_of_sequence, 1, 4)]
+  expect found(judged(4, pages)) == [(:too_few, 1, 4), (:out_of_sequence, 1, 4)]
+}
+
 test "a jam holds a batch even if it balances, and points at where it stopped" {
   expect found(judged(2, clean([101, 102]), :jam)) == [(:jammed, 2, 3)]
   expect found(judged(9, [], :jam)) == [(:jammed, 1, 1)]
