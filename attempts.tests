@@ -53,6 +53,25 @@ test "a double feed explains one missing sheet, and may move the later ones down
   expect found(judged(6, pages)) == [(:too_long, 2, 3), (:missing_side, 4, 5), (:too_few, 1, 6)]
 }
 
+// Four feeds that may be six sheets.
+const two_double_feeds: List<Page> =
+  [front(101), front(101), back(103), back(103)] + clean([102, 104])
+
+const their_findings: List<(Fault, Int, Int)> = [(:same_side, 1, 2), (:same_side, 3, 5)]
+
+test "two double feeds explain two missing sheets, and no more" {
+  expect found(judged(each(4, 5, 6), two_double_feeds)) == their_findings
+  expect found(judged(7, two_double_feeds)) == their_findings + [(:too_few, 1, 7)]
+}
+
+test "double feeds move down the findings about the rest of the stack" {
+  expect found(judged(9, two_double_feeds, :jam)) == their_findings + [(:jammed, 4, 7)]
+  expect found(judged(3, two_double_feeds)) == their_findings + [(:too_many, 4, 6)]
+  expect found(judged(6, two_double_feeds, :next_card(107))) == their_findings + [(:unread, 5, 8)]
+  expect found(judged(4, two_double_feeds + [back(100)]))
+    == their_findings + [(:out_of_sequence, 1, 6)]
+}
+
 test "a reading from before the card holds the whole stack" {
   expect found(judged(2, clean([101, 102]) + [back(each(0, 100))])) == [(:out_of_sequence, 1, 2)]
   expect found(judged(0, [back(100)])) == [(:out_of_sequence, 1, 1)]

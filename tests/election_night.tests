@@ -1,30 +1,31 @@
 // Plays generated nights on two scanners. The model follows the paper and not the readings, so it
 // knows what really went through, and where each bad sheet lies in its stack.
 
-import ../attempts { Card, Verdict }
-import ../collator { Collator, Record }
+import ../attempts { Card, Finding, Verdict }
+import ../collator { Collator, Outcome, Record }
 import ../samples { back, election, front }
-import ../sheets { Page, Sheet }
+import ../sheets { Fault, Page, Sheet }
 
 type Scanner = north | south
 type Name = a | b | c
 type Count = u32 where it <= 3
 
-table Feed      | sheets: Int {
-  upright       | 1
-  flipped       | 1
-  overlapped    | 2
-  stuck_pair    | 2
-  back_to_back  | 2
-  torn          | 1
-  smudged       | 1
-  side_lost     | 1
-  side_repeated | 1
-  both_lost     | 1
+table Feed      | sheets: Int | fault: Fault? {
+  upright       | 1           | none
+  flipped       | 1           | none
+  overlapped    | 2           | :too_long
+  stuck_pair    | 2           | :mixed_styles
+  back_to_back  | 2           | :same_side
+  torn          | 1           | :too_short
+  smudged       | 1           | :unknown_style
+  side_lost     | 1           | :missing_side
+  side_repeated | 1           | :extra_side
+  both_lost     | 1           | :unread
 }
 
 // `stack` is a card and then its count of good sheets, flipped or not, which makes releases common.
-type Step = card(Name, Count) | stack(Name, Count, Bool) | feed(Feed) | end | jam | restart
+// `echo` is a reading with the card's own feed number, which has no paper behind it.
+type Step = card(Name, Count) | stack(Name, Count, Bool) | feed(Feed) | echo | end | jam | restart
 
 fn readings(kind: Feed, feed: u32) -> List<Page> {
   match kind {
@@ -42,7 +43,41 @@ fn readings(kind: Feed, feed: u32) -> List<Page> {
 }
 
 // The paper that has gone through a scanner since a card.
-type Pile { card: Card, feeds: List<Feed> = [] }
+type Pile { card: Card, feeds: List<Feed> = [], has_echo: Bool = false }
+
+// What staff should be told. Each finding runs from where its first sheet would lie if no feed had
+// taken two, down to where its last sheet really lies.
+fn Pile.findings(self, is_jammed: Bool) -> List<Finding> {
+  var findings = List<Finding>(), depth = 0
+  for at, kind in @feeds {
+    depth += kind.sheets
+    fault = kind.fault else continue
+    if kind is :both_lost and @feeds.get(at - 1) == :both_lost {
+      findings[findings.size - 1].last = depth
+    } else {
+      findings.push(Finding { fault, first: at + 1, last: depth })
+    }
+  }
+
+  count = Int(@card.count)
+  if @feeds.size > count {
+    findings.push(Finding { fault: :too_many, first: count + 1, last: depth })
+  }
+
+  if is_jammed {
+    findings.push(Finding { fault: :jammed, first: max(@feeds.size, 1), last: depth + 1 })
+  }
+
+  if depth < count and not is_jammed {
+    findings.push(Finding { fault: :too_few, first: 1, last: count })
+  }
+
+  if @has_echo {
+    findings.push(Finding { fault: :out_of_sequence, first: 1, last: max(max(depth, count), 1) })
+  }
+
+  findings
+}
 
 type Night {
   collator: Collator,
@@ -64,6 +99,12 @@ fn Night.feed(edit self, scanner: Scanner, kind: Feed) {
     expect outcome.verdict is none
     expect outcome.notice == if @piles.has(scanner) { none } else { :stray_page }
   }
+}
+
+fn Night.echo(edit self, scanner: Scanner) {
+  edit pile = @piles.get(scanner) else return
+  pile.has_echo = true
+  expect @collator.push(scanner.name, :page(back(pile.card.feed))) == Outcome {}
 }
 
 fn Night.card(edit self, scanner: Scanner, batch: Str, count: u32) {
@@ -108,7 +149,7 @@ fn Night.settle(edit self, scanner: Scanner, verdict: Verdict?, is_jammed: Bool 
     }
   }
 
-  if not is_jammed and bad_positions.is_empty() and depth == pile.card.count {
+  if not is_jammed and not pile.has_echo and bad_positions.is_empty() and depth == pile.card.count {
     some(:released(batch)) = verdict else panic("a clean batch wasn't released")
     expect batch.card == pile.card and batch.scanner == scanner.name
     expect batch.sheets == List.filled_by(depth, at => Sheet {
@@ -122,6 +163,7 @@ fn Night.settle(edit self, scanner: Scanner, verdict: Verdict?, is_jammed: Bool 
   } else {
     some(:held(hold)) = verdict else panic("a bad batch wasn't held")
     expect hold.card == pile.card and hold.scanner == scanner.name and hold.fed == pile.feeds.size
+    expect hold.findings == pile.findings(is_jammed)
     expect hold.findings.all(found => 1 <= found.first <= found.last)
     expect hold.findings.any(found => found.fault == :jammed) == is_jammed
     for position in bad_positions {
@@ -146,6 +188,7 @@ test "exactly the clean stacks are counted, once each, and every bad sheet is po
         }
       }
       :feed(kind) => night.feed(scanner, kind)
+      :echo => night.echo(scanner)
       :end => night.stop(scanner, :end_of_stack)
       :jam => night.stop(scanner, :jam)
       :restart => night = Night {
@@ -159,7 +202,7 @@ test "exactly the clean stacks are counted, once each, and every bad sheet is po
   }
 }
 
-test "every stack of up to three feeds gets the right verdict" {
+test "every stack of up to three feeds gets the right verdict and findings" {
   var night = Night { collator: Collator(election, []) }
   var stacks: List<List<Feed>> = [[]]
   for size in 0..3 {
@@ -167,11 +210,13 @@ test "every stack of up to three feeds gets the right verdict" {
     stacks += shorter.flat_map(feeds => Feed.all.map(kind => feeds + [kind]))
   }
 
-  count: u32 = each(0, 1, 2, 3, 4)
+  count: u32 = each(0, 1, 2, 3, 4, 5, 6, 7)
   closer = each(Step.card(:a, 0), Step.end, Step.jam)
+  has_echo = each(false, true)
   for at, feeds in stacks {
     night.card(:north, "stack {at}", count)
     for kind in feeds { night.feed(:north, kind) }
+    if has_echo { night.echo(:north) }
     if closer is :end { night.stop(:north, :end_of_stack) }
     if closer is :jam { night.stop(:north, :jam) }
   }
