@@ -39,7 +39,9 @@ SPEC.md is silent on these. Each has the answer that the library gives today.
   another scanner, that scanner's further readings are strays.
 - A rescan uses its own card's count. A card that counts 0 releases an empty batch.
 - After a jam, the whole batch is rescanned. A jam with no batch open does nothing.
-- A feed gets one fault, and a length that's too long comes before any other.
+- A feed gets one fault, the first that applies of: too long, a missing or extra side, an unknown
+  style, different styles, two fronts or two backs, too short.
+- An election is refused if a style's name is blank or repeated, or its range of lengths is empty.
 - Position 1 is the sheet after the card. A finding's last position is one deeper for each suspected
   double feed down to it, since each may have put a second sheet in the stack.
 - A short count points at the whole stack, unless the batch jammed or has a suspected double feed for

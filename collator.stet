@@ -4,7 +4,7 @@
 must not panic
 
 import ./attempts { Attempt, Card, Ending, Hold, Verdict }
-import ./sheets { BadStyle, Fault, Page, Style, Styles, index_styles, is_index_of }
+import ./sheets { BadStyle, Fault, Page, Style, Styles, are_usable, index_styles, is_index_of }
 
 // What a scanner reports. Push `end_of_stack` when the operator has no more sheets for the batch,
 // and not when the hopper merely needs filling.
@@ -48,6 +48,7 @@ pub type Collator {
 
 // `counted` names the batches that the tally already has, which this collator will never release.
 export fn Collator.new(styles: [Style], counted: [Text]) -> Collator fails BadStyle {
+  claim succeeds == are_usable(styles)
   claim if succeeds {
     every batch: Text { result.is_released(batch) == counted.has(batch) }
   }

@@ -44,7 +44,17 @@ pub spec fn is_index_of(styles: Styles, listed: [Style]) -> Bool {
     and every name, style in styles { style.name == name and listed.has(style) }
 }
 
+// Whether each style has a name of its own, and allows some length.
+pub spec fn are_usable(listed: [Style]) -> Bool {
+  every at, style in listed {
+    not style.name.is_blank()
+      and style.min_length <= style.max_length
+      and every earlier in 0..at { listed[earlier].name != style.name }
+  }
+}
+
 pub fn index_styles(listed: [Style]) -> Styles fails BadStyle {
+  claim succeeds == are_usable(listed)
   claim if succeeds { is_index_of(result, listed) }
 
   var styles = Styles()
@@ -77,9 +87,27 @@ pub spec fn is_sheet_of(sheet: Sheet, pages: [Page]) -> Bool {
     and sheet.is_flipped == (pages[0].side == :back)
 }
 
+// The one fault that staff are told of, for a feed with these readings.
+pub spec fn fault_of(pages: [Page], styles: Styles) -> Fault? {
+  if pages.size == 0 { return :unread }
+  if are_matching_sides(pages, styles) { return none }
+  if any page in pages {
+    styles.has(page.style) and page.length > styles[page.style].max_length
+  } {
+    return :too_long
+  }
+
+  if pages.size == 1 { return :missing_side }
+  if pages.size > 2 { return :extra_side }
+  if any page in pages { not styles.has(page.style) } { return :unknown_style }
+  if pages[0].style != pages[1].style { return :mixed_styles }
+  if pages[0].side == pages[1].side { :same_side } else { :too_short }
+}
+
 // `pages` has the readings of one feed, in the order that they arrived.
 pub fn pair(pages: [Page], styles: Styles) -> Pairing {
   claim (result is :sheet(_)) == are_matching_sides(pages, styles)
+  claim if pages.size > 0 and result is :fault(fault) { fault_of(pages, styles) == fault }
   claim if result is :sheet(sheet) { is_sheet_of(sheet, pages) }
 
   // Overlapping sheets often spoil a side too, so their length is looked at first.
