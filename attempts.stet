@@ -2,7 +2,9 @@
 
 must not panic
 
-import ./sheets { Fault, Page, Pairing, Sheet, Styles, are_matching_sides, is_sheet_of, pair }
+import ./sheets {
+  Fault, Page, Pairing, Sheet, Styles, are_matching_sides, fault_of, is_sheet_of, pair,
+}
 
 // A separator card, which is fed ahead of its batch's `count` sheets. Its first sheet's feed number
 // is `feed + 1`.
@@ -87,6 +89,15 @@ spec fn points_at(findings: [Finding], position: Int) -> Bool {
   any finding in findings { finding.first <= position <= finding.last }
 }
 
+// Whether the scanner made this many feeds, going by the deepest reading and the next card's
+// number.
+pub spec fn Attempt.has_fed(self, fed: Int, ending: Ending) -> Bool {
+  before_card = if ending is :next_card(feed) { max(feed - @card.feed - 1, 0) } else { 0 }
+  fed >= before_card
+    and (fed == before_card or @pages_at(fed).size > 0)
+    and every position: Int { position <= fed or @pages_at(position).size == 0 }
+}
+
 pub fn Attempt.new(card: Card, scanner: Str) -> Attempt {
   claim result.card == card and result.scanner == scanner and result.is_empty()
 
@@ -104,6 +115,7 @@ pub fn Attempt.judge(self, ending: Ending, styles: Styles) -> Verdict {
   claim if result is :released(batch) { @is_source_of(batch) }
   claim if result is :held(hold) { hold.card == @card and hold.findings.size > 0 }
   claim if result is :held(hold) { @is_explained_by(hold.findings, styles) }
+  claim if result is :held(hold) { hold.scanner == @scanner and @has_fed(hold.fed, ending) }
 
   var stack = @pair_all(styles)
   prove if stack.fed < @card.count { @pages_at(@card.count).size == 0 }

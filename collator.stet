@@ -64,6 +64,7 @@ export fn Collator.is_released(self, batch: Str) -> Bool { @released.has(batch) 
 // The batches that are waiting for a rescan, in order of name.
 export fn Collator.holds(self) -> List<Hold> {
   claim result.size == @held.size and every _, hold in @held { result.has(hold) }
+  claim every at in 1..result.size { result[at - 1].card.batch <= result[at].card.batch }
 
   @held.values().sorted_by(hold => hold.card.batch[..])
 }
@@ -71,6 +72,7 @@ export fn Collator.holds(self) -> List<Hold> {
 // The names of the batches that are still being fed, in order.
 export fn Collator.open_batches(self) -> List<Text> {
   claim result.size == @open.size and every _, attempt in @open { result.has(attempt.card.batch) }
+  claim result.is_sorted()
 
   @open.map((_, attempt) => attempt.card.batch).sorted()
 }
@@ -96,6 +98,8 @@ export fn Collator.push(edit self, scanner: Str, record: Record) -> Outcome {
       and hold.findings.size > 0
       and before.open.get(scanner) is some(attempt)
       and hold.card == attempt.card
+      and hold.scanner == scanner
+      and attempt.has_fed(hold.fed, ending_of(record))
       and attempt.is_explained_by(hold.findings, @styles)
   }
 
@@ -126,6 +130,15 @@ export fn Collator.push(edit self, scanner: Str, record: Record) -> Outcome {
     }
   }
 
+  // A card that opens no batch says why, and a rescan is announced. There are no other notices.
+  claim result.notice == match record {
+    :separator(card) if card.batch.is_blank() => :unreadable_card
+    :separator(card) if before.is_released(card.batch) => :already_released
+    :separator(card) if before.accounts_for(card.batch) => :rescan
+    :page(_) if not before.open.has(scanner) => :stray_page
+    else => none
+  }
+
   // Other scanners' attempts and the holds stay as they are, until their own card is fed again.
   claim every other: Text {
     other == scanner
@@ -138,6 +151,11 @@ export fn Collator.push(edit self, scanner: Str, record: Record) -> Outcome {
 
   claim every batch, hold in before.held {
     is_card_of(record, hold.card) or @held.get(batch) == hold
+  }
+
+  // The only new hold is the one that's given out.
+  claim every batch, hold in @held {
+    before.held.get(batch) == hold or result.verdict is some(:held(given)) and given == hold
   }
 
   // No batch is forgotten.
