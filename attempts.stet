@@ -2,6 +2,8 @@
 
 must not panic
 
+part findings
+
 import ./sheets {
   Fault, Page, Pairing, Sheet, Styles, are_matching_sides, fault_of, is_sheet_of, pair,
 }
@@ -116,6 +118,8 @@ pub fn Attempt.judge(self, ending: Ending, styles: Styles) -> Verdict {
   claim if result is :held(hold) { hold.card == @card and hold.findings.size > 0 }
   claim if result is :held(hold) { @is_explained_by(hold.findings, styles) }
   claim if result is :held(hold) { hold.scanner == @scanner and @has_fed(hold.fed, ending) }
+  claim if result is :held(hold) { @is_reported_by(hold, ending, styles) }
+  claim if result is :held(hold) { is_within_reach(hold) }
 
   var stack = @pair_all(styles)
   prove if stack.fed < @card.count { @pages_at(@card.count).size == 0 }
@@ -149,6 +153,7 @@ pub fn Attempt.judge(self, ending: Ending, styles: Styles) -> Verdict {
 
 fn Attempt.pair_all(self, styles: Styles) -> Stack {
   claim @is_paired_in(result, styles)
+  claim @is_flagged_in(result, styles)
   claim result.fed == 0 or @pages_at(result.fed).size > 0
   claim every position: Int {
     if position > result.fed { @pages_at(position).size == 0 }
@@ -159,11 +164,15 @@ fn Attempt.pair_all(self, styles: Styles) -> Stack {
   for at, position in positions {
     invariant stack.fed == if at == 0 { 0 } else { positions[at - 1] }
     invariant @is_paired_in(stack, styles)
+    invariant @is_flagged_in(stack, styles)
 
-    prove position > stack.fed
+    prove @readings.has(position)
+    prove stack.fed < position <= u32.max_value()
     prove every skipped in stack.fed + 1..position { not @readings.has(skipped) }
+    proof @unread_feeds_move_nothing(stack.fed, position - 1, styles)
     stack.skip_to(position - 1)
     prove @is_paired_in(stack, styles)
+    prove @is_flagged_in(stack, styles)
     stack.add(pair(@readings[position], styles))
   }
 
@@ -182,6 +191,21 @@ spec fn Attempt.is_paired_in(self, stack: Stack, styles: Styles) -> Bool {
       and every position in 1..=stack.fed {
         are_matching_sides(@pages_at(position), styles) or points_at(stack.findings, position)
       }
+  }
+}
+
+// Whether the stack has the findings for its feeds, and no others.
+spec fn Attempt.is_flagged_in(self, stack: Stack, styles: Styles) -> Bool {
+  stack.double_feeds == @double_feeds_to(stack.fed, styles)
+    and (every finding in stack.findings { @has_bad_feeds(finding, stack.fed, styles) })
+    and @has_each_bad_feed_in(stack.findings, stack.fed, styles)
+    and has_no_repeats(stack.findings)
+}
+
+proof fn Attempt.unread_feeds_move_nothing(self, above: Int, end: Int, styles: Styles) {
+  require 0 <= above, every position in above + 1..=end { @pages_at(position).size == 0 }
+  claim every position in above..=end {
+    @double_feeds_to(position, styles) == @double_feeds_to(above, styles)
   }
 }
 
