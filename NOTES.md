@@ -32,6 +32,8 @@ SPEC.md is silent on these. Each has the answer that the library gives today.
   counted by itself.
 - Sides are paired by feed number, so different sheets' readings may be interleaved.
 - Feed numbers, lengths and counts have 32 bits. A counter that wraps within a batch holds it.
+- A reading whose number isn't after the card's has no position, and isn't counted as a feed. So if a
+  counter starts again within a batch, a jam's positions leave out the sheets since then.
 - If a scanner's numbers jump ahead between batches, push the end of the stack before the next card.
   Otherwise the jump counts as unread sheets.
 - A last sheet that left no readings, just before the end of the stack, shows only in the count.
@@ -43,8 +45,10 @@ SPEC.md is silent on these. Each has the answer that the library gives today.
   style, different styles, two fronts or two backs, too short.
 - An election is refused if a style's name is blank or repeated, or its range of lengths is empty.
 - Position 1 is the sheet after the card. A finding's last position is one deeper for each suspected
-  double feed down to it, since each may have put a second sheet in the stack.
+  double feed down to it, since each may have put a second sheet in the stack. Its first position
+  doesn't move, since each may have been one sheet. A run of unread feeds makes one finding.
 - A short count points at the whole stack, unless the batch jammed or has a suspected double feed for
   each missing sheet. A reading that's out of sequence always does. The whole stack goes down to the
   card's count or the last feed, whichever is deeper.
-- A long count points at the sheets past the card's count. A jam points at the last feed and the next.
+- A long count points at the sheets past the card's count. A jam points at the last feed and the next,
+  or at position 1 if nothing was fed.

@@ -54,7 +54,8 @@ for _, record := range []collator.Record{
 
 A released sheet names its feed number, which you match to that scanner's images. Save a batch's name
 together with its votes, and pass those names to `New` after a restart. Batches that were open or
-held then have to be rescanned. `Holds` and `OpenBatches` list what's still uncounted.
+held then have to be rescanned. `Holds` and `OpenBatches` list what's still uncounted. If the library
+runs out of memory, that call and each later one give `ErrLost`, and you recover as from a restart.
 
 | What was read | What happens |
 |-|-|
@@ -70,27 +71,46 @@ held then have to be rescanned. `Holds` and `OpenBatches` list what's still unco
 NOTES.md has the questions that the spec leaves open, and the finer rules.
 
 ## What's proved
-These hold for any records, in any order, from any number of scanners.
+These hold in the Stet library, for any records, in any order, from any number of scanners.
 - A batch is released only if each sheet that its card counts was read as one front and one back of
   the same style, at a length that you allowed, and nothing else was read for it. The released sheets
   have those readings' feed numbers and styles, and are marked as flipped if the back came first.
 - Such a batch is released when it's closed, unless it jammed or the next card's feed number shows
   that more sheets went through.
-- Any other batch that's closed is held, with at least one finding. The findings cover every feed
-  after the card that was read without matching sides.
+- Any other batch that's closed is held, with at least one finding. The hold has its card, its scanner
+  and the number of feeds, going by the deepest reading and the next card's feed number.
+- A hold's findings name each bad feed's fault and each run of unread feeds. They name a jam, a long
+  count, a reading out of sequence, and a short count that no jam or double feeds explain. There are
+  no other findings, and none is repeated.
+- Each finding has exactly the positions that NOTES.md gives. So a bad feed's paper lies within its
+  finding, whichever of the suspected double feeds were really two sheets.
 - A collator never releases a batch twice, or one that it was told is already counted.
 - A rescan starts from nothing, and the earlier attempt is gone. Other scanners' batches are untouched.
 - Each reading joins its scanner's open batch, or is reported. A batch that was opened is always
   released, or listed as held or open.
+- A record gets a notice exactly when it's a card with no name, a released batch's card, a rescan's
+  card or a reading with no batch open, and the notice says which.
+- The lists of held and open batches have those batches alone, in order of name.
+- An election is refused exactly when a style has a blank or repeated name, or allows no length.
 - The library doesn't panic, though it can run out of memory.
 
 ## What's only tested
-- Which fault is named, how narrow its positions are, the positions for unread sheets, jams and wrong
-  counts, and how a double feed shifts them. Also the notices about cards, and which styles are refused.
-  tests/election_night.tests compares whole nights with a model that follows the paper.
-- The Go package and its lock, and the caller. Their tests race eight scanners for the same batches,
-  and feed 500,000 sheets, which takes about a second.
+The proofs stop at the library's C interface, so none of the Go code is proved.
+- The order of a hold's findings. tests/election_night.tests compares whole nights, and every stack of
+  up to three feeds, with a model that follows the paper.
+- The words for each fault and notice, and the reason that's given for refusing a style.
+- That the Go package passes values on unchanged. Its tests try both ends of each style's lengths,
+  every fault and notice, the largest numbers, and names that differ only slightly.
+- That it frees results, and gives `ErrLost` when memory runs out. The tests limit the library's heap
+  for that, which they can't do before `New` returns, so running out within `New` has no test.
+- Its lock. The tests race eight scanners for the same batches, close a collator that's in use, and
+  feed 500,000 sheets, which takes about a second.
+- The caller's output and exit codes.
+
+At run time, the Go package checks that a record's kind and side are valid, and that names are UTF-8.
 
 Counting a batch only once across a restart depends on the names that your program saves. And the
 library sees only readings: two sheets of one style that overlap exactly show up only in the count,
-and a stack that's fed again under another batch's card looks like new ballots.
+and a stack that's fed again under another batch's card looks like new ballots. Positions assume that
+a feed takes one sheet, or at most two if it's a suspected double feed, and that the scanner's counter
+didn't start again within the batch.
