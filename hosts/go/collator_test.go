@@ -84,6 +84,16 @@ func TestGarbledNamesAreUnreadable(t *testing.T) {
 	same(t, outcome.Notice, notice(UnreadableCard))
 }
 
+// Decoders such as encoding/json put U+FFFD for a bad byte, and an empty field may be all zeros.
+func TestAStackUnderAGarbledCardIsCountedOnce(t *testing.T) {
+	for _, garbled := range []string{"P\xff", "P\ufffd", "\x00\x00\x00\x00"} {
+		c := start(t)
+		same(t, last(t, c, "north", Card{Batch: garbled, Count: 1}).Notice, notice(UnreadableCard))
+		same(t, last(t, c, "north", front(1), back(1), EndOfStack{}).Released, nil)
+		same(t, len(last(t, c, "north", cleanStack("P1", 1)...).Released.Sheets), 1)
+	}
+}
+
 func TestInvalidArgumentsChangeNothing(t *testing.T) {
 	c := start(t)
 	last(t, c, "north", Card{Batch: "A", Count: 1}, front(1), back(1))
