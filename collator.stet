@@ -113,6 +113,9 @@ export fn Collator.push(edit self, scanner: Str, record: Record) -> Outcome {
   // No batch is released twice, and none is marked as released without being given out.
   claim if result.verdict is some(:released(batch)) { not before.is_released(batch.card.batch) }
 
+  // Nor is one released under a name that was misread, since it could be fed again under its own.
+  claim if result.verdict is some(:released(batch)) { batch.card.is_legible() }
+
   claim every name: Text {
     @is_released(name)
       == (before.is_released(name)

@@ -105,6 +105,33 @@ test "readings with no usable card are reported" {
     == ["released A city", "unreadable_card", "stray_page", "stray_page"]
 }
 
+// What may stand in a name's field where nothing was read.
+table Filler  | chars: Str {
+  zero        | "\u{0}"
+  escape      | "\u{1b}"
+  delete      | "\u{7f}"
+  space       | " "
+  line_end    | "\r\n"
+  no_break    | "\u{a0}"
+  wide_space  | "\u{3000}"
+  soft_hyphen | "\u{ad}"
+  direction   | "\u{200e}"
+  byte_order  | "\u{feff}"
+}
+
+test "a stack is counted once if its card is unread or garbled, and then read" (
+  fillers: List<Filler>,
+  before: Text,
+  after: Text,
+) {
+  nothing = fillers.map(filler => filler.chars).join("")
+  name = "{nothing}{each("P", "7", "#", "ñ", "區")}"
+  var collator = Collator(election, [])
+  expect collator.feed(stack(each(nothing, "{before}\u{fffd}{after}"), 1, [1]) + end)
+    == ["unreadable_card", "stray_page", "stray_page"]
+  expect collator.feed(stack(name, 1, [1]) + end) == ["released {name} city"]
+}
+
 test "a jam holds the batch at once, and only a whole rescan releases it" {
   var collator = Collator(election, [])
   expect collator.feed(stack("A", 2, [1]) + [Record.jam]) == ["held A jammed 1-2"]
