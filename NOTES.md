@@ -28,6 +28,8 @@ SPEC.md is silent on these. Each has the answer that the library gives today.
 - Names of batches, styles and scanners are compared exactly, so "P1" and "p1" are different batches.
 - A style or a card's name that isn't UTF-8 counts as unreadable. Any other invalid argument from Go
   is refused, and changes nothing.
+- A card is also unreadable if its name has U+FFFD, which decoders put for bad bytes, or has only
+  spaces, control characters and invisible ones.
 - A blank back still has to be reported, with its sheet's style. Each sheet of a longer ballot is
   counted by itself.
 - Sides are paired by feed number, so different sheets' readings may be interleaved.

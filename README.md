@@ -65,7 +65,7 @@ runs out of memory, that call and each later one give `ErrLost`, and you recover
 | A skipped feed number, or one that isn't after the card's | Held |
 | More or fewer sheets than the card says, or a jam | Held |
 | The card of a batch that's held or still open, on any scanner | A rescan, which starts the batch from nothing |
-| The card of a released batch, or one with no name | A notice, and no batch is opened |
+| The card of a released batch, or one whose name is blank or garbled | A notice, and no batch is opened |
 | A reading with no batch open | A notice, and it isn't counted |
 
 NOTES.md has the questions that the spec leaves open, and the finer rules.
@@ -84,11 +84,12 @@ These hold in the Stet library, for any records, in any order, from any number o
   no other findings, and none is repeated.
 - Each finding has exactly the positions that NOTES.md gives. So a bad feed's paper lies within its
   finding, whichever of the suspected double feeds were really two sheets.
-- A collator never releases a batch twice, or one that it was told is already counted.
+- A collator never releases a name twice, or one that it was told is already counted, or a batch whose
+  card is unreadable.
 - A rescan starts from nothing, and the earlier attempt is gone. Other scanners' batches are untouched.
 - Each reading joins its scanner's open batch, or is reported. A batch that was opened is always
   released, or listed as held or open.
-- A record gets a notice exactly when it's a card with no name, a released batch's card, a rescan's
+- A record gets a notice exactly when it's an unreadable card, a released batch's card, a rescan's
   card or a reading with no batch open, and the notice says which.
 - The lists of held and open batches have those batches alone, in order of name.
 - An election is refused exactly when a style has a blank or repeated name, or allows no length.
@@ -98,6 +99,7 @@ These hold in the Stet library, for any records, in any order, from any number o
 The proofs stop at the library's C interface, so none of the Go code is proved.
 - The order of a hold's findings. tests/election_night.tests compares whole nights, and every stack of
   up to three feeds, with a model that follows the paper.
+- Which names make a card unreadable.
 - The words for each fault and notice, and the reason that's given for refusing a style.
 - That the Go package passes values on unchanged. Its tests try both ends of each style's lengths,
   every fault and notice, the largest numbers, and names that differ only slightly.

@@ -31,7 +31,7 @@ pub type Collator {
   // A batch is in one state at most, and open on one scanner at most.
   claim every scanner, attempt in @open {
     attempt.scanner == scanner
-      and not attempt.card.batch.is_blank()
+      and attempt.card.is_legible()
       and not @released.has(attempt.card.batch)
       and not @held.has(attempt.card.batch)
   }
@@ -39,7 +39,7 @@ pub type Collator {
     every other, b in @open { one == other or a.card.batch != b.card.batch }
   }
   claim every batch, hold in @held {
-    hold.card.batch == batch and not batch.is_blank() and not @released.has(batch)
+    hold.card.batch == batch and hold.card.is_legible() and not @released.has(batch)
   }
   // No release is forgotten, and the styles never change.
   claim every method {
@@ -123,9 +123,7 @@ export fn Collator.push(edit self, scanner: Str, record: Record) -> Outcome {
   }
 
   // A card starts its batch from nothing, so a rescan keeps nothing of an earlier attempt.
-  claim if record is :separator(card)
-      and not card.batch.is_blank()
-      and not @is_released(card.batch) {
+  claim if record is :separator(card) and card.is_legible() and not @is_released(card.batch) {
     @open.get(scanner) is some(attempt) and attempt.card == card and attempt.is_empty()
   } else if record is not :page(_) {
     not @open.has(scanner)
@@ -142,7 +140,7 @@ export fn Collator.push(edit self, scanner: Str, record: Record) -> Outcome {
 
   // A card that opens no batch says why, and a rescan is announced. There are no other notices.
   claim result.notice == match record {
-    :separator(card) if card.batch.is_blank() => :unreadable_card
+    :separator(card) if not card.is_legible() => :unreadable_card
     :separator(card) if before.is_released(card.batch) => :already_released
     :separator(card) if before.accounts_for(card.batch) => :rescan
     :page(_) if not before.open.has(scanner) => :stray_page
@@ -214,8 +212,8 @@ fn Collator.start(edit self, scanner: Str, card: Card) -> Outcome {
   is_rescan = @discard(card.batch)
   verdict = @close(scanner, :next_card(card.feed))
 
-  // A stack that was released with no name could be counted again under its real one.
-  if card.batch.is_blank() { return Outcome { verdict, notice: :unreadable_card } }
+  // A stack that was released under a garbled name could be counted again under its real one.
+  if not card.is_legible() { return Outcome { verdict, notice: :unreadable_card } }
   if @released.has(card.batch) { return Outcome { verdict, notice: :already_released } }
 
   @open[scanner] = Attempt(card, scanner)

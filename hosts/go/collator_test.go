@@ -144,7 +144,7 @@ func TestWordsForStaff(t *testing.T) {
 
 // Names that were trimmed, folded or cut at a zero byte would make two batches or scanners into one.
 func TestNamesCrossUnchanged(t *testing.T) {
-	names := []string{" p1", "P1", "p1", "p1\x00", "p1\x00b", "p1 ", "p1\ufffd"} // In order.
+	names := []string{" p1", "P1", "p1", "p1\x00", "p1\x00b", "p1 ", "p1\ufffc"} // In order.
 	var styles []Style
 	for _, name := range names {
 		styles = append(styles, Style{name, 280, 280})
