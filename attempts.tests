@@ -83,6 +83,19 @@ test "a counter that starts again points at the whole stack, and not just the fe
   expect found(judged(4, pages)) == [(:too_few, 1, 4), (:out_of_sequence, 1, 4)]
 }
 
+test "the sheets since a counter started again are part of the stack" {
+  expect found(judged(3, clean([101, 1, 2, 3, 4, 5]))) == [(:out_of_sequence, 1, 6)]
+  expect found(judged(9, clean([101, 1, 2, 3]), :jam))
+    == [(:jammed, 1, 5), (:out_of_sequence, 1, 9)]
+}
+
+test "a feed number that two sheets have puts every position in doubt" {
+  pages = clean([101, 102, 103, 101, 102])
+  repeats: List<(Fault, Int, Int)> = [(:extra_side, 1, 1), (:extra_side, 2, 2)]
+  expect found(judged(5, pages)) == repeats + [(:out_of_sequence, 1, 5)]
+  expect found(judged(9, pages, :jam)) == repeats + [(:jammed, 3, 6), (:out_of_sequence, 1, 9)]
+}
+
 test "a jam holds a batch even if it balances, and points at where it stopped" {
   expect found(judged(2, clean([101, 102]), :jam)) == [(:jammed, 2, 3)]
   expect found(judged(9, [], :jam)) == [(:jammed, 1, 1)]
