@@ -221,3 +221,42 @@ test "every stack of up to three feeds gets the right verdict and findings" {
     if closer is :jam { night.stop(:north, :jam) }
   }
 }
+
+// With fewer readings than two, a feed may leave no sign that its number was used twice.
+type Read = Feed where it is not (:side_lost | :both_lost)
+
+test "wherever a counter starts again, staff are sent to the paper, and none is called missing" (
+  top: Read,
+  above: List<Read>,
+  next: Read,
+  below: List<Read>,
+  card_feed: u8,
+  missing: Count,
+  extra: Count,
+) {
+  before = [top] + above
+  after = [next] + below
+  feeds = before + after
+  depth = feeds.sum(kind => kind.sheets)
+  card = Card { batch: "a", count: u32(max(depth + missing - extra, 0)), feed: each(0, card_feed) }
+  ending = each(Record.jam, :end_of_stack, :separator(Card { ..card, batch: "b", feed: 0 }))
+
+  var collator = Collator(election, [])
+  _ = collator.push("north", :separator(card))
+  for (counter, run) in [(card.feed, before), (0, after)] {
+    for at, kind in run {
+      for page in readings(kind, u32(counter + at + 1)) { _ = collator.push("north", :page(page)) }
+    }
+  }
+
+  some(:held(hold)) = collator.push("north", ending).verdict else panic("it wasn't held")
+  if depth >= card.count { expect hold.findings.all(found => found.fault != :too_few) }
+  if depth <= card.count { expect hold.findings.all(found => found.fault != :too_many) }
+
+  // Double feeds with no position of their own show only in the card's count.
+  known = max(feeds.size, min(depth, Int(card.count)))
+  expect hold.findings.any(found => found.first == 1 and found.last >= known)
+  if hold.findings.first_where(found => found.fault == :jammed) is some(jam) {
+    expect jam.first <= feeds.size < jam.last
+  }
+}
