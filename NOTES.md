@@ -34,8 +34,10 @@ SPEC.md is silent on these. Each has the answer that the library gives today.
   counted by itself.
 - Sides are paired by feed number, so different sheets' readings may be interleaved.
 - Feed numbers, lengths and counts have 32 bits. A counter that wraps within a batch holds it.
-- A reading whose number isn't after the card's has no position, and isn't counted as a feed. So if a
-  counter starts again within a batch, a jam's positions leave out the sheets since then.
+- A feed number is out of sequence if it isn't after the card's, or has four readings or more, as when
+  a counter starts again. Each two readings that it has no position for are taken for one more sheet,
+  which moves down the last position of a jam, a long count and the whole stack. Such sheets aren't
+  in the hold's number of feeds, and their own faults aren't named.
 - If a scanner's numbers jump ahead between batches, push the end of the stack before the next card.
   Otherwise the jump counts as unread sheets.
 - A last sheet that left no readings, just before the end of the stack, shows only in the count.
@@ -49,8 +51,8 @@ SPEC.md is silent on these. Each has the answer that the library gives today.
 - Position 1 is the sheet after the card. A finding's last position is one deeper for each suspected
   double feed down to it, since each may have put a second sheet in the stack. Its first position
   doesn't move, since each may have been one sheet. A run of unread feeds makes one finding.
-- A short count points at the whole stack, unless the batch jammed or has a suspected double feed for
-  each missing sheet. A reading that's out of sequence always does. The whole stack goes down to the
-  card's count or the last feed, whichever is deeper.
+- A number that's out of sequence points at the whole stack. So does a short count, which is left out
+  if the batch jammed, has such a number, or has a suspected double feed for each missing sheet. The
+  whole stack goes down to the card's count or the last sheet, whichever is deeper.
 - A long count points at the sheets past the card's count. A jam points at the last feed and the next,
   or at position 1 if nothing was fed.

@@ -62,7 +62,7 @@ runs out of memory, that call and each later one give `ErrLost`, and you recover
 | The back before the front | Accepted, and marked as flipped |
 | A sheet that's too long, sides of different styles, two fronts or two backs | Held as a suspected double feed |
 | A sheet that's too short, an unknown style, a missing or extra side | Held |
-| A skipped feed number, or one that isn't after the card's | Held |
+| A skipped or repeated feed number, or one that isn't after the card's | Held |
 | More or fewer sheets than the card says, or a jam | Held |
 | The card of a batch that's held or still open, on any scanner | A rescan, which starts the batch from nothing |
 | The card of a released batch, or one whose name is blank or garbled | A notice, and no batch is opened |
@@ -80,10 +80,11 @@ These hold in the Stet library, for any records, in any order, from any number o
 - Any other batch that's closed is held, with at least one finding. The hold has its card, its scanner
   and the number of feeds, going by the deepest reading and the next card's feed number.
 - A hold's findings name each bad feed's fault and each run of unread feeds. They name a jam, a long
-  count, a reading out of sequence, and a short count that no jam or double feeds explain. There are
-  no other findings, and none is repeated.
-- Each finding has exactly the positions that NOTES.md gives. So a bad feed's paper lies within its
-  finding, whichever of the suspected double feeds were really two sheets.
+  count, a feed number out of sequence, and a short count that nothing else may explain. There are no
+  other findings, and none is repeated.
+- If the feed numbers are in sequence, each finding has exactly the positions that NOTES.md gives. So
+  a bad feed's paper lies within its finding, whichever of the suspected double feeds were really two
+  sheets. If they aren't, one finding covers at least the card's count.
 - A collator never releases a name twice, or one that it was told is already counted, or a batch whose
   card is unreadable.
 - A rescan starts from nothing, and the earlier attempt is gone. Other scanners' batches are untouched.
@@ -99,6 +100,7 @@ These hold in the Stet library, for any records, in any order, from any number o
 The proofs stop at the library's C interface, so none of the Go code is proved.
 - The order of a hold's findings. tests/election_night.tests compares whole nights, and every stack of
   up to three feeds, with a model that follows the paper.
+- How many sheets went through after a scanner's counter started again, which deepens some findings.
 - Which names make a card unreadable.
 - The words for each fault and notice, and the reason that's given for refusing a style.
 - That the Go package passes values on unchanged. Its tests try both ends of each style's lengths,
@@ -114,5 +116,5 @@ At run time, the Go package checks that a record's kind and side are valid, and 
 Counting a batch only once across a restart depends on the names that your program saves. And the
 library sees only readings: two sheets of one style that overlap exactly show up only in the count,
 and a stack that's fed again under another batch's card looks like new ballots. Positions assume that
-a feed takes one sheet, or at most two if it's a suspected double feed, and that the scanner's counter
-didn't start again within the batch.
+a feed takes one sheet, or at most two if it's a suspected double feed. If a scanner's counter starts
+again within a batch, only the sheets that left two readings are allowed for.

@@ -28,7 +28,8 @@ pub data Batch { card: Card, scanner: Text, sheets: List<Sheet> }
 // The stack positions to inspect for one fault, including both ends. The sheet after the card is 1.
 pub data Finding { fault: Fault, first: Int, last: Int }
 
-// A batch that mustn't be counted. `fed` is how many feeds the scanner made for it.
+// A batch that mustn't be counted. `fed` is how many feeds the scanner made for it, going by their
+// numbers. There may have been more if they're out of sequence.
 pub data Hold { card: Card, scanner: Text, fed: Int, findings: List<Finding> }
 
 pub type Verdict = released(Batch) | held(Hold)
@@ -129,7 +130,7 @@ pub fn Attempt.judge(self, ending: Ending, styles: Styles) -> Verdict {
   claim if result is :held(hold) { @is_explained_by(hold.findings, styles) }
   claim if result is :held(hold) { hold.scanner == @scanner and @has_fed(hold.fed, ending) }
   claim if result is :held(hold) { @is_reported_by(hold, ending, styles) }
-  claim if result is :held(hold) { is_within_reach(hold) }
+  claim if result is :held(hold) { @is_within_reach(hold) }
 
   var stack = @pair_all(styles)
   prove if stack.fed < @card.count { @pages_at(@card.count).size == 0 }
@@ -137,20 +138,25 @@ pub fn Attempt.judge(self, ending: Ending, styles: Styles) -> Verdict {
   // The next card's number gives away sheets at the bottom of the stack that left no readings.
   if ending is :next_card(feed) and feed > @card.feed { stack.skip_to(feed - @card.feed - 1) }
 
-  if stack.fed > @card.count { stack.flag(:too_many, Int(@card.count) + 1, stack.fed) }
+  is_out_of_sequence = @readings.any((position, pages) => position <= 0 or pages.size >= 4)
+  bottom = stack.fed + stack.double_feeds + @unplaced_sheets()
+
+  if stack.fed > @card.count {
+    stack.findings.push(Finding { fault: :too_many, first: Int(@card.count) + 1, last: bottom })
+  }
 
   if ending is :jam {
     // It's either the last sheet that was read, or the one after it.
-    stack.flag(:jammed, max(stack.fed, 1), stack.fed + 1)
-  } else if stack.fed + stack.double_feeds < @card.count {
-    // A missing sheet could be anywhere, so staff are spared this if a jam or double feeds explain
-    // it.
+    stack.findings.push(Finding { fault: :jammed, first: max(stack.fed, 1), last: bottom + 1 })
+  } else if bottom < @card.count and not is_out_of_sequence {
+    // A missing sheet could be anywhere, so staff are spared this if a jam, double feeds or a
+    // counter that started again may explain it.
     stack.findings.push(Finding { fault: :too_few, first: 1, last: @card.count })
   }
 
-  if @readings.any((position, _) => position <= 0) {
-    // Sheets with such numbers aren't among those fed, so the card may know of a deeper stack.
-    last = max(stack.fed + stack.double_feeds, max(Int(@card.count), 1))
+  if is_out_of_sequence {
+    // Such numbers hide unread feeds and double feeds, so the card may know of a deeper stack.
+    last = max(bottom, max(Int(@card.count), 1))
     stack.findings.push(Finding { fault: :out_of_sequence, first: 1, last })
   }
 
@@ -159,6 +165,20 @@ pub fn Attempt.judge(self, ending: Ending, styles: Styles) -> Verdict {
   } else {
     :held(Hold { card: @card, scanner: @scanner, fed: stack.fed, findings: stack.findings })
   }
+}
+
+// How many sheets were read with no position of their own, as when a counter starts again. Each
+// two readings make a sheet, and a number that's after the card's has room for one.
+fn Attempt.unplaced_sheets(self) -> Size {
+  claim if not @is_out_of_sequence() { result == 0 }
+
+  // They're listed, since a list's size is known not to overflow and a sum isn't.
+  var unplaced = List<Int>()
+  for position, pages in @readings {
+    for _ in Int(position > 0)..pages.size / 2 { unplaced.push(position) }
+  }
+
+  unplaced.size
 }
 
 fn Attempt.pair_all(self, styles: Styles) -> Stack {

@@ -79,8 +79,8 @@ test "a reading from before the card holds the whole stack" {
 
 test "a counter that starts again points at the whole stack, and not just the feeds before that" {
   pages = clean([101, 1, 2, 3])
-  expect found(judged(4, pages, :jam)) == [(:jammed, 1, 2), (:out_of_sequence, 1, 4)]
-  expect found(judged(4, pages)) == [(:too_few, 1, 4), (:out_of_sequence, 1, 4)]
+  expect found(judged(4, pages, :jam)) == [(:jammed, 1, 5), (:out_of_sequence, 1, 4)]
+  expect found(judged(4, pages)) == [(:out_of_sequence, 1, 4)]
 }
 
 test "the sheets since a counter started again are part of the stack" {

@@ -3,7 +3,7 @@
 // A panic would cost the caller every batch that's open or held.
 must not panic
 
-import ./attempts { Attempt, Card, Ending, Hold, Verdict, is_within_reach }
+import ./attempts { Attempt, Card, Ending, Hold, Verdict }
 import ./sheets { BadStyle, Fault, Page, Style, Styles, are_usable, index_styles, is_index_of }
 
 // What a scanner reports. Push `end_of_stack` when the operator has no more sheets for the batch,
@@ -107,7 +107,7 @@ export fn Collator.push(edit self, scanner: Str, record: Record) -> Outcome {
   claim if result.verdict is some(:held(hold)) {
     before.open.get(scanner) is some(attempt)
       and attempt.is_reported_by(hold, ending_of(record), @styles)
-      and is_within_reach(hold)
+      and attempt.is_within_reach(hold)
   }
 
   // No batch is released twice, and none is marked as released without being given out.

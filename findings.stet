@@ -15,11 +15,10 @@ pub spec fn Attempt.is_reported_by(self, hold: Hold, ending: Ending, styles: Sty
 }
 
 // Whether each finding names some position, and none where no sheet could lie. A feed takes two
-// sheets at most, and one more may have jammed.
-pub spec fn is_within_reach(hold: Hold) -> Bool {
-  every finding in hold.findings {
-    1 <= finding.first <= finding.last <= max(Int(hold.card.count), 2 * hold.fed + 1)
-  }
+// sheets at most, some sheets may have no position, and one more may have jammed.
+pub spec fn Attempt.is_within_reach(self, hold: Hold) -> Bool {
+  reach = max(Int(hold.card.count), 2 * hold.fed + @unplaced_sheets() + 1)
+  every finding in hold.findings { 1 <= finding.first <= finding.last <= reach }
 }
 
 // The deepest that a feed's paper may lie, if each suspected double feed down to it was two sheets.
@@ -40,6 +39,13 @@ spec fn Attempt.fault_at(self, position: Int, styles: Styles) -> Fault? {
   fault_of(@pages_at(position), styles)
 }
 
+// Whether some feed number isn't after the card's, or has two whole sheets' readings.
+spec fn Attempt.is_out_of_sequence(self) -> Bool {
+  any position: Int {
+    @pages_at(position).size >= if position <= 0 { 1 } else { 4 }
+  }
+}
+
 // Whether the stack as a whole has this fault.
 spec fn Attempt.has_stack_fault(
   self,
@@ -50,9 +56,11 @@ spec fn Attempt.has_stack_fault(
 ) -> Bool {
   match fault {
     :too_many => fed > @card.count
-    :too_few => ending is not :jam and @deepest(fed, styles) < @card.count
+    :too_few => {
+      ending is not :jam and not @is_out_of_sequence() and @deepest(fed, styles) < @card.count
+    }
     :jammed => ending is :jam
-    :out_of_sequence => any position: Int { position <= 0 and @pages_at(position).size > 0 }
+    :out_of_sequence => @is_out_of_sequence()
     else => false
   }
 }
@@ -65,7 +73,7 @@ spec fn Attempt.bears_out(
   ending: Ending,
   styles: Styles,
 ) -> Bool {
-  bottom = @deepest(fed, styles)
+  bottom = @deepest(fed, styles) + @unplaced_sheets()
   has_fault = @has_stack_fault(finding.fault, fed, ending, styles)
   match finding.fault {
     :too_many => has_fault and finding.first == @card.count + 1 and finding.last == bottom

@@ -24,7 +24,7 @@ pub table Fault   | is_double_feed: Bool | description: Str {
   missing_side    | false                | "only one side was read"
   extra_side      | false                | "more than two sides were read"
   unread          | false                | "a sheet was fed, but neither side was read"
-  out_of_sequence | false                | "a feed number isn't after the separator card's"
+  out_of_sequence | false                | "a feed number is repeated, or isn't after the separator card's"
   too_few         | false                | "fewer sheets than the separator card says"
   too_many        | false                | "more sheets than the separator card says, or a card was missed"
   jammed          | false                | "the scanner jammed here"

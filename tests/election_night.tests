@@ -43,7 +43,7 @@ fn readings(kind: Feed, feed: u32) -> List<Page> {
 }
 
 // The paper that has gone through a scanner since a card.
-type Pile { card: Card, feeds: List<Feed> = [], has_echo: Bool = false }
+type Pile { card: Card, feeds: List<Feed> = [], echoes: Int = 0 }
 
 // What staff should be told. Each finding runs from where its first sheet would lie if no feed had
 // taken two, down to where its last sheet really lies.
@@ -59,6 +59,8 @@ fn Pile.findings(self, is_jammed: Bool) -> List<Finding> {
     }
   }
 
+  // Two echoes look just like a sheet whose counter started again.
+  depth += @echoes / 2
   count = Int(@card.count)
   if @feeds.size > count {
     findings.push(Finding { fault: :too_many, first: count + 1, last: depth })
@@ -68,11 +70,11 @@ fn Pile.findings(self, is_jammed: Bool) -> List<Finding> {
     findings.push(Finding { fault: :jammed, first: max(@feeds.size, 1), last: depth + 1 })
   }
 
-  if depth < count and not is_jammed {
+  if depth < count and not is_jammed and @echoes == 0 {
     findings.push(Finding { fault: :too_few, first: 1, last: count })
   }
 
-  if @has_echo {
+  if @echoes > 0 {
     findings.push(Finding { fault: :out_of_sequence, first: 1, last: max(max(depth, count), 1) })
   }
 
@@ -103,7 +105,7 @@ fn Night.feed(edit self, scanner: Scanner, kind: Feed) {
 
 fn Night.echo(edit self, scanner: Scanner) {
   edit pile = @piles.get(scanner) else return
-  pile.has_echo = true
+  pile.echoes += 1
   expect @collator.push(scanner.name, :page(back(pile.card.feed))) == Outcome {}
 }
 
@@ -149,7 +151,7 @@ fn Night.settle(edit self, scanner: Scanner, verdict: Verdict?, is_jammed: Bool 
     }
   }
 
-  if not is_jammed and not pile.has_echo and bad_positions.is_empty() and depth == pile.card.count {
+  if not is_jammed and pile.echoes == 0 and bad_positions.is_empty() and depth == pile.card.count {
     some(:released(batch)) = verdict else panic("a clean batch wasn't released")
     expect batch.card == pile.card and batch.scanner == scanner.name
     expect batch.sheets == List.filled_by(depth, at => Sheet {

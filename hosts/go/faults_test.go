@@ -82,7 +82,7 @@ func TestEachFaultHasItsConstantAndItsWords(t *testing.T) {
 		{[]Record{Card{Batch: "B", Feed: 3}}, Finding{Unread, 2, 2}, false,
 			"a sheet was fed, but neither side was read"},
 		{[]Record{front(2), back(2), back(0)}, Finding{OutOfSequence, 1, 2}, false,
-			"a feed number isn't after the separator card's"},
+			"a feed number is repeated, or isn't after the separator card's"},
 		{nil, Finding{TooFew, 1, 2}, false,
 			"fewer sheets than the separator card says"},
 		{[]Record{front(2), back(2), front(3), back(3)}, Finding{TooMany, 3, 3}, false,

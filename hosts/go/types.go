@@ -73,7 +73,8 @@ type Sheet struct {
 	IsFlipped bool
 }
 
-// Hold is a batch that mustn't be counted. Fed is how many feeds the scanner made for it.
+// Hold is a batch that mustn't be counted. Fed is how many feeds the scanner made for it, going
+// by their numbers. There may have been more if a finding is OutOfSequence.
 type Hold struct {
 	Card     Card
 	Scanner  string

@@ -92,8 +92,12 @@ func count(out io.Writer, tally map[string]int, batch *collator.Batch) {
 }
 
 func showHold(out io.Writer, hold *collator.Hold) {
-	fmt.Fprintf(out, "%s HELD %s: %d fed, and the card says %d\n",
-		hold.Scanner, hold.Card.Batch, hold.Fed, hold.Card.Count)
+	fed := fmt.Sprint(hold.Fed)
+	if slices.ContainsFunc(hold.Findings, func(f collator.Finding) bool { return f.Fault == collator.OutOfSequence }) {
+		fed = "at least " + fed
+	}
+	fmt.Fprintf(out, "%s HELD %s: %s fed, and the card says %d\n",
+		hold.Scanner, hold.Card.Batch, fed, hold.Card.Count)
 	for _, finding := range hold.Findings {
 		if finding.First == finding.Last {
 			fmt.Fprintf(out, "  inspect position %d: %s\n", finding.First, finding.Fault)

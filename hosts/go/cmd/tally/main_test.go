@@ -41,6 +41,14 @@ func TestInputThatStopsEarlyCountsNothing(t *testing.T) {
 	expectRun(t, "n 0 card A 1\nn 1 front city 280\nn 1 back city 280\n", nil, false, "still open: A\n")
 }
 
+func TestACounterThatStartsAgain(t *testing.T) {
+	expectRun(t, "n 7 card A 1\nn 1 front city 280\nn 1 back city 280\nn end\n", nil, false,
+		`n HELD A: at least 0 fed, and the card says 1
+  inspect position 1: a feed number is repeated, or isn't after the separator card's
+still held: A
+`)
+}
+
 func TestCountedInAnEarlierRun(t *testing.T) {
 	expectRun(t, "n 0 card A 0\nn end\n", []string{"A"}, true,
 		"n 0 card A 0: this batch was already released, so its sheets won't be counted again\n")
