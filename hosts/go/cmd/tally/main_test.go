@@ -2,6 +2,7 @@ package main
 
 import (
 	_ "embed"
+	"errors"
 	"fmt"
 	"io"
 	"strings"
@@ -63,6 +64,36 @@ func TestABadLineStopsTheRun(t *testing.T) {
 	} {
 		if _, err := run(strings.NewReader(input), io.Discard, nil); fmt.Sprint(err) != want {
 			t.Errorf("%q gave %v", input, err)
+		}
+	}
+}
+
+var errFull = errors.New("the disk is full")
+
+// A disk fails the one write that would take it past room, and then has room again.
+type disk struct {
+	room    int
+	wasFull bool
+}
+
+func (d *disk) Write(bytes []byte) (int, error) {
+	if len(bytes) > d.room && !d.wasFull {
+		d.wasFull = true
+		return d.room, errFull
+	}
+	d.room -= len(bytes)
+	return len(bytes), nil
+}
+
+func TestLosingAnyOfTheOutputFailsTheRun(t *testing.T) {
+	for room := 0; ; room++ {
+		out := disk{room: room}
+		_, err := run(strings.NewReader(night), &out, nil)
+		if errors.Is(err, errFull) != out.wasFull {
+			t.Fatalf("room for %d bytes gave %v", room, err)
+		}
+		if !out.wasFull {
+			return
 		}
 	}
 }
