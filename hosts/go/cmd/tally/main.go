@@ -7,6 +7,7 @@ package main
 
 import (
 	"bufio"
+	"cmp"
 	"fmt"
 	"io"
 	"maps"
@@ -34,13 +35,15 @@ func main() {
 	}
 }
 
-func run(in io.Reader, out io.Writer, counted []string) (isSettled bool, err error) {
+func run(in io.Reader, report io.Writer, counted []string) (isSettled bool, err error) {
 	c, err := collator.New(election, counted)
 	if err != nil {
 		return false, err
 	}
 	defer c.Close()
 
+	// This remembers a write that failed, so only each Flush has to be checked.
+	out := bufio.NewWriter(report)
 	tally := map[string]int{}
 	lines := bufio.NewScanner(in)
 	for number := 1; lines.Scan(); number++ {
@@ -68,6 +71,9 @@ func run(in io.Reader, out io.Writer, counted []string) (isSettled bool, err err
 		if notice := outcome.Notice; notice != nil {
 			fmt.Fprintf(out, "%s: %s\n", strings.Join(words, " "), notice)
 		}
+		if err := out.Flush(); err != nil {
+			return false, err
+		}
 	}
 	if err := lines.Err(); err != nil {
 		return false, err
@@ -76,7 +82,8 @@ func run(in io.Reader, out io.Writer, counted []string) (isSettled bool, err err
 	for _, style := range slices.Sorted(maps.Keys(tally)) {
 		fmt.Fprintf(out, "counted %s: %d\n", style, tally[style])
 	}
-	return showUnsettled(out, c)
+	isSettled, err = showUnsettled(out, c)
+	return isSettled, cmp.Or(err, out.Flush())
 }
 
 func count(out io.Writer, tally map[string]int, batch *collator.Batch) {
