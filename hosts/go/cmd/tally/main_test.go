@@ -68,6 +68,14 @@ func TestABadLineStopsTheRun(t *testing.T) {
 	}
 }
 
+func TestABadLineLosesNoCount(t *testing.T) {
+	var out strings.Builder
+	_, err := run(strings.NewReader("n 0 card A 1\nn 1 front city 280\nn 1 back city 280\nn 2 card B 1\nn 3 fro"), &out, nil)
+	if err == nil || out.String() != "n released A: 1 counted, 0 flipped\ncounted city: 1\nstill open: B\n" {
+		t.Errorf("got %v and:\n%s", err, out.String())
+	}
+}
+
 var errFull = errors.New("the disk is full")
 
 // A disk fails the one write that would take it past room, and then has room again.
