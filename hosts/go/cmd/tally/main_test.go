@@ -7,6 +7,7 @@ import (
 	"io"
 	"strings"
 	"testing"
+	"testing/iotest"
 )
 
 //go:embed night.txt
@@ -73,6 +74,29 @@ func TestABadLineLosesNoCount(t *testing.T) {
 	_, err := run(strings.NewReader("n 0 card A 1\nn 1 front city 280\nn 1 back city 280\nn 2 card B 1\nn 3 fro"), &out, nil)
 	if err == nil || out.String() != "n released A: 1 counted, 0 flipped\ncounted city: 1\nstill open: B\n" {
 		t.Errorf("got %v and:\n%s", err, out.String())
+	}
+}
+
+func TestARunThatStopsReportsAllThatCameBefore(t *testing.T) {
+	var before string
+	for line := range strings.Lines(night) {
+		before += line
+		var want strings.Builder
+		if _, err := run(strings.NewReader(before), &want, nil); err != nil {
+			t.Fatal(err)
+		}
+		for cause, rest := range map[string]io.Reader{
+			"a bad record":  strings.NewReader("north 9 fro\nnorth end\n"),
+			"a bad scanner": strings.NewReader("\xff end\n"),
+			"a huge line":   strings.NewReader(strings.Repeat("x", 1<<20)),
+			"a failed read": iotest.ErrReader(io.ErrUnexpectedEOF),
+		} {
+			var got strings.Builder
+			isSettled, err := run(io.MultiReader(strings.NewReader(before), rest), &got, nil)
+			if isSettled || err == nil || got.String() != want.String() {
+				t.Fatalf("%s after %q gave %v, %v and:\n%s", cause, line, isSettled, err, got.String())
+			}
+		}
 	}
 }
 
