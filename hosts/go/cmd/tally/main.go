@@ -2,7 +2,7 @@
 // staff what to inspect, and counts the released sheets by style. night.txt shows the format.
 //
 // Its arguments name any batches that were counted in an earlier run. It exits with 1 if a batch is
-// left held or open, and with 2 if it couldn't go on.
+// left held or open, and with 2 if it couldn't go on, after it has reported what it counted.
 package main
 
 import (
@@ -45,6 +45,19 @@ func run(in io.Reader, report io.Writer, counted []string) (isSettled bool, err 
 	// This remembers a write that failed, so only each Flush has to be checked.
 	out := bufio.NewWriter(report)
 	tally := map[string]int{}
+	stopErr := pushAll(c, in, out, tally)
+
+	// What was released won't be released again, so it's reported even if the run stopped early.
+	for _, style := range slices.Sorted(maps.Keys(tally)) {
+		fmt.Fprintf(out, "counted %s: %d\n", style, tally[style])
+	}
+	isSettled, err = showUnsettled(out, c)
+	err = cmp.Or(stopErr, err, out.Flush())
+	return isSettled && err == nil, err
+}
+
+// pushAll pushes each record, and reports its outcome at once.
+func pushAll(c *collator.Collator, in io.Reader, out *bufio.Writer, tally map[string]int) error {
 	lines := bufio.NewScanner(in)
 	for number := 1; lines.Scan(); number++ {
 		line, _, _ := strings.Cut(lines.Text(), "#")
@@ -54,11 +67,11 @@ func run(in io.Reader, report io.Writer, counted []string) (isSettled bool, err 
 		}
 		record, err := parseRecord(words[1:])
 		if err != nil {
-			return false, fmt.Errorf("line %d: %w", number, err)
+			return fmt.Errorf("line %d: %w", number, err)
 		}
 		outcome, err := c.Push(words[0], record)
 		if err != nil {
-			return false, fmt.Errorf("line %d: %w", number, err)
+			return fmt.Errorf("line %d: %w", number, err)
 		}
 
 		if batch := outcome.Released; batch != nil {
@@ -72,18 +85,10 @@ func run(in io.Reader, report io.Writer, counted []string) (isSettled bool, err 
 			fmt.Fprintf(out, "%s: %s\n", strings.Join(words, " "), notice)
 		}
 		if err := out.Flush(); err != nil {
-			return false, err
+			return err
 		}
 	}
-	if err := lines.Err(); err != nil {
-		return false, err
-	}
-
-	for _, style := range slices.Sorted(maps.Keys(tally)) {
-		fmt.Fprintf(out, "counted %s: %d\n", style, tally[style])
-	}
-	isSettled, err = showUnsettled(out, c)
-	return isSettled, cmp.Or(err, out.Flush())
+	return lines.Err()
 }
 
 func count(out io.Writer, tally map[string]int, batch *collator.Batch) {
