@@ -105,8 +105,7 @@ The proofs stop at the library's C interface, so none of the Go code is proved.
 - The words for each fault and notice, and the reason that's given for refusing a style.
 - That the Go package passes values on unchanged. Its tests try both ends of each style's lengths,
   every fault and notice, the largest numbers, and names that differ only slightly.
-- That it frees results, and gives `ErrLost` when memory runs out. The tests limit the library's heap
-  for that, which they can't do before `New` returns, so running out within `New` has no test.
+- That it frees results, and gives `ErrLost` when memory runs out, in `New` or later.
 - Its lock. The tests race eight scanners for the same batches, close a collator that's in use, and
   feed 500,000 sheets, which takes about a second.
 - The caller's output and exit codes.

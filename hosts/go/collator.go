@@ -43,6 +43,11 @@ type Collator struct {
 // New makes a collator. counted names the batches that the tally already has, which this collator
 // will never release.
 func New(styles []Style, counted []string) (*Collator, error) {
+	return newLimited(styles, counted, 0)
+}
+
+// newLimited lets the tests limit the library's heap from the start. 0 is no limit.
+func newLimited(styles []Style, counted []string, heapLimit int) (*Collator, error) {
 	var pinner runtime.Pinner
 	defer pinner.Unpin()
 
@@ -70,6 +75,7 @@ func New(styles []Style, counted []string) (*Collator, error) {
 
 	c := &Collator{state: (*C.State)(C.malloc(C.sizeof_State))}
 	clear(unsafe.Slice((*byte)(unsafe.Pointer(c.state)), C.sizeof_State))
+	c.state.heap.limit = C.size_t(heapLimit)
 	err := c.use(func(state *C.State) error {
 		styleSlice := C.collator_StyleSlice{data: unsafe.SliceData(cStyles), size: C.size_t(len(cStyles))}
 		countedSlice := C.collator_TextSlice{data: unsafe.SliceData(cCounted), size: C.size_t(len(cCounted))}

@@ -110,6 +110,36 @@ func TestEachCallReportsALoss(t *testing.T) {
 	}
 }
 
+// A collator that had only some of the counted names would release the others again.
+func TestNewGivesAWholeCollatorOrNoneWhereverMemoryRunsOut(t *testing.T) {
+	var counted []string
+	for batch := range 100 {
+		counted = append(counted, strings.Repeat("x", 100+batch))
+	}
+
+	losses := 0
+	for limit := 1; ; limit += 128 {
+		c, err := NewLimited(election, counted, limit)
+		if err != nil {
+			if c != nil || !errors.Is(err, ErrLost) {
+				t.Fatalf("a limit of %d gave %v and %v", limit, c, err)
+			}
+			losses++
+			continue
+		}
+		defer c.Close()
+		c.LimitHeap(0)
+		for _, batch := range counted {
+			same(t, must(c.IsReleased(batch)), true)
+		}
+		same(t, len(last(t, c, "north", cleanStack("A", 1)...).Released.Sheets), 1)
+		break
+	}
+
+	// The names alone take more than 100 such steps.
+	same(t, losses > 100, true)
+}
+
 // This recovers as ErrLost's comment says to, with memory running out later and later in the night.
 func TestEachBatchIsCountedOnceWhereverMemoryRunsOut(t *testing.T) {
 	want := map[string]int{}
