@@ -14,6 +14,21 @@ SPEC.md is silent on these. Each has the answer that the library gives today.
   that never scans well has to be duplicated, or taken out and the card's count corrected.
 - **Who remembers releases over a restart?** The caller, since it keeps the tally. It has to save a
   batch's name together with its votes, and give those names to the new collator.
+- **Are "P1", "p1" and "P1 " the same batch?** No, names are compared exactly. So if two scanners pad
+  or capitalize a card's name differently, a stack that's fed through both is counted twice. The
+  library could trim and fold names, or take the election's list of batches and refuse any other,
+  which would also catch a misread name.
+- **May a rescan's card have a different count?** Yes, and nothing says that it changed. So a held
+  batch's card that's fed alone and read as 0 releases an empty batch, and its ballots are then
+  refused as already released. The library could hold a changed count, or any count of 0.
+- **Should a stack that no card opened be listed at the end of the night?** No. Its card and readings
+  each get a notice, but it's in neither list, and the sample caller still exits with 0. The
+  election's list of batches would show what's missing.
+- **Is a sheet's length a sign of a double feed if its style is unreadable?** No, even if it's longer
+  than every style. And a feed that's long enough for three sheets is taken for two at most. The batch
+  is held either way, but later positions may be too shallow, and the stack may be called short.
+- **How late may a sheet's second side arrive?** Any time before its batch closes. A limit would catch
+  halves of two sheets that got the same number, but needs to know how far the scanners interleave.
 
 ## Rules that must always hold
 1. A batch is released only when it has as many sheets as its separator card says.
@@ -25,7 +40,7 @@ SPEC.md is silent on these. Each has the answer that the library gives today.
 6. No reading is dropped silently, and no batch is forgotten.
 
 ## Other rules
-- Names of batches, styles and scanners are compared exactly, so "P1" and "p1" are different batches.
+- Names of styles and scanners are compared exactly, as those of batches are.
 - A style or a card's name that isn't UTF-8 counts as unreadable. Any other invalid argument from Go
   is refused, and changes nothing.
 - A card is also unreadable if its name has U+FFFD, which decoders put for bad bytes, or has only
@@ -40,10 +55,11 @@ SPEC.md is silent on these. Each has the answer that the library gives today.
   in the hold's number of feeds, and their own faults aren't named.
 - If a scanner's numbers jump ahead between batches, push the end of the stack before the next card.
   Otherwise the jump counts as unread sheets.
-- A last sheet that left no readings, just before the end of the stack, shows only in the count.
+- A last sheet that left no readings shows only in the count, unless the next card's feed number
+  follows on from it. So if it's one more than the card counts, the batch is released without it.
 - A batch's own card replaces its open attempt even if that would have balanced. If the attempt was on
   another scanner, that scanner's further readings are strays.
-- A rescan uses its own card's count. A card that counts 0 releases an empty batch.
+- A card that counts 0 releases an empty batch.
 - After a jam, the whole batch is rescanned. A jam with no batch open does nothing.
 - A feed gets one fault, the first that applies of: too long, a missing or extra side, an unknown
   style, different styles, two fronts or two backs, too short.

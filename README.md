@@ -79,9 +79,9 @@ These hold in the Stet library, for any records, in any order, from any number o
   that more sheets went through.
 - Any other batch that's closed is held, with at least one finding. The hold has its card, its scanner
   and the number of feeds, going by the deepest reading and the next card's feed number.
-- A hold's findings name each bad feed's fault and each run of unread feeds. They name a jam, a long
-  count, a feed number out of sequence, and a short count that nothing else may explain. There are no
-  other findings, and none is repeated.
+- A hold's findings name the fault at each bad position, and each run of unread feeds. They name a
+  jam, a long count, a feed number out of sequence, and a short count that nothing else may explain.
+  There are no other findings, and none is repeated.
 - If the feed numbers are in sequence, each finding has exactly the positions that NOTES.md gives. So
   a bad feed's paper lies within its finding, whichever of the suspected double feeds were really two
   sheets. If they aren't, one finding covers at least the card's count.
@@ -114,6 +114,7 @@ At run time, the Go package checks that a record's kind and side are valid, and 
 
 Counting a batch only once across a restart depends on the names that your program saves. And the
 library sees only readings: two sheets of one style that overlap exactly show up only in the count,
-and a stack that's fed again under another batch's card looks like new ballots. Positions assume that
-a feed takes one sheet, or at most two if it's a suspected double feed. If a scanner's counter starts
-again within a batch, only the sheets that left two readings are allowed for.
+and a stack that's fed again under another name, even one that differs by a space, looks like new
+ballots. Positions assume that a feed takes one sheet, or at most two if it's a suspected double feed.
+If a scanner's counter starts again within a batch, only the sheets that left two readings are
+allowed for.
