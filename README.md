@@ -15,6 +15,8 @@ You need Stet, Go 1.24 or later, and a C compiler.
 cmd/tally is a small caller. Its sample night has a flipped sheet, a double feed, a jam and a rescan,
 and it exits with 1 because one batch is still held.
 
+Ship hosts/go/lib/collator.licenses.txt with your program, since the library has Unicode's tables.
+
 ## Call it
 Add `require collator v0.0.0` and `replace collator => PATH/hosts/go` to your go.mod, and import
 `"collator"`. Use one Collator for all the scanners, and push each scanner's records in order. A
