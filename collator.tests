@@ -152,3 +152,28 @@ test "an unread sheet just before the next card holds the batch" {
   expect collator.feed(stack("A", 1, [1]) + [card("B", 1, feed: 3)])
     == ["held A unread 2-2,too_many 2-2"]
 }
+
+// An election whose styles have no length in common.
+const county: List<Style> = [
+  Style { name: "city", min_length: 275, max_length: 285 },
+  Style { name: "rural", min_length: 351, max_length: 361 },
+]
+
+test "a stack isn't counted again on a scanner that pads its name" {
+  var collator = Collator(county, [])
+  expect collator.feed(stack("P1", 1, [1]) + end) == ["released P1 city"]
+  expect collator.feed([card("P1 ", 1), card(" P1", 1), card("P1\u{0}\u{0}", 1)], "south")
+    == ["already_released", "already_released", "already_released"]
+  expect collator.feed([card("p1", 1)], "south") == []
+  expect collator.feed([card("P 1", 1)], "east") == []
+  expect collator.open_batches() == ["P 1", "p1"]
+}
+
+test "padding is no part of a name that's counted, asked about or held" {
+  var collator = Collator(county, ["P2 "])
+  expect collator.feed([card("P2", 1)]) == ["already_released"]
+  expect collator.is_released(" P2")
+  expect collator.feed([card(" P3 ", 1), :jam]) == ["held P3 jammed 1-1"]
+  expect collator.held_batches() == ["P3"]
+  expect collator.feed([card("P3", 1)]) == ["rescan"]
+}
