@@ -4,7 +4,7 @@ must not panic
 
 part findings
 
-import unicode
+import ./names { is_visible }
 import ./sheets {
   Fault, Page, Pairing, Sheet, Styles, are_matching_sides, fault_of, is_sheet_of, pair,
 }
@@ -16,10 +16,6 @@ pub data Card { batch: Text, count: u32, feed: u32 }
 // Whether the card's name shows something, and has no U+FFFD, which decoders put for bad bytes.
 pub fn Card.is_legible(self) -> Bool {
   not @batch.contains("\u{fffd}") and @batch.char_list().any(is_visible)
-}
-
-fn is_visible(c: Char) -> Bool {
-  not (c.is_space() or c.is_unsafe_to_print() or unicode.is_default_ignorable(c))
 }
 
 // A batch that may be counted. Its sheets are in stack order.

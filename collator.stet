@@ -4,6 +4,7 @@
 must not panic
 
 import ./attempts { Attempt, Card, Ending, Hold, Verdict }
+import ./names { unpadded }
 import ./sheets { BadStyle, Fault, Page, Style, Styles, are_usable, index_styles, is_index_of }
 
 // What a scanner reports. Push `end_of_stack` when the operator has no more sheets for the batch,
@@ -50,7 +51,9 @@ pub type Collator {
 export fn Collator.new(styles: [Style], counted: [Text]) -> Collator fails BadStyle {
   claim succeeds == are_usable(styles)
   claim if succeeds {
-    every batch: Text { result.is_released(batch) == counted.has(batch) }
+    every batch: Text {
+      result.is_released(batch) == any name in counted { unpadded(name) == unpadded(batch) }
+    }
   }
 
   claim if succeeds { is_index_of(result.styles, styles) }
@@ -112,6 +115,15 @@ export fn Collator.push(edit self, scanner: Str, record: Record) -> Outcome {
 
   // No batch is released twice, and none is marked as released without being given out.
   claim if result.verdict is some(:released(batch)) { not before.is_released(batch.card.batch) }
+
+  // That's so however its name was padded, then or now.
+  claim if result.verdict is some(:released(batch)) {
+    every name: Text {
+      if unpadded(name) == unpadded(batch.card.batch) {
+        not before.is_released(name) and @is_released(name)
+      }
+    }
+  }
 
   // Nor is one released under a name that was misread, since it could be fed again under its own.
   claim if result.verdict is some(:released(batch)) { batch.card.is_legible() }

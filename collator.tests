@@ -169,6 +169,33 @@ test "a stack isn't counted again on a scanner that pads its name" {
   expect collator.open_batches() == ["P 1", "p1"]
 }
 
+type Padding { left: List<Filler>, right: List<Filler> }
+
+fn Padding.around(self, name: Str) -> Text {
+  @left.map(filler => filler.chars).join("") + name + @right.map(filler => filler.chars).join("")
+}
+
+test "a batch is one batch under any padding, whether it's open, held, released or counted" (
+  pads: [Padding; 7],
+  inner: Filler,
+) {
+  name = each("P", "區", "P{inner.chars}1")
+  written = pads.map(padding => padding.around(name))
+  var collator = Collator(election, [])
+  expect collator.feed(stack(written[0], 1, [1])) == [] and collator.open_batches() == [name]
+  expect collator.feed([card(written[1], 1), :jam]) == ["rescan", "held {name} jammed 1-1"]
+  expect collator.held_batches() == [name]
+  expect collator.feed(stack(written[2], 1, [1]) + end, "south")
+    == ["rescan", "released {name} city"]
+
+  if each(false, true) { collator = Collator(election, [written[3]]) }
+  expect collator.is_released(written[4])
+  expect collator.feed([card(written[5], 1)]) == ["already_released"]
+  for other in ["p", "P1", "{name}{inner.chars}2"] {
+    expect not collator.is_released(pads[6].around(other))
+  }
+}
+
 test "padding is no part of a name that's counted, asked about or held" {
   var collator = Collator(county, ["P2 "])
   expect collator.feed([card("P2", 1)]) == ["already_released"]
