@@ -14,10 +14,6 @@ SPEC.md is silent on these. Each has the answer that the library gives today.
   that never scans well has to be duplicated, or taken out and the card's count corrected.
 - **Who remembers releases over a restart?** The caller, since it keeps the tally. It has to save a
   batch's name together with its votes, and give those names to the new collator.
-- **Are "P1", "p1" and "P1 " the same batch?** No, names are compared exactly. So if two scanners pad
-  or capitalize a card's name differently, a stack that's fed through both is counted twice. The
-  library could trim and fold names, or take the election's list of batches and refuse any other,
-  which would also catch a misread name.
 - **May a rescan's card have a different count?** Yes, and nothing says that it changed. So a held
   batch's card that's fed alone and read as 0 releases an empty batch, and its ballots are then
   refused as already released. The library could hold a changed count, or any count of 0.
@@ -34,17 +30,21 @@ SPEC.md is silent on these. Each has the answer that the library gives today.
 1. A batch is released only when it has as many sheets as its separator card says.
 2. A batch is released only when every sheet has one front and one back of the same style, at that
    style's length. Nothing that was read for it is left out, and nothing is made up.
-3. No batch is ever released twice, whichever scanner it's fed through.
+3. No batch is ever released twice, whichever scanner it's fed through and however its name is
+   padded, and also after a restart.
 4. A rescan replaces the earlier attempt entirely. Nothing of that attempt reaches the count.
 5. A batch that was fed cleanly is released. Any other is held, and staff are told where to look.
 6. No reading is dropped silently, and no batch is forgotten.
 
 ## Other rules
-- Names of styles and scanners are compared exactly, as those of batches are.
+- Padding at either end of a batch's name is no part of it: spaces, control characters and invisible
+  ones. That goes for a card, the names that are already counted, and asking whether one is released.
+  Names come back without it. Capitals and inner characters matter.
+- Names of styles and scanners are compared exactly.
 - A style or a card's name that isn't UTF-8 counts as unreadable. Any other invalid argument from Go
   is refused, and changes nothing.
-- A card is also unreadable if its name has U+FFFD, which decoders put for bad bytes, or has only
-  spaces, control characters and invisible ones.
+- A card is also unreadable if its name has U+FFFD, which decoders put for bad bytes, or is all
+  padding.
 - A blank back still has to be reported, with its sheet's style. Each sheet of a longer ballot is
   counted by itself.
 - Sides are paired by feed number, so different sheets' readings may be interleaved.

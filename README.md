@@ -54,7 +54,7 @@ for _, record := range []collator.Record{
 // Output: count P1 [{41 city true}]
 ```
 
-A released sheet names its feed number, which you match to that scanner's images. Save a batch's name
+A batch's name has no padding, so "P1 " is "P1", and comes back as that. A released sheet names its feed number, which you match to that scanner's images. Save a batch's name
 together with its votes, and pass those names to `New` after a restart. Batches that were open or
 held then have to be rescanned. `Holds` and `OpenBatches` list what's still uncounted. If the library
 runs out of memory, that call and each later one give `ErrLost`, and you recover as from a restart.
@@ -87,8 +87,9 @@ These hold in the Stet library, for any records, in any order, from any number o
 - If the feed numbers are in sequence, each finding has exactly the positions that NOTES.md gives. So
   a bad feed's paper lies within its finding, whichever of the suspected double feeds were really two
   sheets. If they aren't, one finding covers at least the card's count.
-- A collator never releases a name twice, or one that it was told is already counted, or a batch whose
-  card is unreadable.
+- A collator never releases a name twice, or one that it was told is already counted, however either
+  is padded. Nor does it release a batch whose card is unreadable.
+- A name loses the padding at its ends, and nothing else.
 - A rescan starts from nothing, and the earlier attempt is gone. Other scanners' batches are untouched.
 - Each reading joins its scanner's open batch, or is reported. A batch that was opened is always
   released, or listed as held or open.
@@ -103,7 +104,7 @@ The proofs stop at the library's C interface, so none of the Go code is proved.
 - The order of a hold's findings. tests/election_night.tests compares whole nights, and every stack of
   up to three feeds, with a model that follows the paper.
 - How many sheets went through after a scanner's counter started again, which deepens some findings.
-- Which names make a card unreadable.
+- Which characters are padding, and which names make a card unreadable.
 - The words for each fault and notice, and the reason that's given for refusing a style.
 - That the Go package passes values on unchanged. Its tests try both ends of each style's lengths,
   every fault and notice, the largest numbers, and names that differ only slightly.
@@ -116,7 +117,7 @@ At run time, the Go package checks that a record's kind and side are valid, and 
 
 Counting a batch only once across a restart depends on the names that your program saves. And the
 library sees only readings: two sheets of one style that overlap exactly show up only in the count,
-and a stack that's fed again under another name, even one that differs by a space, looks like new
+and a stack that's fed again under another name, even one that differs by a capital, looks like new
 ballots. Positions assume that a feed takes one sheet, or at most two if it's a suspected double feed.
 If a scanner's counter starts again within a batch, only the sheets that left two readings are
 allowed for.

@@ -4,7 +4,7 @@ must not panic
 
 part findings
 
-import ./names { is_visible }
+import ./names { is_visible, unpadded }
 import ./sheets {
   Fault, Page, Pairing, Sheet, Styles, are_matching_sides, fault_of, is_sheet_of, pair,
 }
@@ -17,6 +17,8 @@ pub data Card { batch: Text, count: u32, feed: u32 }
 pub fn Card.is_legible(self) -> Bool {
   not @batch.contains("\u{fffd}") and @batch.char_list().any(is_visible)
 }
+
+pub fn Card.unpadded(self) -> Card { Card { ..self, batch: unpadded(@batch) } }
 
 // A batch that may be counted. Its sheets are in stack order.
 pub data Batch { card: Card, scanner: Text, sheets: List<Sheet> }

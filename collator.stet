@@ -22,7 +22,7 @@ pub table Notice   | description: Str {
 // `verdict` is on the batch that the record closed. For a card, that's the batch before it.
 pub data Outcome { verdict: Verdict? = none, notice: Notice? = none }
 
-// One election's batches, on all of its scanners.
+// One election's batches, on all of its scanners. It keeps and gives their names without padding.
 pub type Collator {
   styles: Styles,
   released: Set<Text>,
@@ -33,6 +33,7 @@ pub type Collator {
   claim every scanner, attempt in @open {
     attempt.scanner == scanner
       and attempt.card.is_legible()
+      and attempt.card.batch == unpadded(attempt.card.batch)
       and not @released.has(attempt.card.batch)
       and not @held.has(attempt.card.batch)
   }
@@ -59,10 +60,10 @@ export fn Collator.new(styles: [Style], counted: [Text]) -> Collator fails BadSt
   claim if succeeds { is_index_of(result.styles, styles) }
   claim if succeeds { result.open.is_empty() and result.held.is_empty() }
 
-  Collator { styles: index_styles(styles), released: Set.of(counted) }
+  Collator { styles: index_styles(styles), released: Set.of(counted.map(unpadded)) }
 }
 
-export fn Collator.is_released(self, batch: Str) -> Bool { @released.has(batch) }
+export fn Collator.is_released(self, batch: Str) -> Bool { @released.has(unpadded(batch)) }
 
 // The batches that are waiting for a rescan, in order of name.
 export fn Collator.holds(self) -> List<Hold> {
@@ -131,11 +132,11 @@ export fn Collator.push(edit self, scanner: Str, record: Record) -> Outcome {
   claim every name: Text {
     @is_released(name)
       == (before.is_released(name)
-        or result.verdict is some(:released(batch)) and batch.card.batch == name)
+        or result.verdict is some(:released(batch)) and batch.card.batch == unpadded(name))
   }
 
   // A card starts its batch from nothing, so a rescan keeps nothing of an earlier attempt.
-  claim if record is :separator(card) and card.is_legible() and not @is_released(card.batch) {
+  claim if card_in(record) is some(card) and card.is_legible() and not @is_released(card.batch) {
     @open.get(scanner) is some(attempt) and attempt.card == card and attempt.is_empty()
   } else if record is not :page(_) {
     not @open.has(scanner)
@@ -151,11 +152,11 @@ export fn Collator.push(edit self, scanner: Str, record: Record) -> Outcome {
   }
 
   // A card that opens no batch says why, and a rescan is announced. There are no other notices.
-  claim result.notice == match record {
-    :separator(card) if not card.is_legible() => :unreadable_card
-    :separator(card) if before.is_released(card.batch) => :already_released
-    :separator(card) if before.accounts_for(card.batch) => :rescan
-    :page(_) if not before.open.has(scanner) => :stray_page
+  claim result.notice == match card_in(record) {
+    some(card) if not card.is_legible() => :unreadable_card
+    some(card) if before.is_released(card.batch) => :already_released
+    some(card) if before.accounts_for(card.batch) => :rescan
+    none if record is :page(_) and not before.open.has(scanner) => :stray_page
     else => none
   }
 
@@ -201,8 +202,14 @@ spec fn Collator.accounts_for(self, batch: Str) -> Bool {
     or any _, attempt in @open { attempt.card.batch == batch }
 }
 
+// The record's card, with no padding on its name.
+spec fn card_in(record: Record) -> Card? {
+  :separator(card) = record else return none
+  Card { batch: unpadded(card.batch), count: card.count, feed: card.feed }
+}
+
 spec fn is_card_of(record: Record, card: Card) -> Bool {
-  record is :separator(fed) and fed.batch == card.batch
+  card_in(record) is some(fed) and fed.batch == card.batch
 }
 
 spec fn ending_of(record: Record) -> Ending {
@@ -219,7 +226,9 @@ spec fn Collator.closed_by(self, scanner: Str, record: Record) -> Attempt? {
   if record is :page(_) or is_card_of(record, attempt.card) { none } else { attempt }
 }
 
-fn Collator.start(edit self, scanner: Str, card: Card) -> Outcome {
+fn Collator.start(edit self, scanner: Str, padded: Card) -> Outcome {
+  card = padded.unpadded()
+
   // This comes first, since staff who start a batch again don't want its open attempt released.
   is_rescan = @discard(card.batch)
   verdict = @close(scanner, :next_card(card.feed))

@@ -125,11 +125,11 @@ test "a stack is counted once if its card is unread or garbled, and then read" (
   after: Text,
 ) {
   nothing = fillers.map(filler => filler.chars).join("")
-  name = "{nothing}{each("P", "7", "#", "ñ", "區")}"
+  name = each("P", "7", "#", "ñ", "區")
   var collator = Collator(election, [])
   expect collator.feed(stack(each(nothing, "{before}\u{fffd}{after}"), 1, [1]) + end)
     == ["unreadable_card", "stray_page", "stray_page"]
-  expect collator.feed(stack(name, 1, [1]) + end) == ["released {name} city"]
+  expect collator.feed(stack("{nothing}{name}", 1, [1]) + end) == ["released {name} city"]
 }
 
 test "a jam holds the batch at once, and only a whole rescan releases it" {

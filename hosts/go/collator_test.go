@@ -142,9 +142,37 @@ func TestWordsForStaff(t *testing.T) {
 	same(t, []bool{TooLong.IsDoubleFeed(), TooShort.IsDoubleFeed()}, []bool{true, false})
 }
 
-// Names that were trimmed, folded or cut at a zero byte would make two batches or scanners into one.
+func TestOnlyABatchsNameLosesItsPadding(t *testing.T) {
+	names := []string{" p1", "p1", "p1\x00", "p1 "}
+	var styles []Style
+	for _, name := range names {
+		styles = append(styles, Style{name, 280, 280})
+	}
+
+	for i, name := range names {
+		c := must(New(styles, nil))
+		defer c.Close()
+		last(t, c, name, Card{Batch: name, Count: 1})
+		same(t, must(c.OpenBatches()), []string{"p1"})
+		last(t, c, name, sheet(1, name, 280, 280)...)
+		for j, other := range names {
+			if j != i {
+				same(t, last(t, c, other, front(1)), Outcome{Notice: notice(StrayPage)})
+			}
+		}
+		same(t, last(t, c, name, EndOfStack{}).Released, &Batch{Card{"p1", 1, 0}, name, []Sheet{{1, name, false}}})
+
+		restarted := start(t, name)
+		for _, other := range names {
+			same(t, must(c.IsReleased(other)), true)
+			same(t, last(t, restarted, "north", Card{Batch: other, Count: 1}).Notice, notice(AlreadyReleased))
+		}
+	}
+}
+
+// Names that were folded, squeezed or cut at a zero byte would make two batches or scanners into one.
 func TestNamesCrossUnchanged(t *testing.T) {
-	names := []string{" p1", "P1", "p1", "p1\x00", "p1\x00b", "p1 ", "p1\ufffc"} // In order.
+	names := []string{"P1", "p 1", "p1", "p1\x00b", "p1\ufffc"} // In order.
 	var styles []Style
 	for _, name := range names {
 		styles = append(styles, Style{name, 280, 280})

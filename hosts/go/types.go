@@ -33,7 +33,8 @@ type Page struct {
 }
 
 // Card is a separator card, which is fed ahead of its batch's Count sheets. Its first sheet's feed
-// number is Feed + 1.
+// number is Feed + 1. Spaces, control characters and invisible ones at either end of a batch's name
+// are no part of it, here or anywhere else, and names come back without them.
 type Card struct {
 	Batch       string
 	Count, Feed uint32
