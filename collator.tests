@@ -204,3 +204,12 @@ test "padding is no part of a name that's counted, asked about or held" {
   expect collator.held_batches() == ["P3"]
   expect collator.feed([card("P3", 1)]) == ["rescan"]
 }
+
+test "a card that's read as 0 doesn't lock its batch's ballots out" {
+  var collator = Collator(county, [])
+  expect collator.feed(stack("P1", 2, [1]) + [Record.jam]) == ["held P1 jammed 1-2"]
+  holds = collator.holds()
+  expect collator.feed([card("P1", 0)] + end) == ["unreadable_card"]
+  expect collator.holds() == holds and not collator.is_released("P1")
+  expect collator.feed(stack("P1", 2, [1, 2]) + end) == ["rescan", "released P1 city,city"]
+}
