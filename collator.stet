@@ -129,6 +129,9 @@ export fn Collator.push(edit self, scanner: Str, record: Record) -> Outcome {
   // Nor is one released under a name that was misread, since it could be fed again under its own.
   claim if result.verdict is some(:released(batch)) { batch.card.is_legible() }
 
+  // A release locks out any later stack of that name, so it never happens with no ballots.
+  claim if result.verdict is some(:released(batch)) { batch.sheets.size > 0 }
+
   claim every name: Text {
     @is_released(name)
       == (before.is_released(name)
@@ -172,6 +175,14 @@ export fn Collator.push(edit self, scanner: Str, record: Record) -> Outcome {
 
   claim every batch, hold in before.held {
     is_card_of(record, hold.card) or @held.get(batch) == hold
+  }
+
+  // A hold gives way only to an attempt that has ballots to count.
+  claim every batch, hold in before.held {
+    @held.get(batch) == hold
+      or @open.get(scanner) is some(attempt)
+        and attempt.card.batch == batch
+        and attempt.card.count > 0
   }
 
   // The only new hold is the one that's given out.

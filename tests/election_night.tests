@@ -112,12 +112,16 @@ fn Night.echo(edit self, scanner: Scanner) {
 fn Night.card(edit self, scanner: Scanner, batch: Str, count: u32) {
   card = Card { batch, count, feed: @next_feed(scanner) }
   was_tried = @held.has(batch) or @piles.any((_, pile) => pile.card.batch == batch)
-  @held.retain(name => name != batch)
-  @piles.retain((_, pile) => pile.card.batch != batch)
+  if count > 0 {
+    @held.retain(name => name != batch)
+    @piles.retain((_, pile) => pile.card.batch != batch)
+  }
 
   outcome = @collator.push(scanner.name, :separator(card))
   @settle(scanner, outcome.verdict, is_jammed: false)
-  if @counted.has(batch) {
+  if count == 0 {
+    expect outcome.notice == :unreadable_card
+  } else if @counted.has(batch) {
     expect outcome.notice == :already_released
   } else {
     expect outcome.notice == if was_tried { :rescan } else { none }
