@@ -67,7 +67,7 @@ runs out of memory, that call and each later one give `ErrLost`, and you recover
 | A skipped or repeated feed number, or one that isn't after the card's | Held |
 | More or fewer sheets than the card says, or a jam | Held |
 | The card of a batch that's held or still open, on any scanner | A rescan, which starts the batch from nothing |
-| The card of a released batch, or one whose name is blank or garbled | A notice, and no batch is opened |
+| The card of a released batch, or one that counts 0, or whose name is blank or garbled | A notice, and no batch is opened |
 | A reading with no batch open | A notice, and it isn't counted |
 
 NOTES.md has the questions that the spec leaves open, and the finer rules.
@@ -88,7 +88,8 @@ These hold in the Stet library, for any records, in any order, from any number o
   a bad feed's paper lies within its finding, whichever of the suspected double feeds were really two
   sheets. If they aren't, one finding covers at least the card's count.
 - A collator never releases a name twice, or one that it was told is already counted, however either
-  is padded. Nor does it release a batch whose card is unreadable.
+  is padded. Nor does it release an empty batch, or one whose card is unreadable.
+- A card that counts 0 takes away no hold.
 - A name loses the padding at its ends, and nothing else.
 - A rescan starts from nothing, and the earlier attempt is gone. Other scanners' batches are untouched.
 - Each reading joins its scanner's open batch, or is reported. A batch that was opened is always

@@ -13,9 +13,10 @@ import ./sheets {
 // is `feed + 1`.
 pub data Card { batch: Text, count: u32, feed: u32 }
 
-// Whether the card's name shows something, and has no U+FFFD, which decoders put for bad bytes.
+// Whether the card counts some sheets, and its name shows something and has no U+FFFD, which
+// decoders put for bad bytes.
 pub fn Card.is_legible(self) -> Bool {
-  not @batch.contains("\u{fffd}") and @batch.char_list().any(is_visible)
+  @count > 0 and not @batch.contains("\u{fffd}") and @batch.char_list().any(is_visible)
 }
 
 pub fn Card.unpadded(self) -> Card { Card { ..self, batch: unpadded(@batch) } }
@@ -40,6 +41,7 @@ pub type Attempt {
   pub readonly scanner: Text,
   readings: Map<Int, List<Page>> = Map(),
 }
+  claim @card.count > 0
   claim every position, pages in @readings {
     pages.size > 0 and every page in pages { page.feed == @card.feed + position }
   }
@@ -110,6 +112,7 @@ pub spec fn Attempt.has_fed(self, fed: Int, ending: Ending) -> Bool {
 }
 
 pub fn Attempt.new(card: Card, scanner: Str) -> Attempt {
+  require card.count > 0
   claim result.card == card and result.scanner == scanner and result.is_empty()
 
   Attempt { card, scanner }
@@ -154,7 +157,7 @@ pub fn Attempt.judge(self, ending: Ending, styles: Styles) -> Verdict {
 
   if is_out_of_sequence {
     // Such numbers hide unread feeds and double feeds, so the card may know of a deeper stack.
-    last = max(bottom, max(Int(@card.count), 1))
+    last = max(bottom, Int(@card.count))
     stack.findings.push(Finding { fault: :out_of_sequence, first: 1, last })
   }
 

@@ -25,11 +25,6 @@ test "a balanced batch is released in stack order, however its sides were interl
   })
 }
 
-test "a card that counts no sheets balances only with none" {
-  expect judged(0, []) is :released(_)
-  expect found(judged(0, clean([101]))) == [(:too_many, 1, 1)]
-}
-
 test "a short stack has to be counted again, and a long one is inspected past its count" {
   expect found(judged(3, clean([101, 102]))) == [(:too_few, 1, 3)]
   expect found(judged(3, [])) == [(:too_few, 1, 3)]
@@ -74,7 +69,7 @@ test "double feeds move down the findings about the rest of the stack" {
 
 test "a reading from before the card holds the whole stack" {
   expect found(judged(2, clean([101, 102]) + [back(each(0, 100))])) == [(:out_of_sequence, 1, 2)]
-  expect found(judged(0, [back(100)])) == [(:out_of_sequence, 1, 1)]
+  expect found(judged(1, [back(100)])) == [(:out_of_sequence, 1, 1)]
 }
 
 test "a counter that starts again points at the whole stack, and not just the feeds before that" {

@@ -219,8 +219,9 @@ spec fn card_in(record: Record) -> Card? {
   Card { batch: unpadded(card.batch), count: card.count, feed: card.feed }
 }
 
+// An unreadable card is no batch's, whatever it names.
 spec fn is_card_of(record: Record, card: Card) -> Bool {
-  card_in(record) is some(fed) and fed.batch == card.batch
+  card_in(record) is some(fed) and fed.is_legible() and fed.batch == card.batch
 }
 
 spec fn ending_of(record: Record) -> Ending {
@@ -240,12 +241,15 @@ spec fn Collator.closed_by(self, scanner: Str, record: Record) -> Attempt? {
 fn Collator.start(edit self, scanner: Str, padded: Card) -> Outcome {
   card = padded.unpadded()
 
+  // A stack that was released under a garbled name could be counted again under its real one, and
+  // an empty release would lock a batch's ballots out.
+  if not card.is_legible() {
+    return Outcome { verdict: @close(scanner, :next_card(card.feed)), notice: :unreadable_card }
+  }
+
   // This comes first, since staff who start a batch again don't want its open attempt released.
   is_rescan = @discard(card.batch)
   verdict = @close(scanner, :next_card(card.feed))
-
-  // A stack that was released under a garbled name could be counted again under its real one.
-  if not card.is_legible() { return Outcome { verdict, notice: :unreadable_card } }
   if @released.has(card.batch) { return Outcome { verdict, notice: :already_released } }
 
   @open[scanner] = Attempt(card, scanner)

@@ -213,3 +213,15 @@ test "a card that's read as 0 doesn't lock its batch's ballots out" {
   expect collator.holds() == holds and not collator.is_released("P1")
   expect collator.feed(stack("P1", 2, [1, 2]) + end) == ["rescan", "released P1 city,city"]
 }
+
+test "a card that counts 0 closes its scanner's batch and touches no other, whatever it names" {
+  zero = card(each("A", "B", "counted", "new"), 0)
+  var collator = Collator(election, ["counted"])
+  expect collator.feed(stack("A", 1, [1]), "north") == []
+  expect collator.feed(stack("B", 2, [1]), "south") == []
+  expect collator.feed([zero] + pages([front(1)]), "north")
+    == ["released A city", "unreadable_card", "stray_page"]
+  expect collator.open_batches() == ["B"]
+  expect collator.feed([zero], "south") == ["held B too_few 1-2", "unreadable_card"]
+  expect collator.held_batches() == ["B"] and collator.open_batches() == []
+}

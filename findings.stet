@@ -79,7 +79,7 @@ spec fn Attempt.bears_out(
     :too_many => has_fault and finding.first == @card.count + 1 and finding.last == bottom
     :jammed => has_fault and finding.first == max(fed, 1) and finding.last == bottom + 1
     :too_few | :out_of_sequence => {
-      has_fault and finding.first == 1 and finding.last == max(bottom, max(Int(@card.count), 1))
+      has_fault and finding.first == 1 and finding.last == max(bottom, Int(@card.count))
     }
     else => @has_bad_feeds(finding, fed, styles)
   }

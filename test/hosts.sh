@@ -22,8 +22,9 @@ expect_exit() {
   fi
 }
 
-expect_exit 0 'n 0 card A 0\nn end\n'
-expect_exit 1 'n 0 card A 0\n'
+clean='n 0 card A 1\nn 1 front city 280\nn 1 back city 280\nn end\n'
+expect_exit 0 "$clean"
+expect_exit 1 'n 0 card A 1\n'
 expect_exit 1 'n 0 card A 1\nn end\n'
 expect_exit 0 'n 0 card A 1\nn end\n' A
 expect_exit 2 'n 0 card A\n'
@@ -31,7 +32,7 @@ expect_exit 2 'n 0 card A\n'
 # A full disk loses the count, so that can't end in success.
 if [ -w /dev/full ]; then
   got=0
-  printf 'n 0 card A 0\nn end\n' | "$folder/tally" > /dev/full 2> /dev/null || got=$?
+  printf "$clean" | "$folder/tally" > /dev/full 2> /dev/null || got=$?
   if [ "$got" != 2 ]; then
     echo "tally exited with $got and not 2, on a full disk" >&2
     exit 1

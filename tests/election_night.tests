@@ -75,7 +75,7 @@ fn Pile.findings(self, is_jammed: Bool) -> List<Finding> {
   }
 
   if @echoes > 0 {
-    findings.push(Finding { fault: :out_of_sequence, first: 1, last: max(max(depth, count), 1) })
+    findings.push(Finding { fault: :out_of_sequence, first: 1, last: max(depth, count) })
   }
 
   findings
@@ -244,7 +244,7 @@ test "wherever a counter starts again, staff are sent to the paper, and none is 
   after = [next] + below
   feeds = before + after
   depth = feeds.sum(kind => kind.sheets)
-  card = Card { batch: "a", count: u32(max(depth + missing - extra, 0)), feed: each(0, card_feed) }
+  card = Card { batch: "a", count: u32(max(depth + missing - extra, 1)), feed: each(0, card_feed) }
   ending = each(Record.jam, :end_of_stack, :separator(Card { ..card, batch: "b", feed: 0 }))
 
   var collator = Collator(election, [])

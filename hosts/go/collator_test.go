@@ -72,14 +72,14 @@ func TestJamAndRescan(t *testing.T) {
 
 func TestCountedBeforeARestart(t *testing.T) {
 	c := start(t, "", "A", fmt.Sprint("B", 2))
-	same(t, last(t, c, "", Card{Batch: "B2"}), Outcome{Notice: notice(AlreadyReleased)})
+	same(t, last(t, c, "", Card{Batch: "B2", Count: 1}), Outcome{Notice: notice(AlreadyReleased)})
 	same(t, last(t, c, "", front(1)), Outcome{Notice: notice(StrayPage)})
 }
 
 func TestGarbledNamesAreUnreadable(t *testing.T) {
 	c := start(t)
 	garbled := Page{Feed: 1, Side: Back, Style: "ci\xffty", Length: 280}
-	outcome := last(t, c, "north", Card{Batch: "A", Count: 1}, front(1), garbled, Card{Batch: "\xc3"})
+	outcome := last(t, c, "north", Card{Batch: "A", Count: 1}, front(1), garbled, Card{Batch: "\xc3", Count: 1})
 	same(t, outcome.Held.Findings, []Finding{{UnknownStyle, 1, 1}})
 	same(t, outcome.Notice, notice(UnreadableCard))
 }
@@ -209,7 +209,7 @@ func TestNamesCrossUnchanged(t *testing.T) {
 
 func TestACardGivesTheLastBatchsVerdictWithItsOwnNotice(t *testing.T) {
 	c := start(t, "counted")
-	card := Card{Batch: "A"}
-	same(t, last(t, c, "north", card, Card{Batch: "counted"}),
-		Outcome{Released: &Batch{card, "north", []Sheet{}}, Notice: notice(AlreadyReleased)})
+	card := Card{Batch: "A", Count: 1}
+	same(t, last(t, c, "north", card, front(1), back(1), Card{Batch: "counted", Count: 1}),
+		Outcome{Released: &Batch{card, "north", []Sheet{{1, "city", false}}}, Notice: notice(AlreadyReleased)})
 }

@@ -79,7 +79,7 @@ func TestEachFaultHasItsConstantAndItsWords(t *testing.T) {
 			"only one side was read"},
 		{[]Record{front(2), back(2), back(2)}, Finding{ExtraSide, 2, 2}, false,
 			"more than two sides were read"},
-		{[]Record{Card{Batch: "B", Feed: 3}}, Finding{Unread, 2, 2}, false,
+		{[]Record{Card{Batch: "B", Count: 1, Feed: 3}}, Finding{Unread, 2, 2}, false,
 			"a sheet was fed, but neither side was read"},
 		{[]Record{front(2), back(2), back(0)}, Finding{OutOfSequence, 1, 2}, false,
 			"a feed number is repeated, or isn't after the separator card's"},
@@ -112,11 +112,11 @@ func TestEachNoticeHasItsConstantAndItsWords(t *testing.T) {
 		want    Notice
 		words   string
 	}{
-		{[]Record{Card{Batch: "A"}, Card{Batch: "A"}}, Rescan,
+		{[]Record{Card{Batch: "A", Count: 1}, Card{Batch: "A", Count: 1}}, Rescan,
 			"this rescan replaces the batch's earlier attempt"},
-		{[]Record{Card{Batch: "counted"}}, AlreadyReleased,
+		{[]Record{Card{Batch: "counted", Count: 1}}, AlreadyReleased,
 			"this batch was already released, so its sheets won't be counted again"},
-		{[]Record{Card{Batch: " "}}, UnreadableCard,
+		{[]Record{Card{Batch: " ", Count: 1}}, UnreadableCard,
 			"this card names no batch, so its sheets won't be counted"},
 		{[]Record{front(1)}, StrayPage,
 			"no batch is open on this scanner, so this reading won't be counted"},

@@ -102,11 +102,11 @@ func TestClosingWhileScannersRun(t *testing.T) {
 			go func() {
 				defer scanners.Done()
 				name := fmt.Sprint(scanner)
-				last(t, c, name, Card{Batch: name})
+				last(t, c, name, Card{Batch: name, Count: 1})
 				started.Done()
 				var err error
 				for round := 0; err == nil && round < 1_000_000; round++ {
-					_, err = c.Push(name, Card{Batch: name})
+					_, err = c.Push(name, Card{Batch: name, Count: 1})
 				}
 				same(t, err, ErrClosed)
 			}()

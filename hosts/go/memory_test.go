@@ -81,7 +81,7 @@ func TestEachCallReportsALoss(t *testing.T) {
 	}
 	calls := map[string]call{
 		"page":         pushing(Page{1, Front, long, 280}),
-		"card":         pushing(Card{Batch: long + "next"}),
+		"card":         pushing(Card{Batch: long + "next", Count: 1}),
 		"end of stack": pushing(EndOfStack{}),
 		"jam":          pushing(Jam{}),
 		"holds":        func(c *Collator) error { _, err := c.Holds(); return err },
@@ -91,7 +91,7 @@ func TestEachCallReportsALoss(t *testing.T) {
 		t.Run(name, func(t *testing.T) {
 			// Each of those calls has to copy a long name.
 			c := start(t, "counted")
-			last(t, c, "north", Card{Batch: long + "held"}, Jam{}, Card{Batch: long + "open", Count: 1})
+			last(t, c, "north", Card{Batch: long + "held", Count: 1}, Jam{}, Card{Batch: long + "open", Count: 1})
 			c.LimitHeap(c.HeapSize())
 			err := first(c)
 			same(t, errors.Is(err, ErrLost), true)

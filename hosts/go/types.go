@@ -34,7 +34,8 @@ type Page struct {
 
 // Card is a separator card, which is fed ahead of its batch's Count sheets. Its first sheet's feed
 // number is Feed + 1. Spaces, control characters and invisible ones at either end of a batch's name
-// are no part of it, here or anywhere else, and names come back without them.
+// are no part of it, here or anywhere else, and names come back without them. A card whose Count
+// is 0 is unreadable.
 type Card struct {
 	Batch       string
 	Count, Feed uint32

@@ -52,8 +52,8 @@ still held: A
 }
 
 func TestCountedInAnEarlierRun(t *testing.T) {
-	expectRun(t, "n 0 card A 0\nn end\n", []string{"A"}, true,
-		"n 0 card A 0: this batch was already released, so its sheets won't be counted again\n")
+	expectRun(t, "n 0 card A 1\nn end\n", []string{"A"}, true,
+		"n 0 card A 1: this batch was already released, so its sheets won't be counted again\n")
 }
 
 func TestABadLineStopsTheRun(t *testing.T) {
