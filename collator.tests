@@ -225,3 +225,11 @@ test "a card that counts 0 closes its scanner's batch and touches no other, what
   expect collator.feed([zero], "south") == ["held B too_few 1-2", "unreadable_card"]
   expect collator.held_batches() == ["B"] and collator.open_batches() == []
 }
+
+test "staff are told when a rescan's card has a different count" {
+  var collator = Collator(county, [])
+  expect collator.feed(stack("P1", 3, [1, 2]) + end) == ["held P1 too_few 1-3"]
+  expect collator.feed([card("P1", 3)]) == ["rescan"]
+  expect collator.feed([card("P1", 2)], "south") == ["changed_count"]
+  expect collator.feed(pages(clean([1, 2])) + end, "south") == ["released P1 city,city"]
+}
