@@ -17,6 +17,7 @@ pub table Notice   | description: Str {
   already_released | "this batch was already released, so its sheets won't be counted again"
   unreadable_card  | "this card names no batch, so its sheets won't be counted"
   stray_page       | "no batch is open on this scanner, so this reading won't be counted"
+  changed_count    | "this rescan replaces the batch's earlier attempt, whose card had a different count"
 }
 
 // `verdict` is on the batch that the record closed. For a card, that's the batch before it.
@@ -158,10 +159,18 @@ export fn Collator.push(edit self, scanner: Str, record: Record) -> Outcome {
   claim result.notice == match card_in(record) {
     some(card) if not card.is_legible() => :unreadable_card
     some(card) if before.is_released(card.batch) => :already_released
+    some(card) if before.has_other_count_than(card) => :changed_count
     some(card) if before.accounts_for(card.batch) => :rescan
     none if record is :page(_) and not before.open.has(scanner) => :stray_page
     else => none
   }
+
+  // No batch's count changes without staff being told.
+  claim every _, attempt in @open {
+    if before.has_other_count_than(attempt.card) { result.notice == :changed_count }
+  }
+
+  claim every _, hold in @held { not before.has_other_count_than(hold.card) }
 
   // Other scanners' attempts and the holds stay as they are, until their own card is fed again.
   claim every other: Text {
@@ -211,6 +220,14 @@ spec fn Collator.accounts_for(self, batch: Str) -> Bool {
   @released.has(batch)
     or @held.has(batch)
     or any _, attempt in @open { attempt.card.batch == batch }
+}
+
+// Whether the card's batch is held or open under a card with a different count.
+spec fn Collator.has_other_count_than(self, card: Card) -> Bool {
+  (@held.get(card.batch) is some(hold) and hold.card.count != card.count)
+    or any _, attempt in @open {
+      attempt.card.batch == card.batch and attempt.card.count != card.count
+    }
 }
 
 // The record's card, with no padding on its name.

@@ -86,6 +86,7 @@ type Night {
   counters: Map<Scanner, u32> = Map(),
   piles: Map<Scanner, Pile> = Map(),
   held: Set<Text> = Set(),
+  last_counts: Map<Text, u32> = Map(),  // What each batch's latest card said.
   counted: List<Text> = [],
 }
 
@@ -111,7 +112,6 @@ fn Night.echo(edit self, scanner: Scanner) {
 
 fn Night.card(edit self, scanner: Scanner, batch: Str, count: u32) {
   card = Card { batch, count, feed: @next_feed(scanner) }
-  was_tried = @held.has(batch) or @piles.any((_, pile) => pile.card.batch == batch)
   if count > 0 {
     @held.retain(name => name != batch)
     @piles.retain((_, pile) => pile.card.batch != batch)
@@ -124,7 +124,13 @@ fn Night.card(edit self, scanner: Scanner, batch: Str, count: u32) {
   } else if @counted.has(batch) {
     expect outcome.notice == :already_released
   } else {
-    expect outcome.notice == if was_tried { :rescan } else { none }
+    expect outcome.notice == match @last_counts.get(batch) {
+      some(last) if last == count => :rescan
+      some(_) => :changed_count
+      none => none
+    }
+
+    @last_counts[batch] = count
     @piles[scanner] = Pile { card }
   }
 }
