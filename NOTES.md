@@ -14,7 +14,6 @@ SPEC.md is silent on these. Each has the answer that the library gives today.
   that never scans well has to be duplicated, or taken out and the card's count corrected.
 - **Who remembers releases over a restart?** The caller, since it keeps the tally. It has to save a
   batch's name together with its votes, and give those names to the new collator.
-- **May a rescan's card have a different count?** Yes, and nothing says that it changed.
 - **Should a stack that no card opened be listed at the end of the night?** No. Its card and readings
   each get a notice, but it's in neither list, and the sample caller still exits with 0. The
   election's list of batches would show what's missing.
@@ -34,6 +33,7 @@ SPEC.md is silent on these. Each has the answer that the library gives today.
 5. A batch that was fed cleanly is released. Any other is held, and staff are told where to look.
 6. No reading is dropped silently, and no batch is forgotten.
 7. A card that counts 0 never releases its batch or takes away its hold. No batch is released empty.
+8. A rescan never changes a batch's count without staff being told.
 
 ## Other rules
 - Padding at either end of a batch's name is no part of it: spaces, control characters and invisible
@@ -58,6 +58,9 @@ SPEC.md is silent on these. Each has the answer that the library gives today.
   follows on from it. So if it's one more than the card counts, the batch is released without it.
 - A batch's own card replaces its open attempt even if that would have balanced. If the attempt was on
   another scanner, that scanner's further readings are strays.
+- A rescan's card may have a different count from that of the attempt it replaces, held or open. It
+  then gets the notice of a changed count in place of the usual one, and the rescan goes on. A new
+  collator knows of no earlier attempt, so after a restart a card gets neither.
 - A card that counts 0 is unreadable, whatever it names. It opens nothing and replaces nothing, but
   like any card it closes the batch that's open on its scanner. That batch is judged by the card that
   opened it, even if the two have the same name, and so is released if it was fed cleanly.

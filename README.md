@@ -66,7 +66,7 @@ runs out of memory, that call and each later one give `ErrLost`, and you recover
 | A sheet that's too short, an unknown style, a missing or extra side | Held |
 | A skipped or repeated feed number, or one that isn't after the card's | Held |
 | More or fewer sheets than the card says, or a jam | Held |
-| The card of a batch that's held or still open, on any scanner | A rescan, which starts the batch from nothing |
+| The card of a batch that's held or still open, on any scanner | A rescan, which starts the batch from nothing. Its notice says if the count has changed |
 | The card of a released batch, or one that counts 0, or whose name is blank or garbled | A notice, and no batch is opened |
 | A reading with no batch open | A notice, and it isn't counted |
 
@@ -95,7 +95,8 @@ These hold in the Stet library, for any records, in any order, from any number o
 - Each reading joins its scanner's open batch, or is reported. A batch that was opened is always
   released, or listed as held or open.
 - A record gets a notice exactly when it's an unreadable card, a released batch's card, a rescan's
-  card or a reading with no batch open, and the notice says which.
+  card or a reading with no batch open, and the notice says which. A rescan gets the notice of a
+  changed count exactly when its card's count isn't that of the attempt it replaces.
 - The lists of held and open batches have those batches alone, in order of name.
 - An election is refused exactly when a style has a blank or repeated name, or allows no length.
 - The library doesn't panic, though it can run out of memory.

@@ -265,19 +265,27 @@ fn Collator.start(edit self, scanner: Str, padded: Card) -> Outcome {
   }
 
   // This comes first, since staff who start a batch again don't want its open attempt released.
-  is_rescan = @discard(card.batch)
+  earlier_count = @discard(card.batch)
   verdict = @close(scanner, :next_card(card.feed))
   if @released.has(card.batch) { return Outcome { verdict, notice: :already_released } }
 
   @open[scanner] = Attempt(card, scanner)
-  Outcome { verdict, notice: if is_rescan { :rescan } else { none } }
+  count = earlier_count else return Outcome { verdict }
+  Outcome { verdict, notice: if count == card.count { :rescan } else { :changed_count } }
 }
 
-// Drops the batch's held or open attempt, and returns whether it had one.
-fn Collator.discard(edit self, batch: Str) -> Bool {
-  open_before = @open.size
-  @open.retain((_, attempt) => attempt.card.batch != batch)
-  @held.swap_remove(batch) is not none or @open.size < open_before
+// Drops the batch's held or open attempt, and returns its card's count.
+fn Collator.discard(edit self, batch: Str) -> u32? {
+  if @held.swap_remove(batch) is some(hold) { return hold.card.count }
+  for scanner, attempt in @open {
+    if attempt.card.batch == batch {
+      count = attempt.card.count
+      _ = @open.swap_remove(copy scanner)
+      return count
+    }
+  }
+
+  none
 }
 
 fn Collator.close(edit self, scanner: Str, ending: Ending) -> Verdict? {

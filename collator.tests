@@ -73,7 +73,7 @@ test "a rescan replaces the held attempt, and its card's count too" {
   var collator = Collator(election, [])
   expect collator.feed(stack("A", 3, [1, 2]) + end) == ["held A too_few 1-3"]
   expect collator.feed([card("A", 1)] + pages([front(1, "rural"), back(1, "rural")]) + end, "south")
-    == ["rescan", "released A rural"]
+    == ["changed_count", "released A rural"]
   expect collator.held_batches() == []
 }
 

@@ -120,6 +120,8 @@ func TestEachNoticeHasItsConstantAndItsWords(t *testing.T) {
 			"this card names no batch, so its sheets won't be counted"},
 		{[]Record{front(1)}, StrayPage,
 			"no batch is open on this scanner, so this reading won't be counted"},
+		{[]Record{Card{Batch: "A", Count: 3}, Card{Batch: "A", Count: 2}}, ChangedCount,
+			"this rescan replaces the batch's earlier attempt, whose card had a different count"},
 	}
 	for _, test := range cases {
 		same(t, last(t, start(t, "counted"), "north", test.records...), Outcome{Notice: &test.want})

@@ -133,6 +133,7 @@ const (
 	AlreadyReleased Notice = C.collator_Notice_already_released
 	UnreadableCard  Notice = C.collator_Notice_unreadable_card
 	StrayPage       Notice = C.collator_Notice_stray_page
+	ChangedCount    Notice = C.collator_Notice_changed_count
 )
 
 // String says what the notice means, in words for staff.
