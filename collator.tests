@@ -233,3 +233,19 @@ test "staff are told when a rescan's card has a different count" {
   expect collator.feed([card("P1", 2)], "south") == ["changed_count"]
   expect collator.feed(pages(clean([1, 2])) + end, "south") == ["released P1 city,city"]
 }
+
+// A card that counts 5, two good feeds, one of this length with no style, and one that's torn.
+fn stack_with_no_style_at_2(length: u32) -> List<Record> {
+  stack("P1", 5, [1])
+    + pages([front(2, "", length), back(2, "", length)] + clean([3]))
+    + pages([front(4, length: 200), back(4, length: 200)])
+    + end
+}
+
+test "a feed that's longer than any style moves the later findings down, though it has no style" {
+  var collator = Collator(county, [])
+  expect collator.feed(stack_with_no_style_at_2(362)) == ["held P1 too_long 2-3,too_short 4-5"]
+  collator = Collator(county, [])
+  expect collator.feed(stack_with_no_style_at_2(361))
+    == ["held P1 unknown_style 2-2,too_short 4-4,too_few 1-5"]
+}
