@@ -92,7 +92,11 @@ pub spec fn fault_of(pages: [Page], styles: Styles) -> Fault? {
   if pages.size == 0 { return :unread }
   if are_matching_sides(pages, styles) { return none }
   if any page in pages {
-    styles.has(page.style) and page.length > styles[page.style].max_length
+    if styles.has(page.style) {
+      page.length > styles[page.style].max_length
+    } else {
+      is_longer_than_any_sheet(page, styles)
+    }
   } {
     return :too_long
   }
@@ -104,11 +108,20 @@ pub spec fn fault_of(pages: [Page], styles: Styles) -> Fault? {
   if pages[0].side == pages[1].side { :same_side } else { :too_short }
 }
 
+spec fn is_longer_than_any_sheet(page: Page, styles: Styles) -> Bool {
+  styles.size > 0 and every _, style in styles { page.length > style.max_length }
+}
+
 // `pages` has the readings of one feed, in the order that they arrived.
 pub fn pair(pages: [Page], styles: Styles) -> Pairing {
   claim (result is :sheet(_)) == are_matching_sides(pages, styles)
   claim if pages.size > 0 and result is :fault(fault) { fault_of(pages, styles) == fault }
   claim if result is :sheet(sheet) { is_sheet_of(sheet, pages) }
+
+  // What no one sheet could measure is never taken for one sheet, whatever else was read.
+  claim if any page in pages { is_longer_than_any_sheet(page, styles) } {
+    result is :fault(fault) and fault.is_double_feed
+  }
 
   // Overlapping sheets often spoil a side too, so their length is looked at first.
   if pages.any(page => is_too_long(page, styles)) { return :fault(:too_long) }

@@ -14,6 +14,7 @@ table Feed      | sheets: Int | fault: Fault? {
   upright       | 1           | none
   flipped       | 1           | none
   overlapped    | 2           | :too_long
+  style_hidden  | 2           | :too_long
   stuck_pair    | 2           | :mixed_styles
   back_to_back  | 2           | :same_side
   torn          | 1           | :too_short
@@ -32,6 +33,7 @@ fn readings(kind: Feed, feed: u32) -> List<Page> {
     :upright => [front(feed), back(feed)]
     :flipped => [back(feed), front(feed)]
     :overlapped => [front(feed, length: 390), back(feed, length: 390)]
+    :style_hidden => [front(feed, "", 390), back(feed, "", 390)]
     :stuck_pair => [front(feed), back(feed, "rural")]
     :back_to_back => [front(feed), front(feed)]
     :torn => [front(feed, length: 200), back(feed, length: 200)]
