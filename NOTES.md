@@ -17,9 +17,6 @@ SPEC.md is silent on these. Each has the answer that the library gives today.
 - **Should a stack that no card opened be listed at the end of the night?** No. Its card and readings
   each get a notice, but it's in neither list, and the sample caller still exits with 0. The
   election's list of batches would show what's missing.
-- **Is a sheet's length a sign of a double feed if its style is unreadable?** No, even if it's longer
-  than every style. And a feed that's long enough for three sheets is taken for two at most. The batch
-  is held either way, but later positions may be too shallow, and the stack may be called short.
 - **How late may a sheet's second side arrive?** Any time before its batch closes. A limit would catch
   halves of two sheets that got the same number, but needs to know how far the scanners interleave.
 
@@ -65,6 +62,10 @@ SPEC.md is silent on these. Each has the answer that the library gives today.
   like any card it closes the batch that's open on its scanner. That batch is judged by the card that
   opened it, even if the two have the same name, and so is released if it was fed cleanly.
 - After a jam, the whole batch is rescanned. A jam with no batch open does nothing.
+- A side whose style is unreadable or unknown is too long if the election has styles and it's longer
+  than all of them allow.
+- A feed that's long enough for three sheets is taken for two at most. Its batch is held, but later
+  positions may be too shallow, and the stack may be called short.
 - A feed gets one fault, the first that applies of: too long, a missing or extra side, an unknown
   style, different styles, two fronts or two backs, too short.
 - An election is refused if a style's name is blank or repeated, or its range of lengths is empty.

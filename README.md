@@ -62,7 +62,7 @@ runs out of memory, that call and each later one give `ErrLost`, and you recover
 | What was read | What happens |
 |-|-|
 | The back before the front | Accepted, and marked as flipped |
-| A sheet that's too long, sides of different styles, two fronts or two backs | Held as a suspected double feed |
+| A sheet that's too long for its style (for all, if its own is unknown), sides of different styles, two fronts or two backs | Held as a suspected double feed |
 | A sheet that's too short, an unknown style, a missing or extra side | Held |
 | A skipped or repeated feed number, or one that isn't after the card's | Held |
 | More or fewer sheets than the card says, or a jam | Held |
@@ -84,6 +84,8 @@ These hold in the Stet library, for any records, in any order, from any number o
 - A hold's findings name the fault at each bad position, and each run of unread feeds. They name a
   jam, a long count, a feed number out of sequence, and a short count that nothing else may explain.
   There are no other findings, and none is repeated.
+- A feed with a side that's longer than all of the election's styles is a suspected double feed, even
+  if its style is unknown.
 - If the feed numbers are in sequence, each finding has exactly the positions that NOTES.md gives. So
   a bad feed's paper lies within its finding, whichever of the suspected double feeds were really two
   sheets. If they aren't, one finding covers at least the card's count.

@@ -138,5 +138,8 @@ pub fn pair(pages: [Page], styles: Styles) -> Pairing {
 }
 
 fn is_too_long(page: Page, styles: Styles) -> Bool {
-  styles.get(page.style) is some(style) and page.length > style.max_length
+  if styles.get(page.style) is some(style) { return page.length > style.max_length }
+
+  // Overlapping sheets can hide the style, and then it could have been any of them.
+  not styles.is_empty() and styles.all((_, style) => page.length > style.max_length)
 }

@@ -28,6 +28,14 @@ test "a long feed is a suspected double feed, whatever became of its other side"
   expect paired([front(1, ""), back(1, length: 400)]) == :fault(:too_long)
 }
 
+test "a side with no known style is too long if the election has styles, and none allows it" {
+  style = each("", "last year's")
+  expect paired([front(1, style, 361)]) == :fault(:too_long)
+  expect paired([front(1), back(1, style, 361)]) == :fault(:too_long)
+  expect paired([front(1), back(1, style, 360)]) == :fault(:unknown_style)
+  expect pair([front(1, style, 361), back(1, style, 361)], Styles()) == :fault(:unknown_style)
+}
+
 test "a sheet has exactly two readings" {
   expect paired([each(front(1), back(1))]) == :fault(:missing_side)
   expect paired([front(1), back(1), back(1)]) == :fault(:extra_side)
