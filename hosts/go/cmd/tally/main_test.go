@@ -129,3 +129,11 @@ func TestLosingAnyOfTheOutputFailsTheRun(t *testing.T) {
 		}
 	}
 }
+
+func TestReadingsWithNoCardFailTheRun(t *testing.T) {
+	expectRun(t, "north 1 front city 280\nnorth 1 back city 280\nnorth end\n", nil, false,
+		`north 1 front city 280: no batch is open on this scanner, so this reading won't be counted
+north 1 back city 280: no batch is open on this scanner, so this reading won't be counted
+readings in no batch: 2
+`)
+}
