@@ -137,3 +137,34 @@ north 1 back city 280: no batch is open on this scanner, so this reading won't b
 readings in no batch: 2
 `)
 }
+
+// These steps have each way for a scanner to be left with no batch: no card yet, an unreadable or
+// released one, the end of a stack, a jam, and a rescan on another scanner.
+func TestEveryShortNightEndsByOwningUpToItsStrayReadings(t *testing.T) {
+	steps := []string{
+		"n 0 card A 1\n", "s 0 card A 1\n", "n 0 card A 0\n", "n 0 card \ufffd 1\n", "n 0 card counted 1\n",
+		"n 1 front city 280\n", "n 1 front city 280\nn 1 back city 280\n", "n end\n", "n jam\n",
+	}
+	var play func(input string, stepsLeft int)
+	play = func(input string, stepsLeft int) {
+		var out strings.Builder
+		isSettled, err := run(strings.NewReader(input), &out, []string{"counted"})
+		report := out.String()
+
+		strays := strings.Count(report, "this reading won't be counted")
+		isOwnedUp := !strings.Contains(report, "readings in no batch")
+		if strays > 0 {
+			isOwnedUp = strings.HasSuffix(report, fmt.Sprintf("\nreadings in no batch: %d\n", strays))
+		}
+		if err != nil || !isOwnedUp || isSettled != (strays == 0 && !strings.Contains(report, "still ")) {
+			t.Fatalf("%q gave %v, %v and:\n%s", input, isSettled, err, report)
+		}
+
+		if stepsLeft > 0 {
+			for _, step := range steps {
+				play(input+step, stepsLeft-1)
+			}
+		}
+	}
+	play("", 4)
+}
