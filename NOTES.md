@@ -14,9 +14,6 @@ SPEC.md is silent on these. Each has the answer that the library gives today.
   that never scans well has to be duplicated, or taken out and the card's count corrected.
 - **Who remembers releases over a restart?** The caller, since it keeps the tally. It has to save a
   batch's name together with its votes, and give those names to the new collator.
-- **Should a stack that no card opened be listed at the end of the night?** No. Its card and readings
-  each get a notice, but it's in neither list, and the sample caller still exits with 0. The
-  election's list of batches would show what's missing.
 - **How late may a sheet's second side arrive?** Any time before its batch closes. A limit would catch
   halves of two sheets that got the same number, but needs to know how far the scanners interleave.
 
@@ -61,6 +58,9 @@ SPEC.md is silent on these. Each has the answer that the library gives today.
 - A card that counts 0 is unreadable, whatever it names. It opens nothing and replaces nothing, but
   like any card it closes the batch that's open on its scanner. That batch is judged by the card that
   opened it, even if the two have the same name, and so is released if it was fed cleanly.
+- A stack that no card opened is in neither list of batches, and its card and readings each get a
+  notice. If any reading came with no batch open, for any reason, the sample caller's report ends with
+  "readings in no batch: N", and it exits with 1, unless it has cause to exit with 2.
 - After a jam, the whole batch is rescanned. A jam with no batch open does nothing.
 - A side whose style is unreadable or unknown is too long if the election has styles and it's longer
   than all of them allow.

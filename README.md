@@ -13,7 +13,7 @@ You need Stet, Go 1.24 or later, and a C compiler.
     go run ./cmd/tally < cmd/tally/night.txt
 
 cmd/tally is a small caller. Its sample night has a flipped sheet, a double feed, a jam and a rescan,
-and it exits with 1 because one batch is still held.
+and it exits with 1 because one batch is still held and one reading was in no batch.
 
 Ship hosts/go/lib/collator.licenses.txt with your program, since the library has Unicode's tables.
 

@@ -29,6 +29,7 @@ expect_exit 1 'n 0 card A 1\nn end\n'
 expect_exit 0 'n 0 card A 1\nn end\n' A
 expect_exit 1 'north 1 front city 280\nnorth 1 back city 280\nnorth end\n'
 expect_exit 2 'n 0 card A\n'
+expect_exit 2 'n 1 front city 280\nn 0 card A\n'
 
 # A full disk loses the count, so that can't end in success.
 if [ -w /dev/full ]; then

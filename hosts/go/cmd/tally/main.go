@@ -2,7 +2,8 @@
 // staff what to inspect, and counts the released sheets by style. night.txt shows the format.
 //
 // Its arguments name any batches that were counted in an earlier run. It exits with 1 if a batch is
-// left held or open, and with 2 if it couldn't go on, after it has reported what it counted.
+// left held or open, or a reading came with no batch open. It exits with 2 instead if it couldn't go
+// on, after it has reported what it counted.
 package main
 
 import (
@@ -45,19 +46,23 @@ func run(in io.Reader, report io.Writer, counted []string) (isSettled bool, err 
 	// This remembers a write that failed, so only each Flush has to be checked.
 	out := bufio.NewWriter(report)
 	tally := map[string]int{}
-	stopErr := pushAll(c, in, out, tally)
+	strays, stopErr := pushAll(c, in, out, tally)
 
 	// What was released won't be released again, so it's reported even if the run stopped early.
 	for _, style := range slices.Sorted(maps.Keys(tally)) {
 		fmt.Fprintf(out, "counted %s: %d\n", style, tally[style])
 	}
 	isSettled, err = showUnsettled(out, c)
+	if strays > 0 {
+		fmt.Fprintln(out, "readings in no batch:", strays)
+	}
 	err = cmp.Or(stopErr, err, out.Flush())
-	return isSettled && err == nil, err
+	return isSettled && strays == 0 && err == nil, err
 }
 
-// pushAll pushes each record, and reports its outcome at once.
-func pushAll(c *collator.Collator, in io.Reader, out *bufio.Writer, tally map[string]int) error {
+// pushAll pushes each record, and reports its outcome at once. It returns how many readings came
+// with no batch open, even if it stops early.
+func pushAll(c *collator.Collator, in io.Reader, out *bufio.Writer, tally map[string]int) (strays int, err error) {
 	lines := bufio.NewScanner(in)
 	for number := 1; lines.Scan(); number++ {
 		line, _, _ := strings.Cut(lines.Text(), "#")
@@ -67,11 +72,11 @@ func pushAll(c *collator.Collator, in io.Reader, out *bufio.Writer, tally map[st
 		}
 		record, err := parseRecord(words[1:])
 		if err != nil {
-			return fmt.Errorf("line %d: %w", number, err)
+			return strays, fmt.Errorf("line %d: %w", number, err)
 		}
 		outcome, err := c.Push(words[0], record)
 		if err != nil {
-			return fmt.Errorf("line %d: %w", number, err)
+			return strays, fmt.Errorf("line %d: %w", number, err)
 		}
 
 		if batch := outcome.Released; batch != nil {
@@ -83,12 +88,15 @@ func pushAll(c *collator.Collator, in io.Reader, out *bufio.Writer, tally map[st
 		}
 		if notice := outcome.Notice; notice != nil {
 			fmt.Fprintf(out, "%s: %s\n", strings.Join(words, " "), notice)
+			if *notice == collator.StrayPage {
+				strays++
+			}
 		}
 		if err := out.Flush(); err != nil {
-			return err
+			return strays, err
 		}
 	}
-	return lines.Err()
+	return strays, lines.Err()
 }
 
 func count(out io.Writer, tally map[string]int, batch *collator.Batch) {

@@ -36,7 +36,13 @@ north 8 front city 280: no batch is open on this scanner, so this reading won't 
 counted city: 4
 counted rural: 1
 still held: P3
+readings in no batch: 1
 `)
+}
+
+func TestOneCleanBatch(t *testing.T) {
+	expectRun(t, "n 0 card A 1\nn 1 front city 280\nn 1 back city 280\nn end\n", nil, true,
+		"n released A: 1 counted, 0 flipped\ncounted city: 1\n")
 }
 
 func TestInputThatStopsEarlyCountsNothing(t *testing.T) {
