@@ -276,6 +276,8 @@ fn Collator.start(edit self, scanner: Str, padded: Card) -> Outcome {
 
 // Drops the batch's held or open attempt, and returns its card's count.
 fn Collator.discard(edit self, batch: Str) -> u32? {
+  claim not @held.has(batch) and every _, attempt in @open { attempt.card.batch != batch }
+
   if @held.swap_remove(batch) is some(hold) { return hold.card.count }
   for scanner, attempt in @open {
     if attempt.card.batch == batch {
