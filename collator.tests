@@ -249,3 +249,8 @@ test "a feed that's longer than any style moves the later findings down, though 
   expect collator.feed(stack_with_no_style_at_2(361))
     == ["held P1 unknown_style 2-2,too_short 4-4,too_few 1-5"]
 }
+
+test "sheets that all have one feed number lie no deeper than there are sheets" {
+  var collator = Collator(county, [])
+  expect collator.feed(stack("P1", 1, [0, 0, 0, 0]) + end) == ["held P1 out_of_sequence 1-4"]
+}
