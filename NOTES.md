@@ -28,6 +28,7 @@ SPEC.md is silent on these. Each has the answer that the library gives today.
 6. No reading is dropped silently, and no batch is forgotten.
 7. A card that counts 0 never releases its batch or takes away its hold. No batch is released empty.
 8. A rescan never changes a batch's count without staff being told.
+9. A finding never points deeper than paper could lie.
 
 ## Other rules
 - Padding at either end of a batch's name is no part of it: spaces, control characters and invisible

@@ -89,6 +89,9 @@ These hold in the Stet library, for any records, in any order, from any number o
 - If the feed numbers are in sequence, each finding has exactly the positions that NOTES.md gives. So
   a bad feed's paper lies within its finding, whichever of the suspected double feeds were really two
   sheets. If they aren't, one finding covers at least the card's count.
+- Whatever the feed numbers, no finding points deeper than paper could lie. That's the card's count,
+  or else two sheets for each feed, one for each two readings that have no position of their own, and
+  for a jam one more.
 - A collator never releases a name twice, or one that it was told is already counted, however either
   is padded. Nor does it release an empty batch, or one whose card is unreadable.
 - A card that counts 0 takes away no hold.
@@ -107,7 +110,7 @@ These hold in the Stet library, for any records, in any order, from any number o
 The proofs stop at the library's C interface, so none of the Go code is proved.
 - The order of a hold's findings. tests/election_night.tests compares whole nights, and every stack of
   up to three feeds, with a model that follows the paper.
-- How many sheets went through after a scanner's counter started again, which deepens some findings.
+- That findings go deep enough for the sheets that went through after a counter started again.
 - Which characters are padding, and which names make a card unreadable.
 - The words for each fault and notice, and the reason that's given for refusing a style.
 - That the Go package passes values on unchanged. Its tests try both ends of each style's lengths,

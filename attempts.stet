@@ -172,10 +172,15 @@ pub fn Attempt.judge(self, ending: Ending, styles: Styles) -> Verdict {
 // two readings make a sheet, and a number that's after the card's has room for one.
 fn Attempt.unplaced_sheets(self) -> Size {
   claim if not @is_out_of_sequence() { result == 0 }
+  claim 2 * result <= @unplaced_readings()
 
   // They're listed, since a list's size is known not to overflow and a sum isn't.
   var unplaced = List<Int>()
   for position, pages in @readings {
+    invariant 2 * unplaced.size
+        + _rest.entry_list().sum(entry => unplaced_among(entry.value.size, entry.key))
+      <= @unplaced_readings()
+
     for _ in Int(position > 0)..pages.size / 2 { unplaced.push(position) }
   }
 

@@ -15,10 +15,24 @@ pub spec fn Attempt.is_reported_by(self, hold: Hold, ending: Ending, styles: Sty
 }
 
 // Whether each finding names some position, and none where no sheet could lie. A feed takes two
-// sheets at most, some sheets may have no position, and one more may have jammed.
+// sheets at most, it takes two readings to show a sheet with no position, and one more may have
+// jammed.
 pub spec fn Attempt.is_within_reach(self, hold: Hold) -> Bool {
-  reach = max(Int(hold.card.count), 2 * hold.fed + @unplaced_sheets() + 1)
-  every finding in hold.findings { 1 <= finding.first <= finding.last <= reach }
+  paper = 2 * hold.fed + @unplaced_readings() / 2
+  every finding in hold.findings {
+    reach = max(Int(hold.card.count), paper + Int(finding.fault is :jammed))
+    1 <= finding.first <= finding.last <= reach
+  }
+}
+
+// How many readings have a feed number that's out of sequence, less the two that each number after
+// the card's has room for.
+spec fn Attempt.unplaced_readings(self) -> Int {
+  @readings.entry_list().sum(entry => unplaced_among(entry.value.size, entry.key))
+}
+
+spec fn unplaced_among(readings: Int, position: Int) -> Int {
+  if position <= 0 { readings } else if readings >= 4 { readings - 2 } else { 0 }
 }
 
 // The deepest that a feed's paper may lie, if each suspected double feed down to it was two sheets.
