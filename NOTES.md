@@ -1,21 +1,7 @@
 # Notes
 
 ## Open questions
-SPEC.md is silent on these. Each has the answer that the library gives today.
-
-- **Does a separator card come before its sheets, or after them?** Before. The next card, the end of
-  the stack or a jam closes the batch.
-- **How does a flipped sheet show?** A reading's side is the printed side, and the scanner reports the
-  face that was up first. So a sheet is flipped if its back comes before its front. It's marked, and
-  doesn't hold its batch.
-- **Does a card have a feed number?** Yes, and its first sheet has the next one. A scanner that starts
-  again at 1 for each batch gives its cards 0.
-- **May staff release a held batch by hand?** No, only a rescan that balances releases it. So a sheet
-  that never scans well has to be duplicated, or taken out and the card's count corrected.
-- **Who remembers releases over a restart?** The caller, since it keeps the tally. It has to save a
-  batch's name together with its votes, and give those names to the new collator.
-- **How late may a sheet's second side arrive?** Any time before its batch closes. A limit would catch
-  halves of two sheets that got the same number, but needs to know how far the scanners interleave.
+None.
 
 ## Rules that must always hold
 1. A batch is released only when it has as many sheets as its separator card says.
@@ -31,6 +17,16 @@ SPEC.md is silent on these. Each has the answer that the library gives today.
 9. A finding never points deeper than paper could lie.
 
 ## Other rules
+- A separator card comes before its sheets. The next card, the end of the stack or a jam closes the
+  batch.
+- A card has a feed number, and its first sheet has the next one. A scanner that starts again at 1 for
+  each batch gives its cards 0.
+- A reading's side is the printed side, and the scanner reports the face that was up first. So a sheet
+  is flipped if its back comes before its front. It's marked, and doesn't hold its batch.
+- Staff can't release a held batch by hand. Only a rescan that balances releases it. So a sheet that
+  never scans well has to be duplicated, or taken out and the card's count corrected.
+- The caller remembers releases over a restart, since it keeps the tally. It has to save a batch's name
+  together with its votes, and give those names to the new collator.
 - Padding at either end of a batch's name is no part of it: spaces, control characters and invisible
   ones. That goes for a card, the names that are already counted, and asking whether one is released.
   Names come back without it. Capitals and inner characters matter.
@@ -41,7 +37,8 @@ SPEC.md is silent on these. Each has the answer that the library gives today.
   padding.
 - A blank back still has to be reported, with its sheet's style. Each sheet of a longer ballot is
   counted by itself.
-- Sides are paired by feed number, so different sheets' readings may be interleaved.
+- Sides are paired by feed number, so different sheets' readings may be interleaved. A sheet's second
+  side may arrive any time before its batch closes.
 - Feed numbers, lengths and counts have 32 bits. A counter that wraps within a batch holds it.
 - A feed number is out of sequence if it isn't after the card's, or has four readings or more, as when
   a counter starts again. Each two readings that it has no position for are taken for one more sheet,

@@ -54,7 +54,9 @@ for _, record := range []collator.Record{
 // Output: count P1 [{41 city true}]
 ```
 
-A batch's name has no padding, so "P1 " is "P1", and comes back as that. A released sheet names its feed number, which you match to that scanner's images. Save a batch's name
+Padding is no part of a batch's name, so "P1 " is "P1", and comes back as that.
+
+A released sheet names its feed number, which you match to that scanner's images. Save a batch's name
 together with its votes, and pass those names to `New` after a restart. Batches that were open or
 held then have to be rescanned. `Holds` and `OpenBatches` list what's still uncounted. If the library
 runs out of memory, that call and each later one give `ErrLost`, and you recover as from a restart.
@@ -70,7 +72,7 @@ runs out of memory, that call and each later one give `ErrLost`, and you recover
 | The card of a released batch, or one that counts 0, or whose name is blank or garbled | A notice, and no batch is opened |
 | A reading with no batch open | A notice, and it isn't counted |
 
-NOTES.md has the questions that the spec leaves open, and the finer rules.
+NOTES.md has the rules that must always hold, and the finer ones.
 
 ## What's proved
 These hold in the Stet library, for any records, in any order, from any number of scanners.
@@ -111,7 +113,7 @@ The proofs stop at the library's C interface, so none of the Go code is proved.
 - The order of a hold's findings. tests/election_night.tests compares whole nights, and every stack of
   up to three feeds, with a model that follows the paper.
 - That findings go deep enough for the sheets that went through after a counter started again.
-- Which characters are padding, and which names make a card unreadable.
+- Which characters are padding, and which cards are unreadable, apart from those that count 0.
 - The words for each fault and notice, and the reason that's given for refusing a style.
 - That the Go package passes values on unchanged. Its tests try both ends of each style's lengths,
   every fault and notice, the largest numbers, and names that differ only slightly.
