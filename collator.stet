@@ -210,7 +210,7 @@ export fn Collator.push(edit self, scanner: Str, record: Record) -> Outcome {
       attempt.add(page)
       Outcome {}
     }
-    :separator(card) => @start(scanner, card)
+    :separator(card) => @start(scanner, card.unpadded())
     :end_of_stack => Outcome { verdict: @close(scanner, :end_of_stack) }
     :jam => Outcome { verdict: @close(scanner, :jam) }
   }
@@ -255,8 +255,8 @@ spec fn Collator.closed_by(self, scanner: Str, record: Record) -> Attempt? {
   if record is :page(_) or is_card_of(record, attempt.card) { none } else { attempt }
 }
 
-fn Collator.start(edit self, scanner: Str, padded: Card) -> Outcome {
-  card = padded.unpadded()
+fn Collator.start(edit self, scanner: Str, card: Card) -> Outcome {
+  proved require card.batch == unpadded(card.batch)
 
   // A stack that was released under a garbled name could be counted again under its real one, and
   // an empty release would lock a batch's ballots out.

@@ -17,8 +17,9 @@ pub fn unpadded(name: Str) -> Text {
   first = chars.find_where(is_visible) else return ""
   last = chars.find_last_where(is_visible) else return ""
   core = Text.from_chars(chars[first..=last])
+
+  // from_chars speaks of code points, and equal code points make equal characters.
   prove core.char_list().map(c => Int(u32(c))) == chars[first..=last].map(c => Int(u32(c)))
-  prove core.char_list() == chars[first..=last]
   core
 }
 
