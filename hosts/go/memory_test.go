@@ -86,6 +86,7 @@ func TestEachCallReportsALoss(t *testing.T) {
 		"jam":          pushing(Jam{}),
 		"holds":        func(c *Collator) error { _, err := c.Holds(); return err },
 		"open batches": func(c *Collator) error { _, err := c.OpenBatches(); return err },
+		"is released":  func(c *Collator) error { _, err := c.IsReleased(long); return err },
 	}
 	for name, first := range calls {
 		t.Run(name, func(t *testing.T) {
