@@ -10,11 +10,16 @@ None.
 3. No batch is ever released twice, whichever scanner it's fed through and however its name is
    padded, and also after a restart.
 4. A rescan replaces the earlier attempt entirely. Nothing of that attempt reaches the count.
-5. A batch that was fed cleanly is released. Any other is held, and staff are told where to look.
+5. A batch that was fed cleanly, with only styles that belong in it, is released. Any other is held,
+   and staff are told where to look.
 6. No reading is dropped silently, and no batch is forgotten.
 7. A card that counts 0 never releases its batch or takes away its hold. No batch is released empty.
 8. A rescan never changes a batch's count without staff being told.
 9. A finding never points deeper than paper could lie.
+10. With a manifest, a batch is released only if it's listed, with just the sheets that its entry
+    expects, each of a style that belongs. That entry never changes afterwards.
+11. The reconciliation is always true: each listed batch appears once, in its real state, and listed
+    equals released plus set aside plus outstanding.
 
 ## Other rules
 - A separator card comes before its sheets. The next card, the end of the stack or a jam closes the
@@ -24,15 +29,16 @@ None.
 - A reading's side is the printed side, and the scanner reports the face that was up first. So a sheet
   is flipped if its back comes before its front. It's marked, and doesn't hold its batch.
 - Staff can't release a held batch by hand. Only a rescan that balances releases it. So a sheet that
-  never scans well has to be duplicated, or taken out and the card's count corrected.
+  never scans well has to be duplicated, or taken out and the card's count corrected. With a
+  manifest, its entry has to set it aside too.
 - The caller remembers releases over a restart, since it keeps the tally. It has to save a batch's name
   together with its votes, and give those names to the new collator.
 - Padding at either end of a batch's name is no part of it: spaces, control characters and invisible
-  ones. That goes for a card, the names that are already counted, and asking whether one is released.
-  Names come back without it. Capitals and inner characters matter.
+  ones. That goes for a card, an entry, the names that are already counted, and asking whether one is
+  released. Names come back without it. Capitals and inner characters matter.
 - Names of styles and scanners are compared exactly.
-- A style or a card's name that isn't UTF-8 counts as unreadable. Any other invalid argument from Go
-  is refused, and changes nothing.
+- A style, or a card's or an entry's name, that isn't UTF-8 counts as unreadable. Any other invalid
+  argument from Go is refused, and changes nothing.
 - A card is also unreadable if its name has U+FFFD, which decoders put for bad bytes, or is all
   padding.
 - A blank back still has to be reported, with its sheet's style. Each sheet of a longer ballot is
@@ -65,7 +71,8 @@ None.
 - A feed that's long enough for three sheets is taken for two at most. Its batch is held, but later
   positions may be too shallow, and the stack may be called short.
 - A feed gets one fault, the first that applies of: too long, a missing or extra side, an unknown
-  style, different styles, two fronts or two backs, too short.
+  style, different styles, two fronts or two backs, too short, a style that doesn't belong in the
+  batch. The last isn't a suspected double feed, and is also named past the card's count.
 - An election is refused if a style's name is blank or repeated, or its range of lengths is empty.
 - Position 1 is the sheet after the card. A finding's last position is one deeper for each suspected
   double feed down to it, since each may have put a second sheet in the stack. Its first position
@@ -75,3 +82,33 @@ None.
   whole stack goes down to the card's count or the last sheet, whichever is deeper.
 - A long count points at the sheets past the card's count. A jam points at the last feed and the next,
   or at position 1 if nothing was fed.
+
+## Other rules, for the manifest
+- A manifest may be empty, and then no card opens a batch. A collator that was made without one
+  refuses entries and reconciliation.
+- An entry expects the sheets that arrived and aren't set aside. Both numbers have 32 bits.
+- An entry is refused for the first that applies of: no manifest, a name that would be unreadable on
+  a card, no sheet to expect, no style, an unknown style. It may name a style twice.
+- A manifest is refused whole, for its first entry that's refused or repeats a name. It may list a
+  batch that's already counted.
+- During the night, an entry adds a batch or replaces the entry of that name. A good one is still
+  refused while its batch is open, or once it's released or counted. A refusal changes nothing.
+- A held batch keeps its hold when its entry is replaced, until it's rescanned. Entries are never
+  removed, and the caller keeps them over a restart.
+- A card gets the first notice that applies, as things stood before it: unreadable, already released,
+  not on the manifest, not the count that its entry expects, and then those of a rescan. A card with
+  one of the manifest's notices opens and replaces nothing, and closes its scanner's batch, just as
+  one that counts 0 does.
+- The reconciliation gives every entry, in order of name, as not fed, open, held or released. A batch
+  that was already counted is released, with the sheets that its entry expects.
+- Sheets that are set aside are in that total whatever their batch's state. Outstanding sheets are
+  expected, but not released. Names that were counted but aren't listed are given apart, once each and
+  in order, and are in no total.
+- The sample caller takes `--manifest FILE` only as its first two arguments. It exits with 2, before
+  it reads a record, if the file is bad or missing or isn't named.
+- A `list` line that's refused, even for having no style or no manifest, is printed with its reason,
+  and doesn't change the exit code. One that lacks a number, or has a bad one, stops the run like any
+  bad line.
+- With a manifest, the sample caller's report has the reconciliation, even if its run stops early. A
+  batch has a "set aside" line only if that's above 0. It exits with 1 if any sheet is outstanding, or
+  any batch is counted but not listed.
