@@ -4,7 +4,7 @@ must not panic
 
 part findings
 
-import ./names { is_visible, unpadded }
+import ./names { is_readable, unpadded }
 import ./sheets {
   Fault, Page, Pairing, Sheet, Styles, are_matching_sides, fault_of, is_sheet_of, pair,
 }
@@ -13,11 +13,7 @@ import ./sheets {
 // is `feed + 1`.
 pub data Card { batch: Text, count: u32, feed: u32 }
 
-// Whether the card counts some sheets, and its name shows something and has no U+FFFD, which
-// decoders put for bad bytes.
-pub fn Card.is_legible(self) -> Bool {
-  @count > 0 and not @batch.contains("\u{fffd}") and @batch.char_list().any(is_visible)
-}
+pub fn Card.is_legible(self) -> Bool { @count > 0 and is_readable(@batch) }
 
 pub fn Card.unpadded(self) -> Card { Card { ..self, batch: unpadded(@batch) } }
 

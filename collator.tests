@@ -1,4 +1,4 @@
-import ./samples { back, clean, election, front }
+import ./samples { back, clean, county, election, front }
 
 fn card(batch: Str, count: u32, feed: u32 = 0) -> Record { :separator(Card { batch, count, feed }) }
 
@@ -152,12 +152,6 @@ test "an unread sheet just before the next card holds the batch" {
   expect collator.feed(stack("A", 1, [1]) + [card("B", 1, feed: 3)])
     == ["held A unread 2-2,too_many 2-2"]
 }
-
-// An election whose styles have no length in common.
-const county: List<Style> = [
-  Style { name: "city", min_length: 275, max_length: 285 },
-  Style { name: "rural", min_length: 351, max_length: 361 },
-]
 
 test "a stack isn't counted again on a scanner that pads its name" {
   var collator = Collator(county, [])

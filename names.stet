@@ -9,6 +9,11 @@ pub fn is_visible(c: Char) -> Bool {
   not (c.is_space() or c.is_unsafe_to_print() or unicode.is_default_ignorable(c))
 }
 
+// Whether a name shows something and has no U+FFFD, which decoders put for bad bytes.
+pub fn is_readable(name: Str) -> Bool {
+  not name.contains("\u{fffd}") and name.char_list().any(is_visible)
+}
+
 // The name from its first visible character to its last.
 pub fn unpadded(name: Str) -> Text {
   claim is_core_of(result.chars.remaining(), name.chars.remaining())
