@@ -4,6 +4,9 @@
 must not panic
 
 import ./attempts { Attempt, Card, Ending, Hold, Verdict }
+import ./manifest {
+  BadEntry, Entry, Manifest, Refusal, are_listable, index_entries, is_manifest_of,
+}
 import ./names { unpadded }
 import ./sheets { BadStyle, Fault, Page, Style, Styles, are_usable, index_styles, is_index_of }
 
@@ -18,6 +21,8 @@ pub table Notice   | description: Str {
   unreadable_card  | "this card names no batch, so its sheets won't be counted"
   stray_page       | "no batch is open on this scanner, so this reading won't be counted"
   changed_count    | "this rescan replaces the batch's earlier attempt, whose card had a different count"
+  unlisted_batch   | "this batch isn't on the manifest, so its sheets won't be counted"
+  unexpected_count | "this card's count isn't the manifest's, so its sheets won't be counted"
 }
 
 // `verdict` is on the batch that the record closed. For a card, that's the batch before it.
@@ -26,6 +31,7 @@ pub data Outcome { verdict: Verdict? = none, notice: Notice? = none }
 // One election's batches, on all of its scanners. It keeps and gives their names without padding.
 pub type Collator {
   styles: Styles,
+  manifest: Manifest?,
   released: Set<Text>,
   open: Map<Text, Attempt> = Map(),  // By scanner.
   held: Map<Text, Hold> = Map(),     // By batch.
@@ -44,14 +50,18 @@ pub type Collator {
   claim every batch, hold in @held {
     hold.card.batch == batch and hold.card.is_legible() and not @released.has(batch)
   }
+  // With a manifest, a batch is only fed under a card that agrees with its entry.
+  claim every _, attempt in @open { agrees_with(@manifest, attempt.card) }
   // No release is forgotten, and the styles never change.
   claim every method {
     identical(@styles, old @styles) and every batch in old @released { @released.has(batch) }
   }
 
 // `counted` names the batches that the tally already has, which this collator will never release.
-export fn Collator.new(styles: [Style], counted: [Text]) -> Collator fails BadStyle {
-  claim succeeds == are_usable(styles)
+// `entries` is the manifest, if there is one.
+export fn Collator.new(styles: [Style], counted: [Text], entries: [Entry]? = none) -> Collator
+    fails BadStyle | BadEntry {
+  claim succeeds == (are_usable(styles) and are_listable(entries else [], index_styles(styles)))
   claim if succeeds {
     every batch: Text {
       result.is_released(batch) == any name in counted { unpadded(name) == unpadded(batch) }
@@ -60,8 +70,17 @@ export fn Collator.new(styles: [Style], counted: [Text]) -> Collator fails BadSt
 
   claim if succeeds { is_index_of(result.styles, styles) }
   claim if succeeds { result.open.is_empty() and result.held.is_empty() }
+  claim if succeeds {
+    if entries is some(given) {
+      result.manifest is some(manifest) and is_manifest_of(manifest, given)
+    } else {
+      result.manifest is none
+    }
+  }
 
-  Collator { styles: index_styles(styles), released: Set.of(counted.map(unpadded)) }
+  index = index_styles(styles)
+  manifest: Manifest? = if entries is some(given) { index_entries(given, index) } else { none }
+  Collator { styles: index, manifest, released: Set.of(counted.map(unpadded)) }
 }
 
 export fn Collator.is_released(self, batch: Str) -> Bool { @released.has(unpadded(batch)) }
@@ -133,6 +152,14 @@ export fn Collator.push(edit self, scanner: Str, record: Record) -> Outcome {
   // A release locks out any later stack of that name, so it never happens with no ballots.
   claim if result.verdict is some(:released(batch)) { batch.sheets.size > 0 }
 
+  // With a manifest, a batch is released only if it's listed, with just the sheets that it expects.
+  claim if result.verdict is some(:released(batch)) and @manifest is some(manifest) {
+    manifest.get(batch.card.batch) is some(entry)
+      and batch.sheets.size + entry.set_aside == entry.sheets
+  }
+
+  claim identical(@manifest, before.manifest)
+
   claim every name: Text {
     @is_released(name)
       == (before.is_released(name)
@@ -140,7 +167,7 @@ export fn Collator.push(edit self, scanner: Str, record: Record) -> Outcome {
   }
 
   // A card starts its batch from nothing, so a rescan keeps nothing of an earlier attempt.
-  claim if card_in(record) is some(card) and card.is_legible() and not @is_released(card.batch) {
+  claim if @accepted_card(record) is some(card) and not @is_released(card.batch) {
     @open.get(scanner) is some(attempt) and attempt.card == card and attempt.is_empty()
   } else if record is not :page(_) {
     not @open.has(scanner)
@@ -159,6 +186,8 @@ export fn Collator.push(edit self, scanner: Str, record: Record) -> Outcome {
   claim result.notice == match card_in(record) {
     some(card) if not card.is_legible() => :unreadable_card
     some(card) if before.is_released(card.batch) => :already_released
+    some(card) if @manifest is some(manifest) and not manifest.has(card.batch) => :unlisted_batch
+    some(card) if not agrees_with(@manifest, card) => :unexpected_count
     some(card) if before.has_other_count_than(card) => :changed_count
     some(card) if before.accounts_for(card.batch) => :rescan
     none if record is :page(_) and not before.open.has(scanner) => :stray_page
@@ -175,7 +204,7 @@ export fn Collator.push(edit self, scanner: Str, record: Record) -> Outcome {
   // Other scanners' attempts and the holds stay as they are, until their own card is fed again.
   claim every other: Text {
     other == scanner
-      or if before.open.get(other) is some(attempt) and is_card_of(record, attempt.card) {
+      or if before.open.get(other) is some(attempt) and before.is_card_of(record, attempt.card) {
         not @open.has(other)
       } else {
         identical(@open.get(other), before.open.get(other))
@@ -183,7 +212,7 @@ export fn Collator.push(edit self, scanner: Str, record: Record) -> Outcome {
   }
 
   claim every batch, hold in before.held {
-    is_card_of(record, hold.card) or @held.get(batch) == hold
+    before.is_card_of(record, hold.card) or @held.get(batch) == hold
   }
 
   // A hold gives way only to an attempt that has ballots to count.
@@ -192,6 +221,7 @@ export fn Collator.push(edit self, scanner: Str, record: Record) -> Outcome {
       or @open.get(scanner) is some(attempt)
         and attempt.card.batch == batch
         and attempt.card.count > 0
+        and agrees_with(@manifest, attempt.card)
   }
 
   // The only new hold is the one that's given out.
@@ -236,9 +266,20 @@ spec fn card_in(record: Record) -> Card? {
   Card { batch: unpadded(card.batch), count: card.count, feed: card.feed }
 }
 
-// An unreadable card is no batch's, whatever it names.
-spec fn is_card_of(record: Record, card: Card) -> Bool {
-  card_in(record) is some(fed) and fed.is_legible() and fed.batch == card.batch
+// Whether the card's batch is listed and the card counts what it expects, if there's a manifest.
+spec fn agrees_with(manifest: Manifest?, card: Card) -> Bool {
+  entries = manifest else return true
+  entries.get(card.batch) is some(entry) and card.count + entry.set_aside == entry.sheets
+}
+
+// A card that's unreadable, or disagrees with the manifest, is no batch's, whatever it names.
+spec fn Collator.accepted_card(self, record: Record) -> Card? {
+  card = card_in(record) else return none
+  if card.is_legible() and agrees_with(@manifest, card) { card } else { none }
+}
+
+spec fn Collator.is_card_of(self, record: Record, card: Card) -> Bool {
+  @accepted_card(record) is some(fed) and fed.batch == card.batch
 }
 
 spec fn ending_of(record: Record) -> Ending {
@@ -252,26 +293,35 @@ spec fn ending_of(record: Record) -> Ending {
 // The attempt that this record brings to a verdict. Its own card replaces it instead.
 spec fn Collator.closed_by(self, scanner: Str, record: Record) -> Attempt? {
   attempt = @open.get(scanner) else return none
-  if record is :page(_) or is_card_of(record, attempt.card) { none } else { attempt }
+  if record is :page(_) or @is_card_of(record, attempt.card) { none } else { attempt }
 }
 
 fn Collator.start(edit self, scanner: Str, card: Card) -> Outcome {
   proved require card.batch == unpadded(card.batch)
 
-  // A stack that was released under a garbled name could be counted again under its real one, and
-  // an empty release would lock a batch's ballots out.
-  if not card.is_legible() {
-    return Outcome { verdict: @close(scanner, :next_card(card.feed)), notice: :unreadable_card }
+  if @objection_to(card) is some(notice) {
+    return Outcome { verdict: @close(scanner, :next_card(card.feed)), notice }
   }
 
   // This comes first, since staff who start a batch again don't want its open attempt released.
   earlier_count = @discard(card.batch)
   verdict = @close(scanner, :next_card(card.feed))
-  if @released.has(card.batch) { return Outcome { verdict, notice: :already_released } }
 
   @open[scanner] = Attempt(card, scanner)
   count = earlier_count else return Outcome { verdict }
   Outcome { verdict, notice: if count == card.count { :rescan } else { :changed_count } }
+}
+
+// Why the card may not open its batch.
+fn Collator.objection_to(self, card: Card) -> Notice? {
+  // A stack that was released under a garbled name could be counted again under its real one, and
+  // an empty release would lock a batch's ballots out.
+  if not card.is_legible() { return :unreadable_card }
+  if @released.has(card.batch) { return :already_released }
+
+  manifest = @manifest else return none
+  entry = manifest.get(card.batch) else return :unlisted_batch
+  if card.count == entry.expected() { none } else { :unexpected_count }
 }
 
 // Drops the batch's held or open attempt, and returns its card's count.
@@ -309,3 +359,6 @@ export fn is_double_feed(fault: Fault) -> Bool { fault.is_double_feed }
 
 // Says what a notice means, in words for staff.
 export fn describe_notice(notice: Notice) -> Str { notice.description }
+
+// Says why an entry was refused, in words for staff.
+export fn describe_refusal(refusal: Refusal) -> Str { refusal.description }

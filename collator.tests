@@ -1,4 +1,4 @@
-import ./samples { back, clean, county, election, front }
+import ./samples { back, clean, county, election, entry, front }
 
 fn card(batch: Str, count: u32, feed: u32 = 0) -> Record { :separator(Card { batch, count, feed }) }
 
@@ -247,4 +247,62 @@ test "a feed that's longer than any style moves the later findings down, though 
 test "sheets that all have one feed number lie no deeper than there are sheets" {
   var collator = Collator(county, [])
   expect collator.feed(stack("P1", 1, [0, 0, 0, 0]) + end) == ["held P1 out_of_sequence 1-4"]
+}
+
+const county_manifest: List<Entry> = [
+  entry("P1", 2),
+  entry("P2", 3, 0, ["city", "rural"]),
+  entry("P10", 1, 0, ["rural"]),
+]
+
+fn listed() -> Collator { Collator(county, [], county_manifest) }
+
+fn city(feed: u32, length: u32 = 280) -> List<Record> {
+  pages([front(feed, "city", length), back(feed, "city", length)])
+}
+
+fn rural(feed: u32, length: u32 = 356) -> List<Record> {
+  pages([front(feed, "rural", length), back(feed, "rural", length)])
+}
+
+test "a stack under a misread name isn't counted, and is counted once under its own" {
+  var collator = listed()
+  expect collator.feed([card("P1O", 1)] + rural(1) + end)
+    == ["unlisted_batch", "stray_page", "stray_page"]
+  expect collator.held_batches() == [] and not collator.is_released("P1O")
+  expect collator.feed([card(" P10 ", 1)] + rural(1) + end) == ["released P10 rural"]
+  expect collator.feed([card("P10", 7)]) == ["already_released"]
+}
+
+test "a card that the manifest rejects closes its scanner's batch, and touches no other" {
+  var collator = listed()
+  expect collator.feed(stack("P1", 2, [1, 2]), "north") == []
+  expect collator.feed(stack("P2", 3, [1]), "south") == []
+  expect collator.feed([card("P1", 1), card("P2", 4)], "east")
+    == ["unexpected_count", "unexpected_count"]
+  expect collator.open_batches() == ["P1", "P2"]
+
+  // The notice is for things as they stood before the card, when P1 wasn't released.
+  expect collator.feed([card("P1", 3)] + pages([front(1)]), "north")
+    == ["released P1 city,city", "unexpected_count", "stray_page"]
+  expect collator.feed([card("P2", 1)], "south") == ["held P2 too_few 1-3", "unexpected_count"]
+  expect collator.feed([card("P2", 1)], "south") == ["unexpected_count"]
+  expect collator.held_batches() == ["P2"] and collator.open_batches() == []
+  expect collator.feed([card("P2", 3)], "south") == ["rescan"]
+}
+
+test "an empty manifest lists nothing, and with none any batch may open" {
+  var collator = Collator(county, [], List<Entry>())
+  expect collator.feed([card("P1", 2), card("P1", 0)]) == ["unlisted_batch", "unreadable_card"]
+  expect collator.open_batches() == []
+
+  collator = Collator(county, [])
+  expect collator.feed([card("P1", 2)]) == [] and collator.open_batches() == ["P1"]
+}
+
+test "no collator is made from a bad manifest" {
+  expect Collator(county, [], [entry("P1", 2), entry("P1 ", 2)]) fails BadEntry {
+    at: 1,
+    reason: :repeated_name,
+  }
 }

@@ -5,15 +5,18 @@
 // This lives in C's memory, because the library keeps pointers to its heap.
 typedef struct {
   collator_Heap heap;
-  collator_CollatorOrBadStyle made;
+  collator_CollatorOrBadEntryOrBadStyle made;
   collator_Outcome outcome;
 } State;
 
 static inline collator_Collator *handle(State *state) { return &state->made.ok; }
 
+static inline collator_BadEntryOrBadStyle *failure(State *state) { return &state->made.failed; }
+static inline collator_BadEntry *bad_entry(State *state) { return &failure(state)->BadEntry; }
+
 // Every case of BadStyle holds the style's name, at the same place.
-static inline collator_BadStyle *bad_style(State *state) { return &state->made.failed; }
-static inline collator_Text bad_style_name(State *state) { return state->made.failed.blank_name; }
+static inline collator_BadStyle *bad_style(State *state) { return &failure(state)->BadStyle; }
+static inline collator_Text bad_style_name(State *state) { return bad_style(state)->blank_name; }
 
 static inline collator_Batch *released(State *state) { return &state->outcome.verdict.value.released; }
 static inline collator_Hold *held(State *state) { return &state->outcome.verdict.value.held; }

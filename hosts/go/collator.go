@@ -43,11 +43,21 @@ type Collator struct {
 // New makes a collator. counted names the batches that the tally already has, which this collator
 // will never release.
 func New(styles []Style, counted []string) (*Collator, error) {
-	return newLimited(styles, counted, 0)
+	return newLimited(styles, counted, nil, 0)
 }
 
-// newLimited lets the tests limit the library's heap from the start. 0 is no limit.
-func newLimited(styles []Style, counted []string, heapLimit int) (*Collator, error) {
+// NewWithManifest is like [New], but the collator releases only the batches on the manifest, which
+// may be empty or nil. If an entry is bad or repeats a name, the error wraps a [Refusal].
+func NewWithManifest(styles []Style, counted []string, manifest []Entry) (*Collator, error) {
+	if manifest == nil {
+		manifest = []Entry{}
+	}
+	return newLimited(styles, counted, manifest, 0)
+}
+
+// newLimited lets the tests limit the library's heap from the start. 0 is no limit, and nil is no
+// manifest.
+func newLimited(styles []Style, counted []string, manifest []Entry, heapLimit int) (*Collator, error) {
 	var pinner runtime.Pinner
 	defer pinner.Unpin()
 
@@ -73,20 +83,33 @@ func newLimited(styles []Style, counted []string, heapLimit int) (*Collator, err
 		pinner.Pin(cCounted[i].data)
 	}
 
+	cEntries := make([]C.collator_Entry, len(manifest))
+	for i, entry := range manifest {
+		cEntries[i] = cEntry(entry, &pinner)
+	}
+
 	c := &Collator{state: (*C.State)(C.malloc(C.sizeof_State))}
 	clear(unsafe.Slice((*byte)(unsafe.Pointer(c.state)), C.sizeof_State))
 	c.state.heap.limit = C.size_t(heapLimit)
 	err := c.use(func(state *C.State) error {
 		styleSlice := C.collator_StyleSlice{data: unsafe.SliceData(cStyles), size: C.size_t(len(cStyles))}
 		countedSlice := C.collator_TextSlice{data: unsafe.SliceData(cCounted), size: C.size_t(len(cCounted))}
-		if err := check(C.collator_try_Collator_new(&state.heap, styleSlice, countedSlice, &state.made)); err != nil {
+		entries := C.collator_EntrySliceOrNone{
+			is_some: manifest != nil,
+			value:   C.collator_EntrySlice{data: unsafe.SliceData(cEntries), size: C.size_t(len(cEntries))},
+		}
+		if err := check(C.collator_try_Collator_new(&state.heap, styleSlice, countedSlice, entries, &state.made)); err != nil {
 			return err
 		}
-		if state.made.kind == C.collator_CollatorOrBadStyle_failed {
-			problem := styleProblems[C.bad_style(state).kind]
-			return fmt.Errorf("%w: style %q %s", ErrInvalid, goText(C.bad_style_name(state)), problem)
+		if state.made.kind == C.collator_CollatorOrBadEntryOrBadStyle_ok {
+			return nil
 		}
-		return nil
+		if C.failure(state).kind == C.collator_BadEntryOrBadStyle_BadEntry {
+			bad := C.bad_entry(state)
+			return fmt.Errorf("%w: entry %d, %q: %w", ErrInvalid, bad.at+1, manifest[bad.at].Batch, Refusal(bad.reason))
+		}
+		problem := styleProblems[C.bad_style(state).kind]
+		return fmt.Errorf("%w: style %q %s", ErrInvalid, goText(C.bad_style_name(state)), problem)
 	})
 	if err != nil {
 		c.Close()

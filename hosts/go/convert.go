@@ -4,6 +4,7 @@ package collator
 import "C"
 
 import (
+	"runtime"
 	"unicode/utf8"
 	"unsafe"
 )
@@ -26,6 +27,27 @@ func scanned(s string) C.collator_Text {
 		return text("")
 	}
 	return text(s)
+}
+
+// cEntry pins all that the result points to. A garbled name or style is passed as an unreadable
+// one, so that the library refuses it with its reason.
+func cEntry(entry Entry, pinner *runtime.Pinner) C.collator_Entry {
+	batch := scanned(entry.Batch)
+	pinner.Pin(batch.data)
+
+	styles := make([]C.collator_Text, len(entry.Styles))
+	pinner.Pin(unsafe.SliceData(styles))
+	for i, style := range entry.Styles {
+		styles[i] = scanned(style)
+		pinner.Pin(styles[i].data)
+	}
+
+	return C.collator_Entry{
+		batch:     batch,
+		sheets:    C.uint32_t(entry.Sheets),
+		set_aside: C.uint32_t(entry.SetAside),
+		styles:    C.collator_TextList{data: unsafe.SliceData(styles), size: C.size_t(len(styles))},
+	}
 }
 
 // The functions below copy a result into Go's memory, so that the library's can be freed.

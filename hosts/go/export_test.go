@@ -8,7 +8,7 @@ func (c *Collator) HeapSize() int { return int(c.state.heap.size) }
 // LimitHeap makes a call run out of memory where it would hold more than size bytes. 0 is no limit.
 func (c *Collator) LimitHeap(size int) { assign(&c.state.heap.limit, size) }
 
-// NewLimited is New with a limit on the heap.
+// NewLimited is New with a limit on the heap, and with a manifest unless that's nil.
 var NewLimited = newLimited
 
 // A test's file can't import "C", so it can't name size_t.

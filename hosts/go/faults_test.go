@@ -127,7 +127,24 @@ func TestEachNoticeHasItsConstantAndItsWords(t *testing.T) {
 		same(t, last(t, start(t, "counted"), "north", test.records...), Outcome{Notice: &test.want})
 		same(t, test.want.String(), test.words)
 	}
-	same(t, Notice(len(cases)).String(), fmt.Sprintf("Notice(%d)", len(cases)))
+
+	manifestCases := []struct {
+		card  Card
+		want  Notice
+		words string
+	}{
+		{Card{Batch: "P1O", Count: 1}, UnlistedBatch,
+			"this batch isn't on the manifest, so its sheets won't be counted"},
+		{Card{Batch: "P10", Count: 2}, UnexpectedCount,
+			"this card's count isn't the manifest's, so its sheets won't be counted"},
+	}
+	for _, test := range manifestCases {
+		same(t, last(t, startListed(t, manifest), "north", test.card), Outcome{Notice: &test.want})
+		same(t, test.want.String(), test.words)
+	}
+
+	known := len(cases) + len(manifestCases)
+	same(t, Notice(known).String(), fmt.Sprintf("Notice(%d)", known))
 }
 
 func TestTheLargestNumbersComeBackWhole(t *testing.T) {

@@ -120,7 +120,7 @@ func TestNewGivesAWholeCollatorOrNoneWhereverMemoryRunsOut(t *testing.T) {
 
 	losses := 0
 	for limit := 1; ; limit += 128 {
-		c, err := NewLimited(election, counted, limit)
+		c, err := NewLimited(election, counted, nil, limit)
 		if err != nil {
 			if c != nil || !errors.Is(err, ErrLost) {
 				t.Fatalf("a limit of %d gave %v and %v", limit, c, err)

@@ -134,6 +134,8 @@ const (
 	UnreadableCard  Notice = C.collator_Notice_unreadable_card
 	StrayPage       Notice = C.collator_Notice_stray_page
 	ChangedCount    Notice = C.collator_Notice_changed_count
+	UnlistedBatch   Notice = C.collator_Notice_unlisted_batch
+	UnexpectedCount Notice = C.collator_Notice_unexpected_count
 )
 
 // String says what the notice means, in words for staff.
@@ -141,6 +143,34 @@ func (n Notice) String() string {
 	var words C.collator_Str
 	if C.collator_try_describe_notice(nil, C.collator_Notice(n), &words) != C.collator_RETURNED {
 		return fmt.Sprintf("Notice(%d)", uint8(n))
+	}
+	return goString(words.data, words.size)
+}
+
+// Entry is a batch on the manifest. It arrived with Sheets sheets, of which SetAside won't be fed,
+// so its card has to count the rest. Styles has the styles that belong in it.
+type Entry struct {
+	Batch            string
+	Sheets, SetAside uint32
+	Styles           []string
+}
+
+// Refusal is why an entry was refused. Use [errors.As] to get it from an error.
+type Refusal uint8
+
+const (
+	UnreadableName     Refusal = C.collator_Refusal_unreadable_name
+	NoSheets           Refusal = C.collator_Refusal_no_sheets
+	NoStyle            Refusal = C.collator_Refusal_no_style
+	StyleNotInElection Refusal = C.collator_Refusal_unknown_style
+	RepeatedName       Refusal = C.collator_Refusal_repeated_name
+)
+
+// Error says what the refusal means, in words for staff.
+func (r Refusal) Error() string {
+	var words C.collator_Str
+	if C.collator_try_describe_refusal(nil, C.collator_Refusal(r), &words) != C.collator_RETURNED {
+		return fmt.Sprintf("Refusal(%d)", uint8(r))
 	}
 	return goString(words.data, words.size)
 }

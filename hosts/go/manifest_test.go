@@ -1,0 +1,86 @@
+package collator_test
+
+import (
+	"errors"
+	"fmt"
+	"testing"
+
+	. "collator"
+)
+
+var (
+	county   = []Style{{"city", 275, 285}, {"rural", 351, 361}}
+	city     = []string{"city"}
+	manifest = []Entry{{"P1", 2, 0, city}, {"P2", 3, 0, []string{"city", "rural"}}, {"P10", 1, 0, []string{"rural"}}}
+)
+
+func startListed(t *testing.T, entries []Entry, counted ...string) *Collator {
+	t.Helper()
+	c := must(NewWithManifest(county, counted, entries))
+	t.Cleanup(c.Close)
+	return c
+}
+
+func refused(t *testing.T, err error, want Refusal) {
+	t.Helper()
+	var got Refusal
+	if !errors.Is(err, ErrInvalid) || !errors.As(err, &got) || got != want {
+		t.Errorf("got %v, want %v", err, want)
+	}
+}
+
+func TestACardHasToCountWhatIsNotSetAside(t *testing.T) {
+	c := startListed(t, []Entry{{fmt.Sprint(" P", 1), 3, 1, []string{fmt.Sprint("ci", "ty")}}})
+	same(t, last(t, c, "north", Card{Batch: "P1", Count: 3}), Outcome{Notice: notice(UnexpectedCount)})
+	same(t, len(last(t, c, "north", cleanStack("P1", 2)...).Released.Sheets), 2)
+}
+
+// A caller who read no entries into a nil slice mustn't end up with no manifest.
+func TestAnEmptyManifestListsNothing(t *testing.T) {
+	for _, entries := range [][]Entry{nil, {}} {
+		same(t, last(t, startListed(t, entries), "north", Card{Batch: "P1", Count: 2}).Notice, notice(UnlistedBatch))
+	}
+}
+
+var badEntries = []struct {
+	entry Entry
+	want  Refusal
+}{
+	{Entry{" ", 2, 0, city}, UnreadableName},
+	{Entry{"P\xff", 2, 0, city}, UnreadableName},
+	{Entry{"P1", 0, 0, city}, NoSheets},
+	{Entry{"P1", 2, 2, city}, NoSheets},
+	{Entry{"P1", 2, 3, city}, NoSheets},
+	{Entry{"P1", 2, 0, nil}, NoStyle},
+	{Entry{"P1", 2, 0, []string{"City"}}, StyleNotInElection},
+	{Entry{"P1", 2, 0, []string{"city", "ci\xffty"}}, StyleNotInElection},
+}
+
+func TestInvalidManifests(t *testing.T) {
+	for _, test := range badEntries {
+		c, err := NewWithManifest(county, nil, []Entry{manifest[1], test.entry, manifest[2]})
+		same(t, c, nil)
+		refused(t, err, test.want)
+	}
+
+	_, err := NewWithManifest(county, nil, []Entry{{"P1", 2, 0, city}, {"P1 ", 2, 0, city}})
+	refused(t, err, RepeatedName)
+	same(t, fmt.Sprint(err), `collator: invalid argument: entry 2, "P1 ": this batch is on the manifest twice`)
+
+	_, err = NewWithManifest([]Style{{}}, nil, manifest)
+	same(t, fmt.Sprint(err), `collator: invalid argument: style "" has a blank name`)
+}
+
+func TestEachRefusalHasItsConstantAndItsWords(t *testing.T) {
+	words := map[Refusal]string{
+		UnreadableName:     "this entry's name would be unreadable on a card",
+		NoSheets:           "this entry leaves no sheet to expect",
+		NoStyle:            "this entry names no style",
+		StyleNotInElection: "this entry names a style that isn't in this election",
+		RepeatedName:       "this batch is on the manifest twice",
+	}
+	for refusal, want := range words {
+		same(t, refusal.Error(), want)
+	}
+	same(t, Refusal(len(words)).Error(), fmt.Sprintf("Refusal(%d)", len(words)))
+}
