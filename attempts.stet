@@ -35,12 +35,18 @@ pub type Ending = next_card(u32) | end_of_stack | jam
 pub type Attempt {
   pub readonly card: Card,
   pub readonly scanner: Text,
+  belonging: Set<Text>?,  // The styles that belong in the batch. With no manifest, they all do.
   readings: Map<Int, List<Page>> = Map(),
 }
   claim @card.count > 0
   claim every position, pages in @readings {
     pages.size > 0 and every page in pages { page.feed == @card.feed + position }
   }
+
+pub fn Attempt.admits(self, style: Str) -> Bool {
+  belonging = @belonging else return true
+  belonging.has(style)
+}
 
 // The readings for a position, in the order that they arrived.
 pub spec fn Attempt.pages_at(self, position: Int) -> [Page] { @readings.get(position) else [] }
@@ -51,17 +57,25 @@ pub spec fn Attempt.is_empty(self) -> Bool {
 
 // Whether this is the earlier attempt with just that one reading added.
 pub spec fn Attempt.is_extension_of(self, earlier: Attempt, page: Page) -> Bool {
-  @card == earlier.card and @scanner == earlier.scanner and every position: Int {
-    @pages_at(position)
-      == earlier.pages_at(position) + if page.feed == @card.feed + position { [page] } else { [] }
-  }
+  @card == earlier.card
+    and @scanner == earlier.scanner
+    and identical(@belonging, earlier.belonging)
+    and every position: Int {
+      @pages_at(position)
+        == earlier.pages_at(position) + if page.feed == @card.feed + position { [page] } else { [] }
+    }
 }
 
-// Whether each sheet that the card counts was read with matching sides, and nothing else was read.
+// Whether the position was read with matching sides, of a style that belongs in the batch.
+spec fn Attempt.is_good_at(self, position: Int, styles: Styles) -> Bool {
+  are_matching_sides(@pages_at(position), styles) and @admits(@pages_at(position)[0].style)
+}
+
+// Whether each sheet that the card counts is good, and nothing else was read.
 pub spec fn Attempt.is_balanced(self, styles: Styles) -> Bool {
   every position: Int {
     if 1 <= position <= @card.count {
-      are_matching_sides(@pages_at(position), styles)
+      @is_good_at(position, styles)
     } else {
       @pages_at(position).size == 0
     }
@@ -85,11 +99,11 @@ pub spec fn Attempt.is_source_of(self, batch: Batch) -> Bool {
     and every at, sheet in batch.sheets { is_sheet_of(sheet, @pages_at(at + 1)) }
 }
 
-// Whether the findings point at every position that was read without matching sides.
+// Whether the findings point at every position that was read and isn't good.
 pub spec fn Attempt.is_explained_by(self, findings: [Finding], styles: Styles) -> Bool {
   every position: Int {
     if position >= 1 and @pages_at(position).size > 0 {
-      are_matching_sides(@pages_at(position), styles) or points_at(findings, position)
+      @is_good_at(position, styles) or points_at(findings, position)
     }
   }
 }
@@ -107,11 +121,14 @@ pub spec fn Attempt.has_fed(self, fed: Int, ending: Ending) -> Bool {
     and every position: Int { position <= fed or @pages_at(position).size == 0 }
 }
 
-pub fn Attempt.new(card: Card, scanner: Str) -> Attempt {
+pub fn Attempt.new(card: Card, scanner: Str, belonging: [Text]? = none) -> Attempt {
   require card.count > 0
   claim result.card == card and result.scanner == scanner and result.is_empty()
+  claim every style: Text {
+    result.admits(style) == if belonging is some(styles) { styles.has(style) } else { true }
+  }
 
-  Attempt { card, scanner }
+  Attempt { card, scanner, belonging: belonging.map(styles => Set.of(styles)) }
 }
 
 pub fn Attempt.add(edit self, page: Page) {
@@ -123,6 +140,10 @@ pub fn Attempt.add(edit self, page: Page) {
 pub fn Attempt.judge(self, ending: Ending, styles: Styles) -> Verdict {
   claim (result is :released(_)) == @is_clean(ending, styles)
   claim if result is :released(batch) { @is_source_of(batch) }
+  claim if result is :released(batch) {
+    every sheet in batch.sheets { @admits(sheet.style) }
+  }
+
   claim if result is :held(hold) { hold.card == @card and hold.findings.size > 0 }
   claim if result is :held(hold) { @is_explained_by(hold.findings, styles) }
   claim if result is :held(hold) { hold.scanner == @scanner and @has_fed(hold.fed, ending) }
@@ -205,10 +226,16 @@ fn Attempt.pair_all(self, styles: Styles) -> Stack {
     stack.skip_to(position - 1)
     prove @is_paired_in(stack, styles)
     prove @is_flagged_in(stack, styles)
-    stack.add(pair(@readings[position], styles))
+    stack.add(@screen(pair(@readings[position], styles)))
   }
 
   stack
+}
+
+// A sheet with no other fault still holds a batch that it doesn't belong in.
+fn Attempt.screen(self, take pairing: Pairing) -> Pairing {
+  if pairing is :sheet(sheet) and not @admits(sheet.style) { return :fault(:foreign_style) }
+  pairing
 }
 
 // Whether the stack is right about every feed down to its last.
@@ -216,12 +243,12 @@ spec fn Attempt.is_paired_in(self, stack: Stack, styles: Styles) -> Bool {
   if stack.findings.is_empty() {
     stack.double_feeds == 0
       and stack.sheets.size == stack.fed
-      and (every position in 1..=stack.fed { are_matching_sides(@pages_at(position), styles) })
+      and (every position in 1..=stack.fed { @is_good_at(position, styles) })
       and every at, sheet in stack.sheets { is_sheet_of(sheet, @pages_at(at + 1)) }
   } else {
-    (any position in 1..=stack.fed { not are_matching_sides(@pages_at(position), styles) })
+    (any position in 1..=stack.fed { not @is_good_at(position, styles) })
       and every position in 1..=stack.fed {
-        are_matching_sides(@pages_at(position), styles) or points_at(stack.findings, position)
+        @is_good_at(position, styles) or points_at(stack.findings, position)
       }
   }
 }

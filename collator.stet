@@ -50,8 +50,14 @@ pub type Collator {
   claim every batch, hold in @held {
     hold.card.batch == batch and hold.card.is_legible() and not @released.has(batch)
   }
-  // With a manifest, a batch is only fed under a card that agrees with its entry.
+  // With a manifest, a batch is only fed under a card that agrees with its entry, and admits
+  // just that entry's styles.
   claim every _, attempt in @open { agrees_with(@manifest, attempt.card) }
+  claim every _, attempt in @open {
+    every style: Text {
+      attempt.admits(style) == belongs_in(@manifest, attempt.card.batch, style)
+    }
+  }
   // No release is forgotten, and the styles never change.
   claim every method {
     identical(@styles, old @styles) and every batch in old @released { @released.has(batch) }
@@ -152,10 +158,12 @@ export fn Collator.push(edit self, scanner: Str, record: Record) -> Outcome {
   // A release locks out any later stack of that name, so it never happens with no ballots.
   claim if result.verdict is some(:released(batch)) { batch.sheets.size > 0 }
 
-  // With a manifest, a batch is released only if it's listed, with just the sheets that it expects.
+  // With a manifest, a batch is released only if it's listed, with just the sheets that it expects,
+  // each of a style that belongs.
   claim if result.verdict is some(:released(batch)) and @manifest is some(manifest) {
     manifest.get(batch.card.batch) is some(entry)
       and batch.sheets.size + entry.set_aside == entry.sheets
+      and every sheet in batch.sheets { entry.styles.has(sheet.style) }
   }
 
   claim identical(@manifest, before.manifest)
@@ -272,6 +280,12 @@ spec fn agrees_with(manifest: Manifest?, card: Card) -> Bool {
   entries.get(card.batch) is some(entry) and card.count + entry.set_aside == entry.sheets
 }
 
+// With no manifest, any style belongs in any batch.
+spec fn belongs_in(manifest: Manifest?, batch: Str, style: Str) -> Bool {
+  entries = manifest else return true
+  entries.get(batch) is some(entry) and entry.styles.has(style)
+}
+
 // A card that's unreadable, or disagrees with the manifest, is no batch's, whatever it names.
 spec fn Collator.accepted_card(self, record: Record) -> Card? {
   card = card_in(record) else return none
@@ -307,7 +321,7 @@ fn Collator.start(edit self, scanner: Str, card: Card) -> Outcome {
   earlier_count = @discard(card.batch)
   verdict = @close(scanner, :next_card(card.feed))
 
-  @open[scanner] = Attempt(card, scanner)
+  @open[scanner] = Attempt(card, scanner, @styles_of(card.batch))
   count = earlier_count else return Outcome { verdict }
   Outcome { verdict, notice: if count == card.count { :rescan } else { :changed_count } }
 }
@@ -322,6 +336,13 @@ fn Collator.objection_to(self, card: Card) -> Notice? {
   manifest = @manifest else return none
   entry = manifest.get(card.batch) else return :unlisted_batch
   if card.count == entry.expected() { none } else { :unexpected_count }
+}
+
+// The styles in the batch's entry.
+fn Collator.styles_of(self, batch: Str) -> [Text]? {
+  manifest = try @manifest
+  entry = try manifest.get(batch)
+  entry.styles[..]
 }
 
 // Drops the batch's held or open attempt, and returns its card's count.

@@ -306,3 +306,24 @@ test "no collator is made from a bad manifest" {
     reason: :repeated_name,
   }
 }
+
+test "a sheet whose style isn't in its batch's entry holds the batch, if it has no other fault" {
+  verdicts = [
+    (city(1) + rural(2), "held P1 foreign_style 2-2"),
+    (city(1) + rural(2, 300), "held P1 too_short 2-2"),
+    (city(1, 400) + rural(2), "held P1 too_long 1-2,foreign_style 2-3"),
+    (rural(1).reversed() + rural(2), "held P1 foreign_style 1-1,foreign_style 2-2"),
+    (rural(1), "held P1 foreign_style 1-1,too_few 1-2"),
+    (city(1) + city(2) + rural(3), "held P1 foreign_style 3-3,too_many 3-3"),
+  ]
+  for (sheets, verdict) in verdicts {
+    var collator = listed()
+    expect collator.feed([card("P1", 2)] + sheets + end) == [verdict]
+  }
+}
+
+test "a batch may mix the styles of its entry" {
+  var collator = listed()
+  expect collator.feed([card("P2", 3)] + city(1) + rural(2) + rural(3) + end)
+    == ["released P2 city,rural,rural"]
+}

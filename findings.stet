@@ -50,7 +50,8 @@ spec fn Attempt.double_feeds_to(self, position: Int, styles: Styles) -> Int {
 }
 
 spec fn Attempt.fault_at(self, position: Int, styles: Styles) -> Fault? {
-  fault_of(@pages_at(position), styles)
+  if fault_of(@pages_at(position), styles) is some(fault) { return fault }
+  if @is_good_at(position, styles) { none } else { :foreign_style }
 }
 
 // Whether some feed number isn't after the card's, or has two whole sheets' readings.

@@ -28,6 +28,7 @@ pub table Fault   | is_double_feed: Bool | description: Str {
   too_few         | false                | "fewer sheets than the separator card says"
   too_many        | false                | "more sheets than the separator card says, or a card was missed"
   jammed          | false                | "the scanner jammed here"
+  foreign_style   | false                | "this style doesn't belong in this batch"
 }
 
 pub type Pairing = sheet(Sheet) | fault(Fault)
@@ -87,7 +88,7 @@ pub spec fn is_sheet_of(sheet: Sheet, pages: [Page]) -> Bool {
     and sheet.is_flipped == (pages[0].side == :back)
 }
 
-// The one fault that staff are told of, for a feed with these readings.
+// The one fault that staff are told of, if these readings don't make a sheet.
 pub spec fn fault_of(pages: [Page], styles: Styles) -> Fault? {
   if pages.size == 0 { return :unread }
   if are_matching_sides(pages, styles) { return none }

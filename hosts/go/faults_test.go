@@ -100,9 +100,16 @@ func TestEachFaultHasItsConstantAndItsWords(t *testing.T) {
 		})
 	}
 
+	// Only a collator with a manifest finds this one.
+	c := startListed(t, manifest)
+	outcome := last(t, c, "north", Card{Batch: "P10", Count: 1}, front(1), back(1), EndOfStack{})
+	same(t, outcome.Held.Findings, []Finding{{ForeignStyle, 1, 1}})
+	same(t, ForeignStyle.String(), "this style doesn't belong in this batch")
+	same(t, ForeignStyle.IsDoubleFeed(), false)
+
 	// A fault that's added to the library needs a constant, and a case above.
-	unknown := Fault(len(cases))
-	same(t, unknown.String(), fmt.Sprintf("Fault(%d)", len(cases)))
+	unknown := Fault(len(cases) + 1)
+	same(t, unknown.String(), fmt.Sprintf("Fault(%d)", len(cases)+1))
 	same(t, unknown.IsDoubleFeed(), false)
 }
 

@@ -107,6 +107,7 @@ const (
 	TooFew        Fault = C.collator_Fault_too_few
 	TooMany       Fault = C.collator_Fault_too_many
 	Jammed        Fault = C.collator_Fault_jammed
+	ForeignStyle  Fault = C.collator_Fault_foreign_style
 )
 
 // String says what the fault means, in words for staff.
