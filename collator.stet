@@ -62,6 +62,15 @@ pub type Collator {
   claim every method {
     identical(@styles, old @styles) and every batch in old @released { @released.has(batch) }
   }
+  // No entry is removed, and a released batch's never changes.
+  claim every method {
+    every batch: Text {
+      if (old self).entry_of(batch) is not none { @entry_of(batch) is not none }
+    }
+  }
+  claim every method {
+    every batch in old @released { @entry_of(batch) == (old self).entry_of(batch) }
+  }
 
 // `counted` names the batches that the tally already has, which this collator will never release.
 // `entries` is the manifest, if there is one.
@@ -105,6 +114,34 @@ export fn Collator.open_batches(self) -> List<Text> {
   claim result.is_sorted()
 
   @open.map((_, attempt) => attempt.card.batch).sorted()
+}
+
+// Adds a late batch to the manifest, or replaces the entry of that name.
+export fn Collator.list(edit self, entry: Entry) fails Refusal {
+  spec before = old self
+  spec batch = unpadded(entry.batch)
+
+  claim succeeds
+    == (before.manifest is not none
+      and entry.is_usable(@styles)
+      and not before.released.has(batch)
+      and not before.is_open(batch))
+
+  claim if fails { identical(self, before) }
+  claim if succeeds { @entry_of(batch) == entry.unpadded() }
+  claim every other: Text { other == batch or @entry_of(other) == before.entry_of(other) }
+
+  // Listing opens and releases nothing, and a held batch keeps its hold.
+  claim identical(@open, before.open) and identical(@held, before.held)
+  claim identical(@released, before.released)
+
+  edit manifest = @manifest else fail :no_manifest
+  if entry.refusal(@styles) is some(reason) { fail reason }
+
+  listed = entry.unpadded()
+  if @released.has(listed.batch) { fail :batch_released }
+  if @open.any((_, attempt) => attempt.card.batch == listed.batch) { fail :batch_open }
+  manifest[listed.batch] = listed
 }
 
 // Takes a scanner's next record. A released batch is given out once, here, and isn't kept.
@@ -255,9 +292,16 @@ export fn Collator.push(edit self, scanner: Str, record: Record) -> Outcome {
 }
 
 spec fn Collator.accounts_for(self, batch: Str) -> Bool {
-  @released.has(batch)
-    or @held.has(batch)
-    or any _, attempt in @open { attempt.card.batch == batch }
+  @released.has(batch) or @held.has(batch) or @is_open(batch)
+}
+
+spec fn Collator.is_open(self, batch: Str) -> Bool {
+  any _, attempt in @open { attempt.card.batch == batch }
+}
+
+spec fn Collator.entry_of(self, batch: Str) -> Entry? {
+  manifest = @manifest else return none
+  manifest.get(batch)
 }
 
 // Whether the card's batch is held or open under a card with a different count.
@@ -381,5 +425,5 @@ export fn is_double_feed(fault: Fault) -> Bool { fault.is_double_feed }
 // Says what a notice means, in words for staff.
 export fn describe_notice(notice: Notice) -> Str { notice.description }
 
-// Says why an entry was refused, in words for staff.
+// Says what a refusal means, in words for staff.
 export fn describe_refusal(refusal: Refusal) -> Str { refusal.description }

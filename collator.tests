@@ -1,4 +1,4 @@
-import ./samples { back, clean, county, election, entry, front }
+import ./samples { back, bad_entries, clean, county, election, entry, front }
 
 fn card(batch: Str, count: u32, feed: u32 = 0) -> Record { :separator(Card { batch, count, feed }) }
 
@@ -326,4 +326,56 @@ test "a batch may mix the styles of its entry" {
   var collator = listed()
   expect collator.feed([card("P2", 3)] + city(1) + rural(2) + rural(3) + end)
     == ["released P2 city,rural,rural"]
+}
+
+test "a damaged sheet is set aside by a new entry, and its batch stays held until it's rescanned" {
+  var collator = listed()
+  expect collator.feed([card("P2", 3)] + city(1) + city(2, 200) + city(3) + end)
+    == ["held P2 too_short 2-2"]
+  holds = collator.holds()
+  expect collator.feed([card("P2", 2)]) == ["unexpected_count"] and collator.holds() == holds
+
+  collator.list(entry("P2", 3, 1, ["city", "rural"]))
+  expect collator.holds() == holds
+  expect collator.feed([card("P2", 3)]) == ["unexpected_count"] and collator.holds() == holds
+  expect collator.feed(stack("P2", 2, [1, 2]) + end) == ["changed_count", "released P2 city,city"]
+}
+
+test "a late batch may be listed, and one that's open or released may not" {
+  var collator = listed()
+  expect collator.feed(stack("P1", 2, [1]), "north") == []
+  expect collator.list(entry(each("P1", " P1"), 1)) fails :batch_open
+  expect collator.feed([card("P1", 5)], "south") == ["unexpected_count"]
+  expect collator.open_batches() == ["P1"]
+  expect collator.feed(city(2) + [card("P9", 1, feed: 3)], "north")
+    == ["released P1 city,city", "unlisted_batch"]
+  expect collator.list(entry("P1 ", 2)) fails :batch_released
+
+  collator.list(entry(each("P9", "P9 "), 1))
+  expect collator.feed([card("P9", 1)]) == [] and collator.open_batches() == ["P9"]
+}
+
+test "a rescan goes by the styles of the new entry alone" {
+  var collator = listed()
+  expect collator.feed([card("P1", 2)] + city(1) + rural(2) + end) == ["held P1 foreign_style 2-2"]
+  collator.list(entry("P1", 2, 0, ["rural"]))
+  expect collator.feed([card("P1", 2)] + city(1) + rural(2) + end)
+    == ["rescan", "held P1 foreign_style 1-1"]
+}
+
+test "a bad entry is refused during the night too, and changes nothing" {
+  var collator = listed()
+  for (bad, reason) in bad_entries {
+    expect collator.list(bad) fails reason
+    expect collator.manifest == listed().manifest
+  }
+}
+
+test "an entry is refused with no manifest, or for a batch that was counted before a restart" {
+  var collator = Collator(county, [])
+  expect collator.list(entry("P2", 3)) fails :no_manifest
+
+  collator = Collator(county, ["P2 ", "X"], county_manifest)
+  expect collator.feed([card("X", 1)]) == ["already_released"]
+  expect collator.list(entry(each("X", "P2"), 1)) fails :batch_released
 }

@@ -13,13 +13,16 @@ pub fn Entry.expected(self) -> Int { Int(@sheets) - @set_aside }
 
 pub fn Entry.unpadded(self) -> Entry { Entry { ..self, batch: unpadded(@batch) } }
 
-// Why an entry was refused.
+// Why an entry, or a reconciliation, was refused.
 pub table Refusal | description: Str {
   unreadable_name | "this entry's name would be unreadable on a card"
   no_sheets       | "this entry leaves no sheet to expect"
   no_style        | "this entry names no style"
   unknown_style   | "this entry names a style that isn't in this election"
   repeated_name   | "this batch is on the manifest twice"
+  no_manifest     | "there's no manifest"
+  batch_open      | "this batch is open, so it can't be listed now"
+  batch_released  | "this batch was already released, so it can't be listed"
 }
 
 // The first entry that a manifest was refused for, and its index.

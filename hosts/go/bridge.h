@@ -36,3 +36,5 @@ static inline collator_TryStatus push_card(State *state, collator_Str scanner, c
 static inline collator_TryStatus push_kind(State *state, collator_Str scanner, uint8_t kind) {
   return push(state, scanner, (collator_Record){.kind = kind});
 }
+
+static inline collator_Refusal list_refusal(collator_NothingOrRefusal *result) { return result->failed; }

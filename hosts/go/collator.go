@@ -171,6 +171,26 @@ func push(state *C.State, scanner C.collator_Str, record Record) error {
 	return fmt.Errorf("%w: a %T isn't a Page, Card, EndOfStack or Jam", ErrInvalid, record)
 }
 
+// List adds a late batch to the manifest, or replaces the entry of that name. A held batch stays
+// held until it's rescanned. If the entry is refused, the error wraps a [Refusal]. Save the entries
+// that are accepted, for the manifest after a restart.
+func (c *Collator) List(entry Entry) error {
+	var pinner runtime.Pinner
+	defer pinner.Unpin()
+
+	listed := cEntry(entry, &pinner)
+	return c.use(func(state *C.State) error {
+		var result C.collator_NothingOrRefusal
+		if err := check(C.collator_try_Collator_list(&state.heap, C.handle(state), &listed, &result)); err != nil {
+			return err
+		}
+		if result.kind == C.collator_NothingOrRefusal_failed {
+			return fmt.Errorf("%w: entry %q: %w", ErrInvalid, entry.Batch, Refusal(C.list_refusal(&result)))
+		}
+		return nil
+	})
+}
+
 // Holds lists the batches that are waiting for a rescan, in order of name.
 func (c *Collator) Holds() (holds []Hold, err error) {
 	err = c.use(func(state *C.State) error {

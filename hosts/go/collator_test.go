@@ -133,6 +133,7 @@ func TestClosed(t *testing.T) {
 	same(t, err, ErrClosed)
 	_, err = c.IsReleased("A")
 	same(t, err, ErrClosed)
+	same(t, c.List(manifest[0]), ErrClosed)
 }
 
 func TestWordsForStaff(t *testing.T) {

@@ -71,6 +71,25 @@ func TestInvalidManifests(t *testing.T) {
 	same(t, fmt.Sprint(err), `collator: invalid argument: style "" has a blank name`)
 }
 
+func TestListingDuringTheNight(t *testing.T) {
+	c := startListed(t, manifest, "X")
+	for _, test := range badEntries {
+		refused(t, c.List(test.entry), test.want)
+	}
+	refused(t, c.List(Entry{"X", 1, 0, city}), BatchReleased)
+	refused(t, start(t).List(manifest[0]), NoManifest)
+
+	same(t, last(t, c, "north", Card{Batch: "P1", Count: 2}), Outcome{})
+	same(t, fmt.Sprint(c.List(Entry{"P1 ", 1, 0, city})),
+		`collator: invalid argument: entry "P1 ": this batch is open, so it can't be listed now`)
+
+	// The collator keeps its own copy of an entry.
+	styles := []string{"rural", fmt.Sprint("ci", "ty")}
+	same(t, c.List(Entry{fmt.Sprint("P", 9), 3, 2, styles}), nil)
+	styles[1] = "rural"
+	same(t, len(last(t, c, "south", cleanStack("P9", 1)...).Released.Sheets), 1)
+}
+
 func TestEachRefusalHasItsConstantAndItsWords(t *testing.T) {
 	words := map[Refusal]string{
 		UnreadableName:     "this entry's name would be unreadable on a card",
@@ -78,6 +97,9 @@ func TestEachRefusalHasItsConstantAndItsWords(t *testing.T) {
 		NoStyle:            "this entry names no style",
 		StyleNotInElection: "this entry names a style that isn't in this election",
 		RepeatedName:       "this batch is on the manifest twice",
+		NoManifest:         "there's no manifest",
+		BatchOpen:          "this batch is open, so it can't be listed now",
+		BatchReleased:      "this batch was already released, so it can't be listed",
 	}
 	for refusal, want := range words {
 		same(t, refusal.Error(), want)

@@ -156,7 +156,7 @@ type Entry struct {
 	Styles           []string
 }
 
-// Refusal is why an entry was refused. Use [errors.As] to get it from an error.
+// Refusal is why an entry, or a reconciliation, was refused. Use [errors.As] to get it from an error.
 type Refusal uint8
 
 const (
@@ -165,6 +165,9 @@ const (
 	NoStyle            Refusal = C.collator_Refusal_no_style
 	StyleNotInElection Refusal = C.collator_Refusal_unknown_style
 	RepeatedName       Refusal = C.collator_Refusal_repeated_name
+	NoManifest         Refusal = C.collator_Refusal_no_manifest
+	BatchOpen          Refusal = C.collator_Refusal_batch_open
+	BatchReleased      Refusal = C.collator_Refusal_batch_released
 )
 
 // Error says what the refusal means, in words for staff.
