@@ -5,9 +5,10 @@ must not panic
 
 import ./attempts { Attempt, Card, Ending, Hold, Verdict }
 import ./manifest {
-  BadEntry, Entry, Manifest, Refusal, are_listable, index_entries, is_manifest_of,
+  BadEntry, Entry, Manifest, Refusal, are_listable, index_entries, is_manifest_of, is_well_formed,
 }
 import ./names { unpadded }
+import ./reconciliation { BatchState, Reconciliation, Standing, add_up, are_totals_of }
 import ./sheets { BadStyle, Fault, Page, Style, Styles, are_usable, index_styles, is_index_of }
 
 // What a scanner reports. Push `end_of_stack` when the operator has no more sheets for the batch,
@@ -50,6 +51,7 @@ pub type Collator {
   claim every batch, hold in @held {
     hold.card.batch == batch and hold.card.is_legible() and not @released.has(batch)
   }
+  claim if @manifest is some(manifest) { is_well_formed(manifest) }
   // With a manifest, a batch is only fed under a card that agrees with its entry, and admits
   // just that entry's styles.
   claim every _, attempt in @open { agrees_with(@manifest, attempt.card) }
@@ -114,6 +116,70 @@ export fn Collator.open_batches(self) -> List<Text> {
   claim result.is_sorted()
 
   @open.map((_, attempt) => attempt.card.batch).sorted()
+}
+
+// What has become of each batch on the manifest, and of its sheets.
+export fn Collator.reconcile(self) -> Reconciliation fails Refusal {
+  claim succeeds == (@manifest is not none)
+
+  // Each listed batch appears once, in order of name, and no other does.
+  claim if succeeds and @manifest is some(manifest) {
+    every _, entry in manifest {
+      any batch in result.batches { batch.entry == entry }
+    }
+  }
+
+  claim if succeeds {
+    every batch in result.batches { @entry_of(batch.entry.batch) == batch.entry }
+  }
+
+  claim if succeeds {
+    every at in 1..result.batches.size {
+      result.batches[at - 1].entry.batch < result.batches[at].entry.batch
+    }
+  }
+
+  // Each is in its real state.
+  claim if succeeds {
+    every batch in result.batches {
+      (batch.state is :released) == @is_released(batch.entry.batch)
+        and (batch.state is :held) == @held.has(batch.entry.batch)
+        and (batch.state is :open) == @is_open(batch.entry.batch)
+    }
+  }
+
+  // No sheet goes missing from the totals, or is in two of them.
+  claim if succeeds { are_totals_of(result.totals, result.batches) }
+  claim if succeeds {
+    totals = result.totals
+    totals.listed == totals.released + totals.set_aside + totals.outstanding
+  }
+
+  claim if succeeds {
+    every name: Text {
+      result.unlisted.has(name) == (@released.has(name) and @entry_of(name) is none)
+    }
+  }
+
+  claim if succeeds {
+    every at in 1..result.unlisted.size { result.unlisted[at - 1] < result.unlisted[at] }
+  }
+
+  manifest = @manifest else fail :no_manifest
+  open = Set.of(@open_batches())
+  batches = manifest.keys().sorted().map(name => {
+    Standing { entry: manifest[name], state: @state_of(name, open) }
+  })
+
+  unlisted = @released.keys().filter(name => not manifest.has(name)).sorted()
+  Reconciliation { totals: add_up(batches), batches, unlisted }
+}
+
+// `open` names the open batches.
+fn Collator.state_of(self, batch: Str, open: Set<Text>) -> BatchState {
+  if @released.has(batch) { return :released }
+  if @held.has(batch) { return :held }
+  if open.has(batch) { :open } else { :not_fed }
 }
 
 // Adds a late batch to the manifest, or replaces the entry of that name.

@@ -257,6 +257,14 @@ const county_manifest: List<Entry> = [
 
 fn listed() -> Collator { Collator(county, [], county_manifest) }
 
+// Each batch's state, and then the sheets that are listed, released, set aside and outstanding.
+fn Collator.summary(self) -> Text {
+  report = @reconcile()
+  states = report.batches.map(batch => "{batch.entry.batch} {batch.state.name}").join(", ")
+  totals = report.totals
+  "{states}: {totals.listed} {totals.released} {totals.set_aside} {totals.outstanding}"
+}
+
 fn city(feed: u32, length: u32 = 280) -> List<Record> {
   pages([front(feed, "city", length), back(feed, "city", length)])
 }
@@ -271,6 +279,7 @@ test "a stack under a misread name isn't counted, and is counted once under its 
     == ["unlisted_batch", "stray_page", "stray_page"]
   expect collator.held_batches() == [] and not collator.is_released("P1O")
   expect collator.feed([card(" P10 ", 1)] + rural(1) + end) == ["released P10 rural"]
+  expect collator.summary() == "P1 not_fed, P10 released, P2 not_fed: 6 1 0 5"
   expect collator.feed([card("P10", 7)]) == ["already_released"]
 }
 
@@ -294,10 +303,11 @@ test "a card that the manifest rejects closes its scanner's batch, and touches n
 test "an empty manifest lists nothing, and with none any batch may open" {
   var collator = Collator(county, [], List<Entry>())
   expect collator.feed([card("P1", 2), card("P1", 0)]) == ["unlisted_batch", "unreadable_card"]
-  expect collator.open_batches() == []
+  expect collator.open_batches() == [] and collator.summary() == ": 0 0 0 0"
 
   collator = Collator(county, [])
   expect collator.feed([card("P1", 2)]) == [] and collator.open_batches() == ["P1"]
+  expect collator.reconcile() fails :no_manifest
 }
 
 test "no collator is made from a bad manifest" {
@@ -337,8 +347,10 @@ test "a damaged sheet is set aside by a new entry, and its batch stays held unti
 
   collator.list(entry("P2", 3, 1, ["city", "rural"]))
   expect collator.holds() == holds
+  expect collator.summary() == "P1 not_fed, P10 not_fed, P2 held: 6 0 1 5"
   expect collator.feed([card("P2", 3)]) == ["unexpected_count"] and collator.holds() == holds
   expect collator.feed(stack("P2", 2, [1, 2]) + end) == ["changed_count", "released P2 city,city"]
+  expect collator.summary() == "P1 not_fed, P10 not_fed, P2 released: 6 2 1 3"
 }
 
 test "a late batch may be listed, and one that's open or released may not" {
@@ -353,6 +365,7 @@ test "a late batch may be listed, and one that's open or released may not" {
 
   collator.list(entry(each("P9", "P9 "), 1))
   expect collator.feed([card("P9", 1)]) == [] and collator.open_batches() == ["P9"]
+  expect collator.summary() == "P1 released, P10 not_fed, P2 not_fed, P9 open: 7 2 0 5"
 }
 
 test "a rescan goes by the styles of the new entry alone" {
@@ -378,4 +391,13 @@ test "an entry is refused with no manifest, or for a batch that was counted befo
   collator = Collator(county, ["P2 ", "X"], county_manifest)
   expect collator.feed([card("X", 1)]) == ["already_released"]
   expect collator.list(entry(each("X", "P2"), 1)) fails :batch_released
+}
+
+test "after a restart, a counted batch is released with what its entry expects, or is given apart" {
+  entries = [entry("P1", 2), entry("P2", 3, 1, ["city", "rural"]), entry("P10", 1, 0, ["rural"])]
+  collator = Collator(county, ["P2 ", "X"], entries)
+  expect collator.summary() == "P1 not_fed, P10 not_fed, P2 released: 6 2 1 3"
+  expect collator.reconcile().batches[2].entry == entries[1]
+  expect collator.reconcile().unlisted == ["X"]
+  expect Collator(county, ["Y", " X", "P1", "X "], entries).reconcile().unlisted == ["X", "Y"]
 }

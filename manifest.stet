@@ -55,6 +55,13 @@ pub spec fn is_manifest_of(manifest: Manifest, entries: [Entry]) -> Bool {
     }
 }
 
+// Whether each entry is under its own name, which has no padding, and expects some sheets.
+pub spec fn is_well_formed(manifest: Manifest) -> Bool {
+  every batch, entry in manifest {
+    entry.batch == batch and batch == unpadded(batch) and entry.set_aside < entry.sheets
+  }
+}
+
 // What's wrong with the entry itself, whatever has become of its batch.
 pub fn Entry.refusal(self, styles: Styles) -> Refusal? {
   claim (result is none) == @is_usable(styles)
@@ -67,7 +74,7 @@ pub fn Entry.refusal(self, styles: Styles) -> Refusal? {
 
 pub fn index_entries(entries: [Entry], styles: Styles) -> Manifest fails BadEntry {
   claim succeeds == are_listable(entries, styles)
-  claim if succeeds { is_manifest_of(result, entries) }
+  claim if succeeds { is_manifest_of(result, entries) and is_well_formed(result) }
 
   var manifest = Manifest()
   for at, given in entries {

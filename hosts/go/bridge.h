@@ -7,6 +7,7 @@ typedef struct {
   collator_Heap heap;
   collator_CollatorOrBadEntryOrBadStyle made;
   collator_Outcome outcome;
+  collator_ReconciliationOrRefusal reconciled;
 } State;
 
 static inline collator_Collator *handle(State *state) { return &state->made.ok; }
@@ -38,3 +39,6 @@ static inline collator_TryStatus push_kind(State *state, collator_Str scanner, u
 }
 
 static inline collator_Refusal list_refusal(collator_NothingOrRefusal *result) { return result->failed; }
+
+static inline collator_Reconciliation *reconciliation(State *state) { return &state->reconciled.ok; }
+static inline collator_Refusal reconcile_refusal(State *state) { return state->reconciled.failed; }

@@ -219,6 +219,23 @@ func (c *Collator) OpenBatches() (batches []string, err error) {
 	return batches, err
 }
 
+// Reconcile says what has become of each batch on the manifest, and of its sheets. With no
+// manifest, the error wraps [NoManifest].
+func (c *Collator) Reconcile() (report Reconciliation, err error) {
+	err = c.use(func(state *C.State) error {
+		if err := check(C.collator_try_Collator_reconcile(&state.heap, C.handle(state), &state.reconciled)); err != nil {
+			return err
+		}
+		if state.reconciled.kind == C.collator_ReconciliationOrRefusal_failed {
+			return fmt.Errorf("%w: %w", ErrInvalid, Refusal(C.reconcile_refusal(state)))
+		}
+		report = goReconciliation(*C.reconciliation(state))
+		C.collator_try_drop_Reconciliation(&state.heap, C.reconciliation(state))
+		return nil
+	})
+	return report, err
+}
+
 // IsReleased reports whether the batch was released, or was given to [New] as counted.
 func (c *Collator) IsReleased(batch string) (bool, error) {
 	if err := checkName("batch", batch); err != nil {

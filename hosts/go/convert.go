@@ -112,3 +112,29 @@ func goOutcome(state *C.State) Outcome {
 	}
 	return outcome
 }
+
+func goStanding(standing C.collator_Standing) Standing {
+	entry := standing.entry
+	return Standing{
+		Entry: Entry{
+			Batch:    goText(entry.batch),
+			Sheets:   uint32(entry.sheets),
+			SetAside: uint32(entry.set_aside),
+			Styles:   goList(entry.styles.data, entry.styles.size, goText),
+		},
+		State: BatchState(standing.state),
+	}
+}
+
+func goReconciliation(report C.collator_Reconciliation) Reconciliation {
+	return Reconciliation{
+		Batches:  goList(report.batches.data, report.batches.size, goStanding),
+		Unlisted: goList(report.unlisted.data, report.unlisted.size, goText),
+		Totals: Totals{
+			Listed:      uint64(report.totals.listed),
+			Released:    uint64(report.totals.released),
+			SetAside:    uint64(report.totals.set_aside),
+			Outstanding: uint64(report.totals.outstanding),
+		},
+	}
+}

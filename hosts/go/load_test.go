@@ -91,6 +91,17 @@ func TestAHugeStackReadInReverse(t *testing.T) {
 	same(t, sheets[count-1].Feed, math.MaxUint32)
 }
 
+func TestAHugeManifestListedOneEntryAtATime(t *testing.T) {
+	c := startListed(t, nil)
+	for batch := range 100_000 {
+		same(t, c.List(Entry{fmt.Sprint("P", batch), math.MaxUint32, 1, city}), nil)
+	}
+
+	report := must(c.Reconcile())
+	same(t, len(report.Batches), 100_000)
+	same(t, report.Totals, Totals{429496729500000, 0, 100000, 429496729400000})
+}
+
 // A call that overlaps Close either finishes first or is refused, and never sees freed memory.
 func TestClosingWhileScannersRun(t *testing.T) {
 	for range 50 {

@@ -106,3 +106,24 @@ func TestEachRefusalHasItsConstantAndItsWords(t *testing.T) {
 	}
 	same(t, Refusal(len(words)).Error(), fmt.Sprintf("Refusal(%d)", len(words)))
 }
+
+func TestTheReconciliationComesBackWhole(t *testing.T) {
+	both := []string{"rural", "city"}
+	c := startListed(t, []Entry{{"d", 4000, 40, city}, {"c ", 300, 30, both}, {"b", 20, 2, city}, {"a", 3, 1, city}},
+		"Y", "X ")
+	last(t, c, "north", cleanStack("a", 2)...)
+	last(t, c, "north", Card{Batch: "b", Count: 18}, Jam{}, Card{Batch: "c", Count: 270})
+	same(t, must(c.Reconcile()), Reconciliation{
+		Batches: []Standing{
+			{Entry{"a", 3, 1, city}, Released},
+			{Entry{"b", 20, 2, city}, Held},
+			{Entry{"c", 300, 30, both}, Open},
+			{Entry{"d", 4000, 40, city}, NotFed},
+		},
+		Unlisted: []string{"X", "Y"},
+		Totals:   Totals{Listed: 4323, Released: 2, SetAside: 73, Outstanding: 4248},
+	})
+
+	_, err := start(t).Reconcile()
+	refused(t, err, NoManifest)
+}

@@ -178,3 +178,33 @@ func (r Refusal) Error() string {
 	}
 	return goString(words.data, words.size)
 }
+
+// Reconciliation accounts for every sheet on the manifest. Unlisted names the batches that were
+// counted but have no entry, and are in no total. Both lists are in order of name.
+type Reconciliation struct {
+	Batches  []Standing
+	Unlisted []string
+	Totals   Totals
+}
+
+// Standing is an entry, and what has become of its batch.
+type Standing struct {
+	Entry Entry
+	State BatchState
+}
+
+// BatchState is what has become of a batch. One that was already counted is Released.
+type BatchState uint8
+
+const (
+	NotFed   BatchState = C.collator_BatchState_not_fed
+	Open     BatchState = C.collator_BatchState_open
+	Held     BatchState = C.collator_BatchState_held
+	Released BatchState = C.collator_BatchState_released
+)
+
+// Totals has numbers of sheets, of which Listed is the sum of the others. Those that are
+// Outstanding are expected, but not released.
+type Totals struct {
+	Listed, Released, SetAside, Outstanding uint64
+}
