@@ -31,6 +31,21 @@ expect_exit 1 'north 1 front city 280\nnorth 1 back city 280\nnorth end\n'
 expect_exit 2 'n 0 card A\n'
 expect_exit 2 'n 1 front city 280\nn 0 card A\n'
 
+echo 'A 1 0 city' > "$folder/manifest"
+expect_exit 0 "$clean" --manifest "$folder/manifest"
+expect_exit 0 '' --manifest "$folder/manifest" A
+expect_exit 1 '' --manifest "$folder/manifest"
+expect_exit 1 "$clean" --manifest "$folder/manifest" X
+expect_exit 2 "$clean" --manifest "$folder/missing"
+
+# The largest entries, half of them in the file and half listed during the night.
+seq -f 'P%.0f 4294967295 1 city' 100000 > "$folder/manifest"
+totals=$(seq -f 'desk list Q%.0f 4294967295 1 city' 100000 | "$folder/tally" --manifest "$folder/manifest" | tail -n 1)
+if [ "$totals" != 'sheets: 858993459000000 listed, 0 released, 200000 set aside, 858993458800000 outstanding' ]; then
+  echo "a huge manifest ended with: $totals" >&2
+  exit 1
+fi
+
 # A full disk loses the count, so that can't end in success.
 if [ -w /dev/full ]; then
   got=0

@@ -4,11 +4,16 @@
 // Its arguments name any batches that were counted in an earlier run. It exits with 1 if a batch is
 // left held or open, or a reading came with no batch open. It exits with 2 instead if it couldn't go
 // on, after it has reported what it counted.
+//
+// If its first two arguments are --manifest FILE, it checks each batch against that file's lines,
+// which are BATCH SHEETS ASIDE STYLE..., and the input line WHO list BATCH SHEETS ASIDE STYLE...
+// lists another. It then also exits with 1 if a sheet is outstanding, or a counted batch isn't listed.
 package main
 
 import (
 	"bufio"
 	"cmp"
+	"errors"
 	"fmt"
 	"io"
 	"maps"
@@ -36,8 +41,8 @@ func main() {
 	}
 }
 
-func run(in io.Reader, report io.Writer, counted []string) (isSettled bool, err error) {
-	c, err := collator.New(election, counted)
+func run(in io.Reader, report io.Writer, args []string) (isSettled bool, err error) {
+	c, err := newCollator(args)
 	if err != nil {
 		return false, err
 	}
@@ -53,11 +58,26 @@ func run(in io.Reader, report io.Writer, counted []string) (isSettled bool, err 
 		fmt.Fprintf(out, "counted %s: %d\n", style, tally[style])
 	}
 	isSettled, err = showUnsettled(out, c)
+	isReconciled, reconcileErr := showReconciliation(out, c)
 	if strays > 0 {
 		fmt.Fprintln(out, "readings in no batch:", strays)
 	}
-	err = cmp.Or(stopErr, err, out.Flush())
-	return isSettled && strays == 0 && err == nil, err
+	err = cmp.Or(stopErr, err, reconcileErr, out.Flush())
+	return isSettled && isReconciled && strays == 0 && err == nil, err
+}
+
+func newCollator(args []string) (*collator.Collator, error) {
+	if len(args) == 0 || args[0] != "--manifest" {
+		return collator.New(election, args)
+	}
+	if len(args) == 1 {
+		return nil, errors.New("--manifest needs a file")
+	}
+	manifest, err := readManifest(args[1])
+	if err != nil {
+		return nil, fmt.Errorf("manifest: %w", err)
+	}
+	return collator.NewWithManifest(election, args[2:], manifest)
 }
 
 // pushAll pushes each record, and reports its outcome at once. It returns how many readings came
@@ -65,9 +85,14 @@ func run(in io.Reader, report io.Writer, counted []string) (isSettled bool, err 
 func pushAll(c *collator.Collator, in io.Reader, out *bufio.Writer, tally map[string]int) (strays int, err error) {
 	lines := bufio.NewScanner(in)
 	for number := 1; lines.Scan(); number++ {
-		line, _, _ := strings.Cut(lines.Text(), "#")
-		words := strings.Fields(line)
+		words := wordsOf(lines.Text())
 		if len(words) == 0 {
+			continue
+		}
+		if len(words) > 1 && words[1] == "list" {
+			if err := list(c, out, words); err != nil {
+				return strays, fmt.Errorf("line %d: %w", number, err)
+			}
 			continue
 		}
 		record, err := parseRecord(words[1:])
@@ -97,6 +122,20 @@ func pushAll(c *collator.Collator, in io.Reader, out *bufio.Writer, tally map[st
 		}
 	}
 	return strays, lines.Err()
+}
+
+// list lists the entry on an input line, or reports at once why it was refused.
+func list(c *collator.Collator, out *bufio.Writer, words []string) error {
+	entry, err := parseEntry(words[2:])
+	if err != nil {
+		return err
+	}
+	var refusal collator.Refusal
+	if err := c.List(entry); !errors.As(err, &refusal) {
+		return err
+	}
+	fmt.Fprintf(out, "%s: %s\n", strings.Join(words, " "), refusal)
+	return out.Flush()
 }
 
 func count(out io.Writer, tally map[string]int, batch *collator.Batch) {
@@ -143,4 +182,32 @@ func showUnsettled(out io.Writer, c *collator.Collator) (isSettled bool, err err
 		fmt.Fprintln(out, "still open:", batch)
 	}
 	return len(holds)+len(open) == 0, nil
+}
+
+// showReconciliation shows nothing if there's no manifest.
+func showReconciliation(out io.Writer, c *collator.Collator) (isReconciled bool, err error) {
+	report, err := c.Reconcile()
+	if errors.Is(err, collator.NoManifest) {
+		return true, nil
+	}
+	if err != nil {
+		return false, err
+	}
+	for _, batch := range report.Batches {
+		if batch.State == collator.NotFed {
+			fmt.Fprintln(out, "not fed:", batch.Entry.Batch)
+		}
+	}
+	for _, batch := range report.Batches {
+		if batch.Entry.SetAside > 0 {
+			fmt.Fprintf(out, "set aside from %s: %d\n", batch.Entry.Batch, batch.Entry.SetAside)
+		}
+	}
+	for _, batch := range report.Unlisted {
+		fmt.Fprintln(out, "counted but not listed:", batch)
+	}
+	totals := report.Totals
+	fmt.Fprintf(out, "sheets: %d listed, %d released, %d set aside, %d outstanding\n",
+		totals.Listed, totals.Released, totals.SetAside, totals.Outstanding)
+	return totals.Outstanding == 0 && len(report.Unlisted) == 0, nil
 }

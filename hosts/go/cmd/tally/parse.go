@@ -1,8 +1,10 @@
 package main
 
 import (
+	"bufio"
 	"cmp"
 	"fmt"
+	"os"
 	"strconv"
 	"strings"
 
@@ -10,6 +12,12 @@ import (
 )
 
 var sides = map[string]collator.Side{"front": collator.Front, "back": collator.Back}
+
+// wordsOf gives the words of a line, up to any comment.
+func wordsOf(line string) []string {
+	line, _, _ = strings.Cut(line, "#")
+	return strings.Fields(line)
+}
 
 // parseRecord reads the words that follow a line's scanner.
 func parseRecord(words []string) (collator.Record, error) {
@@ -32,6 +40,38 @@ func parseRecord(words []string) (collator.Record, error) {
 		}
 	}
 	return nil, fmt.Errorf("%q isn't a record", strings.Join(words, " "))
+}
+
+// parseEntry reads BATCH SHEETS ASIDE STYLE..., and leaves it to the collator to ask for a style.
+func parseEntry(words []string) (collator.Entry, error) {
+	if len(words) < 3 {
+		return collator.Entry{}, fmt.Errorf("%q isn't an entry", strings.Join(words, " "))
+	}
+	sheets, sheetsErr := parseNumber(words[1])
+	aside, asideErr := parseNumber(words[2])
+	return collator.Entry{Batch: words[0], Sheets: sheets, SetAside: aside, Styles: words[3:]}, cmp.Or(sheetsErr, asideErr)
+}
+
+func readManifest(path string) (manifest []collator.Entry, err error) {
+	file, err := os.Open(path)
+	if err != nil {
+		return nil, err
+	}
+	defer file.Close()
+
+	lines := bufio.NewScanner(file)
+	for number := 1; lines.Scan(); number++ {
+		words := wordsOf(lines.Text())
+		if len(words) == 0 {
+			continue
+		}
+		entry, err := parseEntry(words)
+		if err != nil {
+			return nil, fmt.Errorf("line %d: %w", number, err)
+		}
+		manifest = append(manifest, entry)
+	}
+	return manifest, lines.Err()
 }
 
 func parseNumber(word string) (uint32, error) {

@@ -1,0 +1,123 @@
+package main
+
+import (
+	"errors"
+	"fmt"
+	"os"
+	"path/filepath"
+	"strings"
+	"testing"
+)
+
+const (
+	countyManifest = "P1 2 0 city\nP2 3 0 city rural\nP10 1 0 rural\n"
+	oneSetAside    = "desk list P1 2 1 city\nnorth 0 card P1 1\nnorth 1 front city 280\nnorth 1 back city 280\nnorth end\n"
+)
+
+// withManifest saves the manifest, and returns the arguments for a run with it.
+func withManifest(t *testing.T, manifest string, counted ...string) []string {
+	t.Helper()
+	path := filepath.Join(t.TempDir(), "manifest.txt")
+	if err := os.WriteFile(path, []byte(manifest), 0o600); err != nil {
+		t.Fatal(err)
+	}
+	return append([]string{"--manifest", path}, counted...)
+}
+
+func TestANightWithAManifest(t *testing.T) {
+	expectRun(t, oneSetAside+"north 2 front city 280\nsouth 0 card P2 3\n", withManifest(t, countyManifest, "X"), false,
+		`north released P1: 1 counted, 0 flipped
+north 2 front city 280: no batch is open on this scanner, so this reading won't be counted
+counted city: 1
+still open: P2
+not fed: P10
+set aside from P1: 1
+counted but not listed: X
+sheets: 6 listed, 1 released, 1 set aside, 4 outstanding
+readings in no batch: 1
+`)
+}
+
+func TestANightThatReconciles(t *testing.T) {
+	expectRun(t, oneSetAside, withManifest(t, "# The county's.\r\n\r\n  P1 2 0 city  # Two arrived."), true,
+		`north released P1: 1 counted, 0 flipped
+counted city: 1
+set aside from P1: 1
+sheets: 2 listed, 1 released, 1 set aside, 0 outstanding
+`)
+	expectRun(t, "", withManifest(t, ""), true, "sheets: 0 listed, 0 released, 0 set aside, 0 outstanding\n")
+}
+
+func TestOutstandingSheetsOrAnUnlistedBatchAloneFailTheRun(t *testing.T) {
+	expectRun(t, "", withManifest(t, "B 9 2 city\nA 4 1 city\n"), false, `not fed: A
+not fed: B
+set aside from A: 1
+set aside from B: 2
+sheets: 13 listed, 0 released, 3 set aside, 10 outstanding
+`)
+	expectRun(t, "", withManifest(t, "A 4 0 city\n", "Y", "A", "X"), false, `counted but not listed: X
+counted but not listed: Y
+sheets: 4 listed, 4 released, 0 set aside, 0 outstanding
+`)
+}
+
+func TestARefusedEntryIsReportedAndTheRunGoesOn(t *testing.T) {
+	input := "desk  list A 1 0  # No style.\ndesk list A 1 0 city\nn 0 card A 1\ndesk list A 2 0 city\n" +
+		"n 1 front city 280\nn 1 back city 280\nn end\n"
+	expectRun(t, input, withManifest(t, ""), true, `desk list A 1 0: this entry names no style
+desk list A 2 0 city: this batch is open, so it can't be listed now
+n released A: 1 counted, 0 flipped
+counted city: 1
+sheets: 1 listed, 1 released, 0 set aside, 0 outstanding
+`)
+	expectRun(t, "desk list A 1 0 city\n", nil, true, "desk list A 1 0 city: there's no manifest\n")
+}
+
+func TestABadListLineStopsTheRunAndLosesNoReconciliation(t *testing.T) {
+	for input, want := range map[string]string{
+		"desk list":                     `line 1: "" isn't an entry`,
+		"\ndesk list A 1":               `line 2: "A 1" isn't an entry`,
+		"desk list A 1 city":            `line 1: "city" isn't a number from 0 to 4294967295`,
+		"desk list A 4294967296 0 city": `line 1: "4294967296" isn't a number from 0 to 4294967295`,
+	} {
+		var out strings.Builder
+		_, err := run(strings.NewReader(input), &out, withManifest(t, "A 2 0 city"))
+		if fmt.Sprint(err) != want || out.String() != "not fed: A\nsheets: 2 listed, 0 released, 0 set aside, 2 outstanding\n" {
+			t.Errorf("%q gave %v and:\n%s", input, err, out.String())
+		}
+	}
+}
+
+func TestABadManifestStopsTheRunBeforeAnyRecord(t *testing.T) {
+	for want, args := range map[string][]string{
+		"--manifest needs a file":                            {"--manifest"},
+		"no such file":                                       {"--manifest", filepath.Join(t.TempDir(), "missing")},
+		"is a directory":                                     {"--manifest", t.TempDir()},
+		`manifest: line 3: "P2 3" isn't an entry`:            withManifest(t, "P1 2 0 city\n\nP2 3\n"),
+		`manifest: line 1: "-1" isn't a number`:              withManifest(t, "P1 2 -1 city\n"),
+		`entry 1, "P1": this entry names no style`:           withManifest(t, "P1 2 0\n"),
+		`entry 4, "P1": this batch is on the manifest twice`: withManifest(t, countyManifest+countyManifest),
+		"token too long":                                     withManifest(t, countyManifest+strings.Repeat("x", 1<<20)),
+	} {
+		var out strings.Builder
+		in := strings.NewReader(oneSetAside)
+		_, err := run(in, &out, args)
+		if !strings.Contains(fmt.Sprint(err), want) || out.Len() > 0 || in.Len() < len(oneSetAside) {
+			t.Errorf("wanted %q, and got %v and:\n%s", want, err, out.String())
+		}
+	}
+}
+
+func TestLosingAnyOfTheReconciliationFailsTheRun(t *testing.T) {
+	args := withManifest(t, countyManifest, "X")
+	for room := 0; ; room++ {
+		out := disk{room: room}
+		_, err := run(strings.NewReader("desk list P3 0 0 city\n"+oneSetAside), &out, args)
+		if errors.Is(err, errFull) != out.wasFull {
+			t.Fatalf("room for %d bytes gave %v", room, err)
+		}
+		if !out.wasFull {
+			return
+		}
+	}
+}
