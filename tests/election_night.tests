@@ -3,7 +3,9 @@
 
 import ../attempts { Card, Finding, Verdict }
 import ../collator { Collator, Outcome, Record }
-import ../samples { back, election, front }
+import ../manifest { Entry, Refusal }
+import ../reconciliation { BatchState, Standing, Totals }
+import ../samples { back, election, entry, front }
 import ../sheets { Fault, Page, Sheet }
 
 type Scanner = north | south
@@ -13,6 +15,7 @@ type Count = u32 where it <= 3
 table Feed      | sheets: Int | fault: Fault? {
   upright       | 1           | none
   flipped       | 1           | none
+  rural         | 1           | none
   overlapped    | 2           | :too_long
   style_hidden  | 2           | :too_long
   stuck_pair    | 2           | :mixed_styles
@@ -24,14 +27,40 @@ table Feed      | sheets: Int | fault: Fault? {
   both_lost     | 1           | :unread
 }
 
+// The style of a feed that has no fault.
+fn Feed.style(self) -> Str {
+  if self is :rural { "rural" } else { "city" }
+}
+
+// The styles in an entry.
+type Mix = city | rural | both
+
+table styles_in(mix: Mix) -> List<Text> {
+  :city  => ["city"]
+  :rural => ["rural"]
+  :both  => ["city", "rural"]
+}
+
 // `stack` is a card and then its count of good sheets, flipped or not, which makes releases common.
 // `echo` is a reading with the card's own feed number, which has no paper behind it.
-type Step = card(Name, Count) | stack(Name, Count, Bool) | feed(Feed) | echo | end | jam | restart
+// `expected` is a stack with the count in its entry, whose last sheet may be of any kind.
+// `list` has how many sheets are to be fed, and how many more are set aside.
+type Step =
+  | card(Name, Count)
+  | stack(Name, Count, Bool)
+  | expected(Name, Feed?)
+  | feed(Feed)
+  | list(Name, Count, Count, Mix)
+  | echo
+  | end
+  | jam
+  | restart
 
 fn readings(kind: Feed, feed: u32) -> List<Page> {
   match kind {
     :upright => [front(feed), back(feed)]
     :flipped => [back(feed), front(feed)]
+    :rural => [front(feed, "rural"), back(feed, "rural")]
     :overlapped => [front(feed, length: 390), back(feed, length: 390)]
     :style_hidden => [front(feed, "", 390), back(feed, "", 390)]
     :stuck_pair => [front(feed), back(feed, "rural")]
@@ -45,7 +74,11 @@ fn readings(kind: Feed, feed: u32) -> List<Page> {
 }
 
 // The paper that has gone through a scanner since a card.
-type Pile { card: Card, feeds: List<Feed> = [], echoes: Int = 0 }
+type Pile { card: Card, styles: List<Text>, feeds: List<Feed> = [], echoes: Int = 0 }
+
+fn Pile.fault_of(self, kind: Feed) -> Fault? {
+  if kind.fault is none and not @styles.has(kind.style()) { :foreign_style } else { kind.fault }
+}
 
 // What staff should be told. Each finding runs from where its first sheet would lie if no feed had
 // taken two, down to where its last sheet really lies.
@@ -53,7 +86,7 @@ fn Pile.findings(self, is_jammed: Bool) -> List<Finding> {
   var findings = List<Finding>(), depth = 0
   for at, kind in @feeds {
     depth += kind.sheets
-    fault = kind.fault else continue
+    fault = @fault_of(kind) else continue
     if kind is :both_lost and @feeds.get(at - 1) == :both_lost {
       findings[findings.size - 1].last = depth
     } else {
@@ -90,6 +123,76 @@ type Night {
   held: Set<Text> = Set(),
   last_counts: Map<Text, u32> = Map(),  // What each batch's latest card said.
   counted: List<Text> = [],
+  tally: Int = 0,  // How many sheets were given out.
+  has_manifest: Bool = false,
+  entries: Map<Text, Entry> = Map(),
+}
+
+fn Night.restart(edit self) {
+  collator = if @has_manifest {
+    Collator(election, @counted, @entries.values())
+  } else {
+    Collator(election, @counted)
+  }
+
+  self = Night {
+    collator,
+    counted: @counted,
+    tally: @tally,
+    has_manifest: @has_manifest,
+    entries: @entries,
+  }
+}
+
+fn Night.state_of(self, batch: Str) -> BatchState {
+  if @piles.any((_, pile) => pile.card.batch == batch) { return :open }
+  if @held.has(batch) { return :held }
+  if @counted.has(batch) { :released } else { :not_fed }
+}
+
+fn Night.expected(self, batch: Str) -> u32? {
+  listed = try @entries.get(batch)
+  listed.sheets - listed.set_aside
+}
+
+fn Night.list(edit self, listed: Entry) {
+  refusal: Refusal? = match @state_of(listed.batch) {
+    _ if not @has_manifest => :no_manifest
+    _ if listed.sheets == listed.set_aside => :no_sheets
+    :open => :batch_open
+    :released => :batch_released
+    :held | :not_fed => none
+  }
+
+  if refusal is some(reason) {
+    expect @collator.list(listed) fails reason
+  } else {
+    @collator.list(listed)
+    @entries[listed.batch] = listed
+  }
+}
+
+// The released total is compared with the sheets that were really given out.
+fn Night.check_reconciliation(self) {
+  if not @has_manifest {
+    expect @collator.reconcile() fails :no_manifest
+    return
+  }
+
+  report = @collator.reconcile()
+  entries = @entries.values().sorted_by(listed => listed.batch[..])
+  expect report.batches
+    == entries.map(listed => Standing { entry: listed, state: @state_of(listed.batch) })
+  expect report.unlisted == []
+
+  arrived = entries.sum(listed => listed.sheets)
+  set_aside = entries.sum(listed => listed.set_aside)
+  expect report.totals == Totals {
+    listed: u64(arrived),
+    released: u64(@tally),
+    set_aside: u64(set_aside),
+    outstanding: u64(arrived - set_aside - @tally),
+  }
 }
 
 fn Night.next_feed(edit self, scanner: Scanner) -> u32 {
@@ -114,7 +217,8 @@ fn Night.echo(edit self, scanner: Scanner) {
 
 fn Night.card(edit self, scanner: Scanner, batch: Str, count: u32) {
   card = Card { batch, count, feed: @next_feed(scanner) }
-  if count > 0 {
+  was_counted = @counted.has(batch)
+  if count > 0 and (not @has_manifest or @expected(batch) == count) {
     @held.retain(name => name != batch)
     @piles.retain((_, pile) => pile.card.batch != batch)
   }
@@ -123,8 +227,12 @@ fn Night.card(edit self, scanner: Scanner, batch: Str, count: u32) {
   @settle(scanner, outcome.verdict, is_jammed: false)
   if count == 0 {
     expect outcome.notice == :unreadable_card
-  } else if @counted.has(batch) {
+  } else if was_counted {
     expect outcome.notice == :already_released
+  } else if @has_manifest and not @entries.has(batch) {
+    expect outcome.notice == :unlisted_batch
+  } else if @has_manifest and @expected(batch) != count {
+    expect outcome.notice == :unexpected_count
   } else {
     expect outcome.notice == match @last_counts.get(batch) {
       some(last) if last == count => :rescan
@@ -133,7 +241,7 @@ fn Night.card(edit self, scanner: Scanner, batch: Str, count: u32) {
     }
 
     @last_counts[batch] = count
-    @piles[scanner] = Pile { card }
+    @piles[scanner] = Pile { card, styles: @entries.get(batch)?.styles else styles_in(:both) }
   }
 }
 
@@ -159,7 +267,7 @@ fn Night.settle(edit self, scanner: Scanner, verdict: Verdict?, is_jammed: Bool 
   for kind in pile.feeds {
     for _ in 0..kind.sheets {
       depth += 1
-      if kind is not (:upright | :flipped) { bad_positions.push(depth) }
+      if pile.fault_of(kind) is not none { bad_positions.push(depth) }
     }
   }
 
@@ -168,12 +276,13 @@ fn Night.settle(edit self, scanner: Scanner, verdict: Verdict?, is_jammed: Bool 
     expect batch.card == pile.card and batch.scanner == scanner.name
     expect batch.sheets == List.filled_by(depth, at => Sheet {
       feed: pile.card.feed + u32(at) + 1,
-      style: "city",
+      style: pile.feeds[at].style(),
       is_flipped: pile.feeds[at] == :flipped,
     })
 
     expect not @counted.has(batch.card.batch)
     @counted.push(batch.card.batch)
+    @tally += batch.sheets.size
   } else {
     some(:held(hold)) = verdict else panic("a bad batch wasn't held")
     expect hold.card == pile.card and hold.scanner == scanner.name and hold.fed == pile.feeds.size
@@ -192,6 +301,12 @@ test "exactly the clean stacks are counted, once each, and every bad sheet is po
   steps: List<(Scanner, Step)>,
 ) {
   var night = Night { collator: Collator(election, []) }
+  if each(false, true) {
+    night.has_manifest = true
+    night.entries = Map.of_pairs([("b", entry("b", 3, 1, styles_in(:both))), ("a", entry("a", 1))])
+    night.restart()
+  }
+
   for (scanner, step) in steps {
     match step {
       :card(name, count) => night.card(scanner, name.name, count)
@@ -201,23 +316,31 @@ test "exactly the clean stacks are counted, once each, and every bad sheet is po
           night.feed(scanner, if is_flipped { :flipped } else { :upright })
         }
       }
+      :expected(name, last) => {
+        count = night.expected(name.name) else 1
+        night.card(scanner, name.name, count)
+        for _ in 1..count { night.feed(scanner, :upright) }
+        night.feed(scanner, last else :rural)
+      }
+      :list(name, count, set_aside, mix) => {
+        night.list(entry(name.name, count + set_aside, set_aside, styles_in(mix)))
+      }
       :feed(kind) => night.feed(scanner, kind)
       :echo => night.echo(scanner)
       :end => night.stop(scanner, :end_of_stack)
       :jam => night.stop(scanner, :jam)
-      :restart => night = Night {
-        collator: Collator(election, night.counted),
-        counted: night.counted,
-      }
+      :restart => night.restart()
     }
 
     expect night.collator.holds().map(hold => hold.card.batch) == night.held.keys().sorted()
     expect night.collator.open_batches() == night.piles.map((_, pile) => pile.card.batch).sorted()
+    night.check_reconciliation()
   }
 }
 
 test "every stack of up to three feeds gets the right verdict and findings" {
-  var night = Night { collator: Collator(election, []) }
+  var night = Night { collator: Collator(election, []), has_manifest: each(false, true) }
+  night.restart()
   var stacks: List<List<Feed>> = [[]]
   for size in 0..3 {
     shorter = stacks.filter(feeds => feeds.size == size)
@@ -228,6 +351,7 @@ test "every stack of up to three feeds gets the right verdict and findings" {
   closer = each(Step.card(:a, 0), Step.end, Step.jam)
   has_echo = each(false, true)
   for at, feeds in stacks {
+    night.list(entry("stack {at}", count))
     night.card(:north, "stack {at}", count)
     for kind in feeds { night.feed(:north, kind) }
     if has_echo { night.echo(:north) }
