@@ -1,6 +1,7 @@
 package collator_test
 
 import (
+	"errors"
 	"fmt"
 	"math"
 	"sync"
@@ -50,6 +51,38 @@ func TestScannersRaceForTheSameBatches(t *testing.T) {
 		same(t, releases[batch].Load(), 1)
 	}
 	same(t, must(c.OpenBatches()), []string{})
+}
+
+// Each desk lists every batch with a count of its own, and feeds it that way.
+func TestDesksRaceToListAndFeedTheSameBatches(t *testing.T) {
+	c := startListed(t, nil)
+	var tally [200]atomic.Uint32
+	var desks sync.WaitGroup
+	for desk := range uint32(8) {
+		desks.Add(1)
+		go func() {
+			defer desks.Done()
+			for batch := range tally {
+				name := fmt.Sprintf("%03d", batch)
+				err := c.List(Entry{name, 10, desk, city})
+				same(t, err == nil || errors.Is(err, BatchOpen) || errors.Is(err, BatchReleased), true)
+				if released := last(t, c, fmt.Sprint(desk), cleanStack(name, 10-desk)...).Released; released != nil {
+					tally[batch].Add(uint32(len(released.Sheets)))
+				}
+				totals := must(c.Reconcile()).Totals
+				same(t, totals.Listed, totals.Released+totals.SetAside+totals.Outstanding)
+			}
+		}()
+	}
+	desks.Wait()
+
+	// The last desk to list a batch has the right card for it, so each was released, as it's listed.
+	batches := must(c.Reconcile()).Batches
+	same(t, len(batches), len(tally))
+	for batch, standing := range batches {
+		same(t, standing.State, Released)
+		same(t, tally[batch].Load(), standing.Entry.Sheets-standing.Entry.SetAside)
+	}
 }
 
 // Half a million sheets go through 20 scanners, and every tenth batch jams once.

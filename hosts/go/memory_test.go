@@ -28,6 +28,22 @@ func TestResultsAreFreed(t *testing.T) {
 	same(t, c.HeapSize(), before)
 }
 
+func TestEntriesAndReconciliationsAreFreed(t *testing.T) {
+	c := startListed(t, manifest, "X")
+	relist := func(times int) {
+		for range times {
+			same(t, c.List(manifest[1]), nil)
+			refused(t, c.List(Entry{"X", 1, 0, city}), BatchReleased)
+			same(t, last(t, c, "north", Card{Batch: "P2", Count: 3}, Jam{}).Held.Fed, 0)
+			same(t, len(must(c.Reconcile()).Batches), 3)
+		}
+	}
+	relist(10)
+	before := c.HeapSize()
+	relist(2000)
+	same(t, c.HeapSize(), before)
+}
+
 func TestOnlyAReleasedBatchsNameIsKept(t *testing.T) {
 	const batches, sheets = 200, 100
 	c := start(t)
@@ -108,6 +124,45 @@ func TestEachCallReportsALoss(t *testing.T) {
 			_, err = c.IsReleased("counted")
 			same(t, errors.Is(err, ErrLost), true)
 		})
+	}
+}
+
+func TestListAndReconcileReportALoss(t *testing.T) {
+	long := strings.Repeat("x", 1<<20)
+	calls := []func(*Collator) error{
+		func(c *Collator) error { return c.List(Entry{long + "late", 1, 0, city}) },
+		func(c *Collator) error { _, err := c.Reconcile(); return err },
+	}
+	for _, first := range calls {
+		c := startListed(t, []Entry{{long, 1, 0, city}})
+		c.LimitHeap(c.HeapSize())
+		same(t, fmt.Sprint(first(c)), "collator: lost: Memory")
+
+		c.LimitHeap(0)
+		for _, later := range calls {
+			same(t, errors.Is(later(c), ErrLost), true)
+		}
+	}
+}
+
+func TestAManifestIsWholeOrLostWhereverMemoryRunsOut(t *testing.T) {
+	var entries []Entry
+	for batch := range 100 {
+		entries = append(entries, Entry{strings.Repeat("x", 100+batch), 1, 0, city})
+	}
+
+	for limit, losses := 1, 0; ; limit, losses = limit+128, losses+1 {
+		c, err := NewLimited(election, nil, entries, limit)
+		if err == nil {
+			defer c.Close()
+			c.LimitHeap(0)
+			same(t, must(c.Reconcile()).Totals, Totals{Listed: 100, Outstanding: 100})
+			same(t, losses > 100, true)
+			return
+		}
+		if c != nil || !errors.Is(err, ErrLost) {
+			t.Fatalf("a limit of %d gave %v and %v", limit, c, err)
+		}
 	}
 }
 
