@@ -11,7 +11,13 @@ pub data Entry { batch: Text, sheets: u32, set_aside: u32, styles: List<Text> }
 // How many sheets the batch's card has to count.
 pub fn Entry.expected(self) -> Int { Int(@sheets) - @set_aside }
 
-pub fn Entry.unpadded(self) -> Entry { Entry { ..self, batch: unpadded(@batch) } }
+pub fn Entry.unpadded(self) -> Entry {
+  // Other claims use this, so they'd miss a slip in it.
+  claim result.batch == unpadded(@batch) and result.styles == @styles
+  claim result.sheets == @sheets and result.set_aside == @set_aside
+
+  Entry { ..self, batch: unpadded(@batch) }
+}
 
 // Why an entry, or a reconciliation, was refused.
 pub table Refusal | description: Str {
