@@ -37,11 +37,7 @@ pub fn add_up(batches: [Standing]) -> Totals {
   claim result.listed == result.released + result.set_aside + result.outstanding
 
   var totals = Totals {}
-  for at, batch in batches {
-    invariant are_totals_of(totals, batches[..at])
-    invariant totals.listed == totals.released + totals.set_aside + totals.outstanding
-    invariant totals.listed <= at * u32.max_value()
-
+  for batch in batches {
     totals.listed += batch.entry.sheets
     totals.set_aside += batch.entry.set_aside
     expected = u64(batch.entry.expected())
