@@ -2,7 +2,8 @@
 
 A library for Go that assembles scanners' page readings into two-sided ballot sheets. It releases a
 batch that balances, once. It holds any other until a rescan, and says which stack positions to
-inspect. It keeps nothing on disk, and your program keeps the scanners and the tally.
+inspect. Given the county's manifest, it checks each batch against that, and accounts for every
+sheet. It keeps nothing on disk, and your program keeps the scanners and the tally.
 
 ## Build and try it
 You need Stet, Go 1.24 or later, and a C compiler.
@@ -13,7 +14,10 @@ You need Stet, Go 1.24 or later, and a C compiler.
     go run ./cmd/tally < cmd/tally/night.txt
 
 cmd/tally is a small caller. Its sample night has a flipped sheet, a double feed, a jam and a rescan,
-and it exits with 1 because one batch is still held and one reading was in no batch.
+and it exits with 1 because one batch is still held and one reading was in no batch. Its arguments
+name the batches that are already counted, after an optional `--manifest FILE`. Each line of that
+file is `BATCH SHEETS ASIDE STYLE...`, and the input line `WHO list BATCH SHEETS ASIDE STYLE...` lists
+an entry for that run. It doesn't write to the file, so add such entries there before a restart.
 
 Ship hosts/go/lib/collator.licenses.txt with your program, since the library has Unicode's tables.
 
@@ -72,6 +76,44 @@ runs out of memory, that call and each later one give `ErrLost`, and you recover
 | The card of a released batch, or one that counts 0, or whose name is blank or garbled | A notice, and no batch is opened |
 | A reading with no batch open | A notice, and it isn't counted |
 
+## Use a manifest
+Make the collator with `NewWithManifest`. An entry has a batch's name, how many sheets arrived, how
+many of those are set aside, and the styles that belong in it. It expects the sheets that aren't set
+aside.
+
+```go
+manifest := []collator.Entry{{Batch: "P1", Sheets: 3, Styles: []string{"city"}}}
+c, err := collator.NewWithManifest(styles, nil, manifest)
+if err != nil {
+	log.Fatal(err)
+}
+defer c.Close()
+
+// One of P1's sheets turns out to be torn, so its card now has to count 2.
+err = c.List(collator.Entry{Batch: "P1", Sheets: 3, SetAside: 1, Styles: []string{"city"}})
+if refusal := collator.Refusal(0); errors.As(err, &refusal) {
+	fmt.Println("tell staff:", refusal)
+} else if err != nil {
+	log.Fatal(err)
+}
+
+report, err := c.Reconcile()
+if err != nil {
+	log.Fatal(err)
+}
+fmt.Printf("%+v\n", report.Totals)
+// Output: {Listed:3 Released:0 SetAside:1 Outstanding:2}
+```
+
+`List` adds a late batch or replaces an entry, unless that batch is open or released. Save each entry
+that it accepts, for the manifest after a restart. `Reconcile` gives every entry with its state, the
+totals, and the names that were counted but aren't listed.
+
+| What was read | What happens |
+|-|-|
+| The card of a batch that isn't listed, or one that doesn't count what its entry expects | A notice, and no batch is opened or replaced |
+| A good sheet whose style isn't in its batch's entry | Held |
+
 NOTES.md has the rules that must always hold, and the finer ones.
 
 ## What's proved
@@ -79,8 +121,8 @@ These hold in the Stet library, for any records, in any order, from any number o
 - A batch is released only if each sheet that its card counts was read as one front and one back of
   the same style, at a length that you allowed, and nothing else was read for it. The released sheets
   have those readings' feed numbers and styles, and are marked as flipped if the back came first.
-- Such a batch is released when it's closed, unless it jammed or the next card's feed number shows
-  that more sheets went through.
+- Such a batch is released when it's closed, unless it jammed, the next card's feed number shows that
+  more sheets went through, or a sheet's style isn't in its entry.
 - Any other batch that's closed is held, with at least one finding. The hold has its card, its scanner
   and the number of feeds, going by the deepest reading and the next card's feed number.
 - A hold's findings name the fault at each bad position, and each run of unread feeds. They name a
@@ -96,37 +138,49 @@ These hold in the Stet library, for any records, in any order, from any number o
   for a jam one more.
 - A collator never releases a name twice, or one that it was told is already counted, however either
   is padded. Nor does it release an empty batch, or one whose card is unreadable.
-- A card that counts 0 takes away no hold.
+- A card that counts 0, or disagrees with the manifest, takes away no hold.
 - A name loses the padding at its ends, and nothing else.
 - A rescan starts from nothing, and the earlier attempt is gone. Other scanners' batches are untouched.
 - Each reading joins its scanner's open batch, or is reported. A batch that was opened is always
   released, or listed as held or open.
-- A record gets a notice exactly when it's an unreadable card, a released batch's card, a rescan's
-  card or a reading with no batch open, and the notice says which. A rescan gets the notice of a
-  changed count exactly when its card's count isn't that of the attempt it replaces.
+- A record gets a notice exactly when it's an unreadable card, a released batch's card, a card whose
+  batch or count isn't the manifest's, a rescan's card or a reading with no batch open. The notice
+  says which, and is the first of those that applies. A rescan gets the notice of a changed count
+  exactly when its card's count isn't that of the attempt it replaces.
 - The lists of held and open batches have those batches alone, in order of name.
 - An election is refused exactly when a style has a blank or repeated name, or allows no length.
+- With a manifest, a batch is released only if it's listed, with just the sheets that its entry
+  expects, each of a style that belongs. That entry never changes afterwards, and none is removed.
+- An entry is refused exactly when its name is unreadable, it leaves no sheet to expect, or it names
+  no style or an unknown one. A manifest is also refused for a repeated name, however it's padded.
+  `List` also refuses if there's no manifest, or the batch is open, released or counted.
+- An entry is kept as it was given, less its name's padding. Listing it changes nothing else, not even
+  its batch's hold, and a refusal changes nothing at all.
+- The reconciliation has each listed batch once, in order of name, with its entry and its real state.
+  Each total adds up just its own sheets, and listed equals released plus set aside plus outstanding.
+  The names that are counted but not listed are given apart, once each and in order.
 - The library doesn't panic, though it can run out of memory.
 
 ## What's only tested
 The proofs stop at the library's C interface, so none of the Go code is proved.
 - The order of a hold's findings. tests/election_night.tests compares whole nights, and every stack of
-  up to three feeds, with a model that follows the paper.
+  up to three feeds, with a model that follows the paper. It does so with a manifest and without.
 - That findings go deep enough for the sheets that went through after a counter started again.
-- Which characters are padding, and which cards are unreadable, apart from those that count 0.
-- The words for each fault and notice, and the reason that's given for refusing a style.
+- Which characters are padding, and which names are unreadable on a card or in an entry.
+- The words for each fault and notice, and the reason that's given for refusing a style or an entry.
 - That the Go package passes values on unchanged. Its tests try both ends of each style's lengths,
   every fault and notice, the largest numbers, and names that differ only slightly.
 - That it frees results, and gives `ErrLost` when memory runs out, in `New` or later.
-- Its lock. The tests race eight scanners for the same batches, close a collator that's in use, and
-  feed 500,000 sheets, which takes about a second.
+- Its lock. The tests race eight scanners to list and feed the same batches, close a collator that's
+  in use, feed 500,000 sheets and list 100,000 batches. Each takes about a second at most.
 - The caller's output and exit codes.
 
 At run time, the Go package checks that a record's kind and side are valid, and that names are UTF-8.
 
-Counting a batch only once across a restart depends on the names that your program saves. And the
+Counting a batch only once across a restart depends on the names that your program saves, and
+the reconciliation then takes a counted batch to have had the sheets that its entry expects. And the
 library sees only readings: two sheets of one style that overlap exactly show up only in the count,
 and a stack that's fed again under another name, even one that differs by a capital, looks like new
-ballots. Positions assume that a feed takes one sheet, or at most two if it's a suspected double feed.
-If a scanner's counter starts again within a batch, only the sheets that left two readings are
-allowed for.
+ballots. A manifest stops that unless the other name is listed, with a count and styles that fit.
+Positions assume that a feed takes one sheet, or at most two if it's a suspected double feed. If a
+scanner's counter starts again within a batch, only the sheets that left two readings are allowed for.

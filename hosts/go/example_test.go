@@ -1,6 +1,7 @@
 package collator_test
 
 import (
+	"errors"
 	"fmt"
 	"log"
 
@@ -38,4 +39,30 @@ func Example() {
 		}
 	}
 	// Output: count P1 [{41 city true}]
+}
+
+// README.md shows this example too.
+func ExampleNewWithManifest() {
+	styles := []collator.Style{{Name: "city", MinLength: 275, MaxLength: 285}}
+	manifest := []collator.Entry{{Batch: "P1", Sheets: 3, Styles: []string{"city"}}}
+	c, err := collator.NewWithManifest(styles, nil, manifest)
+	if err != nil {
+		log.Fatal(err)
+	}
+	defer c.Close()
+
+	// One of P1's sheets turns out to be torn, so its card now has to count 2.
+	err = c.List(collator.Entry{Batch: "P1", Sheets: 3, SetAside: 1, Styles: []string{"city"}})
+	if refusal := collator.Refusal(0); errors.As(err, &refusal) {
+		fmt.Println("tell staff:", refusal)
+	} else if err != nil {
+		log.Fatal(err)
+	}
+
+	report, err := c.Reconcile()
+	if err != nil {
+		log.Fatal(err)
+	}
+	fmt.Printf("%+v\n", report.Totals)
+	// Output: {Listed:3 Released:0 SetAside:1 Outstanding:2}
 }
