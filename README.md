@@ -122,7 +122,7 @@ These hold in the Stet library, for any records, in any order, from any number o
   the same style, at a length that you allowed, and nothing else was read for it. The released sheets
   have those readings' feed numbers and styles, and are marked as flipped if the back came first.
 - Such a batch is released when it's closed, unless it jammed, the next card's feed number shows that
-  more sheets went through, or a sheet's style isn't in its entry.
+  more sheets went through, or a sheet's style isn't in its batch's entry.
 - Any other batch that's closed is held, with at least one finding. The hold has its card, its scanner
   and the number of feeds, going by the deepest reading and the next card's feed number.
 - A hold's findings name the fault at each bad position, and each run of unread feeds. They name a
