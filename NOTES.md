@@ -1,7 +1,10 @@
 # Notes
 
 ## Open questions
-None.
+- Should staff be able to withdraw a held batch, such as one that jammed here and was then sent to
+  another center? For now that's refused, so its sheets stay outstanding. Treating it as never listed
+  would drop its hold, against rule 6, and let it be fed with a new count and no notice, against
+  rule 8.
 
 ## Rules that must always hold
 1. A batch is released only when it has as many sheets as its separator card says.
@@ -20,6 +23,8 @@ None.
     expects, each of a style that belongs. That entry never changes afterwards.
 11. The reconciliation is always true: each listed batch appears once, in its real state, and listed
     equals released plus set aside plus outstanding.
+12. A withdrawal touches no other entry or batch.
+13. A refused withdrawal changes nothing.
 
 ## Other rules
 - A separator card comes before its sheets. The next card, the end of the stack or a jam closes the
@@ -34,8 +39,8 @@ None.
 - The caller remembers releases over a restart, since it keeps the tally. It has to save a batch's name
   together with its votes, and give those names to the new collator.
 - Padding at either end of a batch's name is no part of it: spaces, control characters and invisible
-  ones. That goes for a card, an entry, the names that are already counted, and asking whether one is
-  released. Names come back without it. Capitals and inner characters matter.
+  ones. That goes for a card, an entry, a withdrawal, the names that are already counted, and asking
+  whether one is released. Names come back without it. Capitals and inner characters matter.
 - Names of styles and scanners are compared exactly.
 - A style, or a card's or an entry's name, that isn't UTF-8 counts as unreadable. Any other invalid
   argument from Go is refused, and changes nothing.
@@ -85,7 +90,7 @@ None.
 
 ## Other rules, for the manifest
 - A manifest may be empty, and then no card opens a batch. A collator that was made without one
-  refuses entries and reconciliation.
+  refuses entries, withdrawals and reconciliation.
 - An entry expects the sheets that arrived and aren't set aside. Both numbers have 32 bits.
 - An entry is refused for the first that applies of: no manifest, a name that would be unreadable on
   a card, no sheet to expect, no style, an unknown style. It may name a style twice.
@@ -93,8 +98,15 @@ None.
   batch that's already counted.
 - During the night, an entry adds a batch or replaces the entry of that name. A good one is still
   refused while its batch is open, or once it's released or counted. A refusal changes nothing.
-- A held batch keeps its hold when its entry is replaced, until it's rescanned. Entries are never
-  removed, and the caller keeps them over a restart.
+- A held batch keeps its hold when its entry is replaced, until it's rescanned.
+- Staff may withdraw an entry by its batch's name, and get it back as it stood. The batch is then as if
+  it had never been listed, and starts afresh if it's listed again. Withdrawing the last entry leaves
+  an empty manifest.
+- A withdrawal is refused for the first that applies of: no manifest, a name that isn't listed, a
+  batch that's released or counted (rule 10), held (rules 6 and 8) or open (rules 5 and 10). A name
+  that isn't UTF-8 isn't listed.
+- The caller keeps entries and withdrawals over a restart. A new collator knows of no earlier attempt,
+  so it lets staff withdraw a batch that was open or held before the restart.
 - A card gets the first notice that applies, as things stood before it: unreadable, already released,
   not on the manifest, not the count that its entry expects, and then those of a rescan. A card with
   one of the manifest's notices opens and replaces nothing, and closes its scanner's batch, just as
@@ -109,6 +121,8 @@ None.
 - A `list` line that's refused, even for having no style or no manifest, is printed with its reason,
   and doesn't change the exit code. One that lacks a number, or has a bad one, stops the run like any
   bad line.
+- A `withdraw` line prints its entry's name and numbers at once. One that's refused is printed like a
+  `list` line, and doesn't change the exit code. One with no name, or more than one, is a bad line.
 - With a manifest, the sample caller's report has the reconciliation, even if its run stops early. A
   batch has a "set aside" line only if that's above 0. It exits with 1 if any sheet is outstanding, or
   any batch is counted but not listed.
