@@ -60,12 +60,16 @@ pub type Collator {
       attempt.admits(style) == belongs_in(@manifest, attempt.card.batch, style)
     }
   }
+  // No batch that's waiting for a rescan is missing from the reconciliation.
+  claim if @manifest is some(manifest) {
+    every batch, _ in @held { manifest.has(batch) }
+  }
   // No release is forgotten, and the styles never change.
   claim every method {
     identical(@styles, old @styles) and every batch in old @released { @released.has(batch) }
   }
-  // No entry is removed, and a released batch's never changes.
-  claim every method {
+  // Only a withdrawal removes an entry, and a released batch's never changes.
+  claim every method except [withdraw] {
     every batch: Text {
       if (old self).entry_of(batch) is not none { @entry_of(batch) is not none }
     }
@@ -208,6 +212,38 @@ export fn Collator.list(edit self, entry: Entry) fails Refusal {
   if @released.has(listed.batch) { fail :batch_released }
   if @open.any((_, attempt) => attempt.card.batch == listed.batch) { fail :batch_open }
   manifest[listed.batch] = listed
+}
+
+// Takes a batch that hasn't been fed off the manifest, and returns its entry.
+export fn Collator.withdraw(edit self, name: Str) -> Entry fails Refusal {
+  spec before = old self
+  spec batch = unpadded(name)
+
+  claim succeeds == (before.entry_of(batch) is not none and not before.accounts_for(batch))
+  claim if fails { identical(self, before) }
+  claim if succeeds { before.entry_of(batch) == result }
+
+  // Nothing is left of the batch, and even an empty manifest still keeps its card out.
+  claim if succeeds {
+    @manifest is some(manifest) and not manifest.has(batch) and not @accounts_for(batch)
+  }
+
+  // No other entry is touched, and no batch is opened, released or forgotten.
+  claim every other: Text { other == batch or @entry_of(other) == before.entry_of(other) }
+  claim identical(@open, before.open) and identical(@held, before.held)
+  claim identical(@released, before.released)
+
+  edit manifest = @manifest else fail :no_manifest
+  key = unpadded(name)
+  entry = manifest.get(key) else fail :not_listed
+
+  // Once a batch has been fed, its entry is what accounts for those sheets.
+  if @released.has(key) { fail :withdrawing_released }
+  if @held.has(key) { fail :withdrawing_held }
+  if @open.any((_, attempt) => attempt.card.batch == key) { fail :withdrawing_open }
+
+  manifest.swap_remove(key)
+  entry
 }
 
 // Takes a scanner's next record. A released batch is given out once, here, and isn't kept.

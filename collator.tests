@@ -401,3 +401,76 @@ test "after a restart, a counted batch is released with what its entry expects, 
   expect collator.reconcile().unlisted == ["X"]
   expect Collator(county, ["Y", " X", "P1", "X "], entries).reconcile().unlisted == ["X", "Y"]
 }
+
+// P1O, with a letter O, is a mistake for P10.
+fn mislisted(counted: [Text] = []) -> Collator {
+  Collator(county, counted, [entry("P1", 2), entry("P10", 1, 0, ["rural"]), entry("P1O", 3, 1)])
+}
+
+test "a withdrawal gives back the entry, and its batch is then off the manifest" {
+  var collator = mislisted()
+  expect collator.summary() == "P1 not_fed, P10 not_fed, P1O not_fed: 6 0 1 5"
+  expect collator.withdraw(" P1O ") == entry("P1O", 3, 1)
+  expect collator.summary() == "P1 not_fed, P10 not_fed: 3 0 0 3"
+  expect collator.feed(stack("P1O", 2, [1]) + end) == ["unlisted_batch", "stray_page", "stray_page"]
+}
+
+test "a withdrawal gives back the latest entry, under any padding" (padding: Padding) {
+  var collator = mislisted()
+  collator.list(entry("P1O", 5, 2, ["rural", "city"]))
+  expect collator.withdraw(padding.around("P1O")) == entry("P1O", 5, 2, ["rural", "city"])
+}
+
+test "a withdrawal is refused for a name that isn't listed, or with no manifest" {
+  var collator = mislisted(["X"])
+  _ = collator.withdraw("P1O")
+  expect collator.withdraw(each("P1O", "p1", "P9", " ", "X")) fails :not_listed
+  expect collator.summary() == "P1 not_fed, P10 not_fed: 3 0 0 3"
+
+  collator = Collator(county, [])
+  expect collator.withdraw("P1") fails :no_manifest
+}
+
+test "a withdrawn name that's listed again starts afresh" {
+  var collator = mislisted()
+  _ = collator.withdraw("P1O")
+  collator.list(entry("P1O", 1, 0, ["rural"]))
+  expect collator.feed([card("P1O", 1)]) == [] and collator.open_batches() == ["P1O"]
+  expect collator.feed(rural(1) + end) == ["released P1O rural"]
+  expect collator.summary() == "P1 not_fed, P10 not_fed, P1O released: 4 1 0 3"
+}
+
+test "a withdrawal leaves other batches open or held" {
+  var collator = mislisted()
+  expect collator.feed(stack("P1", 2, [1]), "north") == []
+  expect collator.feed([card("P10", 1), :jam], "south") == ["held P10 jammed 1-1"]
+  holds = collator.holds()
+  _ = collator.withdraw("P1O")
+  expect collator.holds() == holds
+  expect collator.feed(city(2) + end, "north") == ["released P1 city,city"]
+  expect collator.summary() == "P1 released, P10 held: 3 2 0 1"
+}
+
+test "withdrawing the last entry leaves an empty manifest" {
+  var collator = mislisted()
+  for name in ["P1", "P10", "P1O"] { expect collator.withdraw(name).batch == name }
+  expect collator.summary() == ": 0 0 0 0"
+  expect collator.feed([card("P1", 2)]) == ["unlisted_batch"]
+}
+
+test "a batch that's open, held, released or counted can't be withdrawn, and goes on as it was" {
+  name = each("P1", " P1 ")
+  var collator = mislisted(["P10"])
+  expect collator.feed(stack("P1", 2, [1])) == []
+  expect collator.withdraw(name) fails :withdrawing_open
+  expect collator.feed([:jam]) == ["held P1 jammed 1-2"]
+
+  holds = collator.holds()
+  expect collator.withdraw(name) fails :withdrawing_held
+  expect collator.holds() == holds
+  expect collator.feed(stack("P1", 2, [1, 2]) + end) == ["rescan", "released P1 city,city"]
+
+  expect collator.withdraw(name) fails :withdrawing_released
+  expect collator.withdraw("P10") fails :withdrawing_released
+  expect collator.summary() == "P1 released, P10 released, P1O not_fed: 6 3 1 2"
+}

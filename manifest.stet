@@ -19,16 +19,20 @@ pub fn Entry.unpadded(self) -> Entry {
   Entry { ..self, batch: unpadded(@batch) }
 }
 
-// Why an entry, or a reconciliation, was refused.
-pub table Refusal | description: Str {
-  unreadable_name | "this entry's name would be unreadable on a card"
-  no_sheets       | "this entry leaves no sheet to expect"
-  no_style        | "this entry names no style"
-  unknown_style   | "this entry names a style that isn't in this election"
-  repeated_name   | "this batch is on the manifest twice"
-  no_manifest     | "there's no manifest"
-  batch_open      | "this batch is open, so it can't be listed now"
-  batch_released  | "this batch was already released, so it can't be listed"
+// Why an entry, a withdrawal or a reconciliation was refused.
+pub table Refusal      | description: Str {
+  unreadable_name      | "this entry's name would be unreadable on a card"
+  no_sheets            | "this entry leaves no sheet to expect"
+  no_style             | "this entry names no style"
+  unknown_style        | "this entry names a style that isn't in this election"
+  repeated_name        | "this batch is on the manifest twice"
+  no_manifest          | "there's no manifest"
+  batch_open           | "this batch is open, so it can't be listed now"
+  batch_released       | "this batch was already released, so it can't be listed"
+  not_listed           | "this batch isn't on the manifest"
+  withdrawing_open     | "this batch is open, so it can't be withdrawn"
+  withdrawing_held     | "this batch is held, so it can't be withdrawn"
+  withdrawing_released | "this batch was already released, so it can't be withdrawn"
 }
 
 // The first entry that a manifest was refused for, and its index.

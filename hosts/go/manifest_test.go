@@ -100,6 +100,11 @@ func TestEachRefusalHasItsConstantAndItsWords(t *testing.T) {
 		NoManifest:         "there's no manifest",
 		BatchOpen:          "this batch is open, so it can't be listed now",
 		BatchReleased:      "this batch was already released, so it can't be listed",
+
+		NotListed:           "this batch isn't on the manifest",
+		WithdrawingOpen:     "this batch is open, so it can't be withdrawn",
+		WithdrawingHeld:     "this batch is held, so it can't be withdrawn",
+		WithdrawingReleased: "this batch was already released, so it can't be withdrawn",
 	}
 	for refusal, want := range words {
 		same(t, refusal.Error(), want)

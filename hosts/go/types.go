@@ -156,7 +156,8 @@ type Entry struct {
 	Styles           []string
 }
 
-// Refusal is why an entry, or a reconciliation, was refused. Use [errors.As] to get it from an error.
+// Refusal is why an entry, a withdrawal or a reconciliation was refused. Use [errors.As] to get it
+// from an error.
 type Refusal uint8
 
 const (
@@ -168,6 +169,12 @@ const (
 	NoManifest         Refusal = C.collator_Refusal_no_manifest
 	BatchOpen          Refusal = C.collator_Refusal_batch_open
 	BatchReleased      Refusal = C.collator_Refusal_batch_released
+
+	// These are only for a withdrawal.
+	NotListed           Refusal = C.collator_Refusal_not_listed
+	WithdrawingOpen     Refusal = C.collator_Refusal_withdrawing_open
+	WithdrawingHeld     Refusal = C.collator_Refusal_withdrawing_held
+	WithdrawingReleased Refusal = C.collator_Refusal_withdrawing_released
 )
 
 // Error says what the refusal means, in words for staff.
