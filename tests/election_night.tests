@@ -51,6 +51,7 @@ type Step =
   | expected(Name, Feed?)
   | feed(Feed)
   | list(Name, Count, Count, Mix)
+  | withdraw(Name)
   | echo
   | end
   | jam
@@ -169,6 +170,24 @@ fn Night.list(edit self, listed: Entry) {
   } else {
     @collator.list(listed)
     @entries[listed.batch] = listed
+  }
+}
+
+fn Night.withdraw(edit self, batch: Str) {
+  refusal: Refusal? = match @state_of(batch) {
+    _ if not @has_manifest => :no_manifest
+    _ if not @entries.has(batch) => :not_listed
+    :open => :withdrawing_open
+    :held => :withdrawing_held
+    :released => :withdrawing_released
+    :not_fed => none
+  }
+
+  if refusal is some(reason) {
+    expect @collator.withdraw(batch) fails reason
+  } else {
+    expect @collator.withdraw(batch) == @entries[batch]
+    @entries.retain((name, _) => name != batch)
   }
 }
 
@@ -325,6 +344,7 @@ test "exactly the clean stacks are counted, once each, and every bad sheet is po
       :list(name, count, set_aside, mix) => {
         night.list(entry(name.name, count + set_aside, set_aside, styles_in(mix)))
       }
+      :withdraw(name) => night.withdraw(name.name)
       :feed(kind) => night.feed(scanner, kind)
       :echo => night.echo(scanner)
       :end => night.stop(scanner, :end_of_stack)
