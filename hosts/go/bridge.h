@@ -8,6 +8,7 @@ typedef struct {
   collator_CollatorOrBadEntryOrBadStyle made;
   collator_Outcome outcome;
   collator_ReconciliationOrRefusal reconciled;
+  collator_EntryOrRefusal withdrawn;
 } State;
 
 static inline collator_Collator *handle(State *state) { return &state->made.ok; }
@@ -39,6 +40,9 @@ static inline collator_TryStatus push_kind(State *state, collator_Str scanner, u
 }
 
 static inline collator_Refusal list_refusal(collator_NothingOrRefusal *result) { return result->failed; }
+
+static inline collator_Entry *withdrawn_entry(State *state) { return &state->withdrawn.ok; }
+static inline collator_Refusal withdraw_refusal(State *state) { return state->withdrawn.failed; }
 
 static inline collator_Reconciliation *reconciliation(State *state) { return &state->reconciled.ok; }
 static inline collator_Refusal reconcile_refusal(State *state) { return state->reconciled.failed; }

@@ -191,6 +191,29 @@ func (c *Collator) List(entry Entry) error {
 	})
 }
 
+// Withdraw takes a batch off the manifest, and returns its entry as it stood. If the batch isn't
+// listed, or is open, held or released, the error wraps a [Refusal]. Leave a withdrawn entry out of
+// the manifest after a restart.
+func (c *Collator) Withdraw(batch string) (entry Entry, err error) {
+	// A garbled name can't have been listed, and nor can an empty one.
+	name := batch
+	if !utf8.ValidString(name) {
+		name = ""
+	}
+	err = c.use(func(state *C.State) error {
+		if err := check(C.collator_try_Collator_withdraw(&state.heap, C.handle(state), str(name), &state.withdrawn)); err != nil {
+			return err
+		}
+		if state.withdrawn.kind == C.collator_EntryOrRefusal_failed {
+			return fmt.Errorf("%w: batch %q: %w", ErrInvalid, batch, Refusal(C.withdraw_refusal(state)))
+		}
+		entry = goEntry(*C.withdrawn_entry(state))
+		C.collator_try_drop_Entry(&state.heap, C.withdrawn_entry(state))
+		return nil
+	})
+	return entry, err
+}
+
 // Holds lists the batches that are waiting for a rescan, in order of name.
 func (c *Collator) Holds() (holds []Hold, err error) {
 	err = c.use(func(state *C.State) error {

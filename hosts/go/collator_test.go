@@ -134,6 +134,8 @@ func TestClosed(t *testing.T) {
 	_, err = c.IsReleased("A")
 	same(t, err, ErrClosed)
 	same(t, c.List(manifest[0]), ErrClosed)
+	_, err = c.Withdraw("A")
+	same(t, err, ErrClosed)
 	_, err = c.Reconcile()
 	same(t, err, ErrClosed)
 }

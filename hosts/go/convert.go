@@ -113,17 +113,17 @@ func goOutcome(state *C.State) Outcome {
 	return outcome
 }
 
-func goStanding(standing C.collator_Standing) Standing {
-	entry := standing.entry
-	return Standing{
-		Entry: Entry{
-			Batch:    goText(entry.batch),
-			Sheets:   uint32(entry.sheets),
-			SetAside: uint32(entry.set_aside),
-			Styles:   goList(entry.styles.data, entry.styles.size, goText),
-		},
-		State: BatchState(standing.state),
+func goEntry(entry C.collator_Entry) Entry {
+	return Entry{
+		Batch:    goText(entry.batch),
+		Sheets:   uint32(entry.sheets),
+		SetAside: uint32(entry.set_aside),
+		Styles:   goList(entry.styles.data, entry.styles.size, goText),
 	}
+}
+
+func goStanding(standing C.collator_Standing) Standing {
+	return Standing{Entry: goEntry(standing.entry), State: BatchState(standing.state)}
 }
 
 func goReconciliation(report C.collator_Reconciliation) Reconciliation {

@@ -85,6 +85,41 @@ func TestDesksRaceToListAndFeedTheSameBatches(t *testing.T) {
 	}
 }
 
+// Four desks try to withdraw each batch while four scanners feed it.
+func TestABatchIsEitherWithdrawnOrReleasedInARace(t *testing.T) {
+	c := startListed(t, nil)
+	want := []Standing{}
+	for batch := range 500 {
+		entry := Entry{fmt.Sprintf("%03d", batch), 3, 1, city}
+		same(t, c.List(entry), nil)
+
+		var withdrawals, releases atomic.Int32
+		var staff sync.WaitGroup
+		for scanner := range 4 {
+			staff.Add(2)
+			go func() {
+				defer staff.Done()
+				if _, err := c.Withdraw(entry.Batch); err == nil {
+					withdrawals.Add(1)
+				}
+			}()
+			go func() {
+				defer staff.Done()
+				if last(t, c, fmt.Sprint(scanner), cleanStack(entry.Batch, 2)...).Released != nil {
+					releases.Add(1)
+				}
+			}()
+		}
+		staff.Wait()
+
+		same(t, withdrawals.Load()+releases.Load(), 1)
+		if releases.Load() == 1 {
+			want = append(want, Standing{entry, Released})
+		}
+	}
+	same(t, must(c.Reconcile()).Batches, want)
+}
+
 // Half a million sheets go through 20 scanners, and every tenth batch jams once.
 func TestACountysNight(t *testing.T) {
 	c := start(t)
@@ -133,6 +168,21 @@ func TestAHugeManifestListedOneEntryAtATime(t *testing.T) {
 	report := must(c.Reconcile())
 	same(t, len(report.Batches), 100_000)
 	same(t, report.Totals, Totals{429496729500000, 0, 100000, 429496729400000})
+}
+
+func TestAHugeManifestWithdrawnOneEntryAtATime(t *testing.T) {
+	entries := make([]Entry, 100_000)
+	for batch := range entries {
+		entries[batch] = Entry{fmt.Sprint("P", batch), 1, 0, city}
+	}
+	c := startListed(t, entries)
+	for _, entry := range entries[:99_999] {
+		same(t, must(c.Withdraw(entry.Batch)), entry)
+	}
+
+	report := must(c.Reconcile())
+	same(t, report.Batches, []Standing{{entries[99_999], NotFed}})
+	same(t, report.Totals, Totals{1, 0, 0, 1})
 }
 
 // A call that overlaps Close either finishes first or is refused, and never sees freed memory.

@@ -90,6 +90,36 @@ func TestListingDuringTheNight(t *testing.T) {
 	same(t, len(last(t, c, "south", cleanStack("P9", 1)...).Released.Sheets), 1)
 }
 
+func TestAWithdrawnEntryComesBackWhole(t *testing.T) {
+	c := startListed(t, []Entry{{"P1O\x00", 3, 1, []string{"rural", "city"}}, manifest[0]})
+	same(t, must(c.Withdraw(" P1O ")), Entry{"P1O", 3, 1, []string{"rural", "city"}})
+	same(t, must(c.Reconcile()).Batches, []Standing{{manifest[0], NotFed}})
+	same(t, last(t, c, "north", Card{Batch: "P1O", Count: 2}).Notice, notice(UnlistedBatch))
+}
+
+func TestRefusedWithdrawalsChangeNothing(t *testing.T) {
+	c := startListed(t, manifest, "P10")
+	last(t, c, "north", Card{Batch: "P1", Count: 2}, Jam{}, Card{Batch: "P2", Count: 3})
+	before := must(c.Reconcile())
+	for batch, want := range map[string]Refusal{
+		"P9":     NotListed,
+		"":       NotListed,
+		"P1\xff": NotListed,
+		"P1":     WithdrawingHeld,
+		"P2":     WithdrawingOpen,
+		"P10":    WithdrawingReleased,
+	} {
+		entry, err := c.Withdraw(batch)
+		refused(t, err, want)
+		same(t, entry, Entry{})
+		same(t, must(c.Reconcile()), before)
+	}
+
+	_, err := start(t).Withdraw("P1 ")
+	refused(t, err, NoManifest)
+	same(t, fmt.Sprint(err), `collator: invalid argument: batch "P1 ": there's no manifest`)
+}
+
 func TestEachRefusalHasItsConstantAndItsWords(t *testing.T) {
 	words := map[Refusal]string{
 		UnreadableName:     "this entry's name would be unreadable on a card",
