@@ -38,11 +38,22 @@ expect_exit 1 '' --manifest "$folder/manifest"
 expect_exit 1 "$clean" --manifest "$folder/manifest" X
 expect_exit 2 "$clean" --manifest "$folder/missing"
 
+printf 'A 1 0 city\nB 3 1 city\n' > "$folder/manifest"
+expect_exit 0 "desk withdraw B\ndesk withdraw C\n$clean" --manifest "$folder/manifest"
+expect_exit 2 "desk withdraw\n$clean" --manifest "$folder/manifest"
+expect_exit 2 "desk withdraw A B\n$clean" --manifest "$folder/manifest"
+
 # The largest entries, half of them in the file and half listed during the night.
 seq -f 'P%.0f 4294967295 1 city' 100000 > "$folder/manifest"
 totals=$(seq -f 'desk list Q%.0f 4294967295 1 city' 100000 | "$folder/tally" --manifest "$folder/manifest" | tail -n 1)
 if [ "$totals" != 'sheets: 858993459000000 listed, 0 released, 200000 set aside, 858993458800000 outstanding' ]; then
   echo "a huge manifest ended with: $totals" >&2
+  exit 1
+fi
+
+totals=$(seq -f 'desk withdraw P%.0f' 99999 | "$folder/tally" --manifest "$folder/manifest" | tail -n 1)
+if [ "$totals" != 'sheets: 4294967295 listed, 0 released, 1 set aside, 4294967294 outstanding' ]; then
+  echo "withdrawing all but one of a huge manifest ended with: $totals" >&2
   exit 1
 fi
 

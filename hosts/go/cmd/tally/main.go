@@ -8,6 +8,7 @@
 // If its first two arguments are --manifest FILE, it checks each batch against that file's lines,
 // which are BATCH SHEETS ASIDE STYLE..., and the input line WHO list BATCH SHEETS ASIDE STYLE...
 // lists another. It then also exits with 1 if a sheet is outstanding, or a counted batch isn't listed.
+// The input line WHO withdraw BATCH takes a batch off the manifest.
 package main
 
 import (
@@ -95,6 +96,12 @@ func pushAll(c *collator.Collator, in io.Reader, out *bufio.Writer, tally map[st
 			}
 			continue
 		}
+		if len(words) > 1 && words[1] == "withdraw" {
+			if err := withdraw(c, out, words); err != nil {
+				return strays, fmt.Errorf("line %d: %w", number, err)
+			}
+			continue
+		}
 		record, err := parseRecord(words[1:])
 		if err != nil {
 			return strays, fmt.Errorf("line %d: %w", number, err)
@@ -130,8 +137,26 @@ func list(c *collator.Collator, out *bufio.Writer, words []string) error {
 	if err != nil {
 		return err
 	}
+	return showRefusal(out, words, c.List(entry))
+}
+
+// withdraw withdraws the batch on an input line, and reports at once its entry or why it was refused.
+func withdraw(c *collator.Collator, out *bufio.Writer, words []string) error {
+	if len(words) != 3 {
+		return fmt.Errorf("%q isn't one batch's name", strings.Join(words[2:], " "))
+	}
+	entry, err := c.Withdraw(words[2])
+	if err != nil {
+		return showRefusal(out, words, err)
+	}
+	fmt.Fprintf(out, "%s withdrew %s: %d listed, %d set aside\n", words[0], entry.Batch, entry.Sheets, entry.SetAside)
+	return out.Flush()
+}
+
+// showRefusal reports the line if err is a refusal, which doesn't stop the run. Otherwise it returns err.
+func showRefusal(out *bufio.Writer, words []string, err error) error {
 	var refusal collator.Refusal
-	if err := c.List(entry); !errors.As(err, &refusal) {
+	if !errors.As(err, &refusal) {
 		return err
 	}
 	fmt.Fprintf(out, "%s: %s\n", strings.Join(words, " "), refusal)

@@ -3,6 +3,7 @@ package main
 import (
 	"errors"
 	"fmt"
+	"io"
 	"os"
 	"path/filepath"
 	"strings"
@@ -88,6 +89,69 @@ func TestABadListLineStopsTheRunAndLosesNoReconciliation(t *testing.T) {
 	}
 }
 
+const (
+	mislisted   = "P1 1 0 city\nP1O 3 1 city\n"
+	withdrawals = "desk withdraw P1O\ndesk withdraw P9\nnorth 0 card P1 1\nnorth 1 front city 280\nnorth 1 back city 280\nnorth end\n"
+)
+
+func TestANightReconcilesOnceAMistakeIsWithdrawn(t *testing.T) {
+	expectRun(t, withdrawals, withManifest(t, mislisted), true, `desk withdrew P1O: 3 listed, 1 set aside
+desk withdraw P9: this batch isn't on the manifest
+north released P1: 1 counted, 0 flipped
+counted city: 1
+sheets: 1 listed, 1 released, 0 set aside, 0 outstanding
+`)
+}
+
+func TestAWithdrawalIsReportedAtOnceAndWithoutPadding(t *testing.T) {
+	var out strings.Builder
+	in := io.MultiReader(strings.NewReader("ann withdraw \ufeffP1O\x00  # A typo.\n"), onRead(func() {
+		if out.String() != "ann withdrew P1O: 3 listed, 1 set aside\n" {
+			t.Errorf("before the next line, got %q", out.String())
+		}
+	}))
+	if _, err := run(in, &out, withManifest(t, mislisted)); err != nil {
+		t.Error(err)
+	}
+}
+
+// onRead is an empty input that calls a function when it's read.
+type onRead func()
+
+func (call onRead) Read([]byte) (int, error) {
+	call()
+	return 0, io.EOF
+}
+
+func TestARefusedWithdrawalIsReportedAndTheRunGoesOn(t *testing.T) {
+	input := "n 0 card A 1\ndesk  withdraw A\nn 1 front city 280\nn 1 back city 280\nn end\ndesk withdraw A\n"
+	expectRun(t, input, withManifest(t, "A 1 0 city"), true, `desk withdraw A: this batch is open, so it can't be withdrawn
+n released A: 1 counted, 0 flipped
+desk withdraw A: this batch was already released, so it can't be withdrawn
+counted city: 1
+sheets: 1 listed, 1 released, 0 set aside, 0 outstanding
+`)
+	expectRun(t, "desk withdraw A\n", nil, true, "desk withdraw A: there's no manifest\n")
+}
+
+func TestABadWithdrawLineStopsTheRunAndWithdrawsNothing(t *testing.T) {
+	const report = `not fed: P1
+not fed: P1O
+set aside from P1O: 1
+sheets: 4 listed, 0 released, 1 set aside, 3 outstanding
+`
+	for line, want := range map[string]string{
+		"desk withdraw\n":        `line 1: "" isn't one batch's name`,
+		"desk withdraw P1 P1O\n": `line 1: "P1 P1O" isn't one batch's name`,
+	} {
+		var out strings.Builder
+		_, err := run(strings.NewReader(line+withdrawals), &out, withManifest(t, mislisted))
+		if fmt.Sprint(err) != want || out.String() != report {
+			t.Errorf("%q gave %v and:\n%s", line, err, out.String())
+		}
+	}
+}
+
 func TestABadManifestStopsTheRunBeforeAnyRecord(t *testing.T) {
 	for want, args := range map[string][]string{
 		"--manifest needs a file":                            {"--manifest"},
@@ -112,7 +176,7 @@ func TestLosingAnyOfTheReconciliationFailsTheRun(t *testing.T) {
 	args := withManifest(t, countyManifest, "X")
 	for room := 0; ; room++ {
 		out := disk{room: room}
-		_, err := run(strings.NewReader("desk list P3 0 0 city\n"+oneSetAside), &out, args)
+		_, err := run(strings.NewReader("desk list P3 0 0 city\ndesk withdraw P10\ndesk withdraw P9\n"+oneSetAside), &out, args)
 		if errors.Is(err, errFull) != out.wasFull {
 			t.Fatalf("room for %d bytes gave %v", room, err)
 		}

@@ -2,6 +2,7 @@
 # SCANNER FEED front|back STYLE LENGTH
 # SCANNER end|jam
 # WHO list BATCH SHEETS ASIDE STYLE...   (with --manifest)
+# WHO withdraw BATCH                     (with --manifest)
 
 north 1 card P1 2
 north 2 front city 280
