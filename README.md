@@ -17,7 +17,8 @@ cmd/tally is a small caller. Its sample night has a flipped sheet, a double feed
 and it exits with 1 because one batch is still held and one reading was in no batch. Its arguments
 name the batches that are already counted, after an optional `--manifest FILE`. Each line of that
 file is `BATCH SHEETS ASIDE STYLE...`, and the input line `WHO list BATCH SHEETS ASIDE STYLE...` lists
-an entry for that run. It doesn't write to the file, so add such entries there before a restart.
+an entry for that run. The input line `WHO withdraw BATCH` withdraws one. It doesn't write to the
+file, so make the same changes there before a restart.
 
 Ship hosts/go/lib/collator.licenses.txt with your program, since the library has Unicode's tables.
 
@@ -109,6 +110,11 @@ fmt.Printf("%+v\n", report.Totals)
 that it accepts, for the manifest after a restart. `Reconcile` gives every entry with its state, the
 totals, and the names that were counted but aren't listed.
 
+`Withdraw` takes a batch off the manifest, as when it was listed by mistake or sent to another center,
+and gives back its entry for the county's log. The name may be listed again, and then starts afresh.
+It's refused if the batch isn't listed, or is open, held or released, and the error wraps a `Refusal`
+as above. Leave a withdrawn entry out of the manifest after a restart.
+
 | What was read | What happens |
 |-|-|
 | The card of a batch that isn't listed, or one that doesn't count what its entry expects | A notice, and no batch is opened or replaced |
@@ -150,12 +156,17 @@ These hold in the Stet library, for any records, in any order, from any number o
 - The lists of held and open batches have those batches alone, in order of name.
 - An election is refused exactly when a style has a blank or repeated name, or allows no length.
 - With a manifest, a batch is released only if it's listed, with just the sheets that its entry
-  expects, each of a style that belongs. That entry never changes afterwards, and none is removed.
+  expects, each of a style that belongs. That entry never changes afterwards. Only a withdrawal
+  removes an entry, and a batch that's open or held always has one.
 - An entry is refused exactly when its name is unreadable, it leaves no sheet to expect, or it names
   no style or an unknown one. A manifest is also refused for a repeated name, however it's padded.
   `List` also refuses if there's no manifest, or the batch is open, released or counted.
 - An entry is kept as it was given, less its name's padding. Listing it changes nothing else, not even
   its batch's hold, and a refusal changes nothing at all.
+- A withdrawal is refused exactly when there's no manifest, the name isn't listed, or the batch is
+  open, held, released or counted. A refusal changes nothing at all.
+- Otherwise it gives back the entry as it stood, and the batch is off the manifest. There's still a
+  manifest, even if it's empty. No other entry changes, and nor does any open, held or released batch.
 - The reconciliation has each listed batch once, in order of name, with its entry and its real state.
   Each total adds up just its own sheets, and listed equals released plus set aside plus outstanding.
   The names that are counted but not listed are given apart, once each and in order.
@@ -167,12 +178,14 @@ The proofs stop at the library's C interface, so none of the Go code is proved.
   up to three feeds, with a model that follows the paper. It does so with a manifest and without.
 - That findings go deep enough for the sheets that went through after a counter started again.
 - Which characters are padding, and which names are unreadable on a card or in an entry.
-- The words for each fault and notice, and the reason that's given for refusing a style or an entry.
+- The words for each fault and notice, and the reason that's given for refusing a style, an entry or a
+  withdrawal.
 - That the Go package passes values on unchanged. Its tests try both ends of each style's lengths,
   every fault and notice, the largest numbers, and names that differ only slightly.
 - That it frees results, and gives `ErrLost` when memory runs out, in `New` or later.
-- Its lock. The tests race eight scanners to list and feed the same batches, close a collator that's
-  in use, feed 500,000 sheets and list 100,000 batches. Each takes about a second at most.
+- Its lock. The tests race eight goroutines to list, withdraw and feed the same batches, close a
+  collator that's in use, feed 500,000 sheets, and list and withdraw 100,000 batches. Each takes about
+  a second at most.
 - The caller's output and exit codes.
 
 At run time, the Go package checks that a record's kind and side are valid, and that names are UTF-8.
