@@ -123,53 +123,66 @@ as above. Leave a withdrawn entry out of the manifest after a restart.
 NOTES.md has the rules that must always hold, and the finer ones.
 
 ## What's proved
-These hold in the Stet library, for any records, in any order, from any number of scanners.
+These hold for one collator in the Stet library, for any records, in any order, from any number of
+scanners. They take the scanners' readings on trust, so see "What the library can't know" below.
+
+Releases
 - A batch is released only if each sheet that its card counts was read as one front and one back of
-  the same style, at a length that you allowed, and nothing else was read for it. The released sheets
-  have those readings' feed numbers and styles, and are marked as flipped if the back came first.
+  the same style, at a length that you allowed, and nothing else was read for it.
 - Such a batch is released when it's closed, unless it jammed, the next card's feed number shows that
-  more sheets went through, or a sheet's style isn't in its batch's entry.
-- Any other batch that's closed is held, with at least one finding. The hold has its card, its scanner
-  and the number of feeds, going by the deepest reading and the next card's feed number.
-- A hold's findings name the fault at each bad position, and each run of unread feeds. They name a
-  jam, a long count, a feed number out of sequence, and a short count that nothing else may explain.
-  There are no other findings, and none is repeated.
+  more sheets went through, or a sheet's style isn't in its batch's entry. If the next card starts a
+  rescan of that same batch, it's replaced and not closed.
+- Each released sheet has its readings' feed number and style, and is marked as flipped if the back
+  came first.
+- No name is released twice, however it's padded, and nor is one that you gave as already counted.
+- No batch is released empty, or under an unreadable card.
+
+Holds
+- A batch that's closed and isn't released is held, with at least one finding. The hold has its card,
+  its scanner and the number of feeds.
+- The findings name each bad feed's fault and each run of unread feeds. They also name a jam, too many
+  sheets, a feed number out of sequence, and too few sheets if nothing else may explain that. There
+  are no other findings, and none is repeated.
 - A feed with a side that's longer than all of the election's styles is a suspected double feed, even
   if its style is unknown.
-- If the feed numbers are in sequence, each finding has exactly the positions that NOTES.md gives. So
-  a bad feed's paper lies within its finding, whichever of the suspected double feeds were really two
-  sheets. If they aren't, one finding covers at least the card's count.
-- Whatever the feed numbers, no finding points deeper than paper could lie. That's the card's count,
-  or else two sheets for each feed, one for each two readings that have no position of their own, and
-  for a jam one more.
-- A collator never releases a name twice, or one that it was told is already counted, however either
-  is padded. Nor does it release an empty batch, or one whose card is unreadable.
+- If the feed numbers are in sequence, each finding has exactly the positions that NOTES.md gives. They
+  cover the bad feed's paper, whichever of the suspected double feeds were really two sheets. If the
+  numbers are out of sequence, one finding covers at least the card's count.
+- No finding points deeper than the card's count or the feed numbers allow. That's two sheets for each
+  feed, read or not, one for each two readings that are out of sequence, and one more for a jam.
+
+Rescans and notices
+- A rescan starts from nothing, and the earlier attempt is gone, whichever scanner it was on. No other
+  batch that's open on another scanner is touched.
 - A card that counts 0, or disagrees with the manifest, takes away no hold.
-- A name loses the padding at its ends, and nothing else.
-- A rescan starts from nothing, and the earlier attempt is gone. Other scanners' batches are untouched.
-- Each reading joins its scanner's open batch, or is reported. A batch that was opened is always
-  released, or listed as held or open.
-- A record gets a notice exactly when it's an unreadable card, a released batch's card, a card whose
-  batch or count isn't the manifest's, a rescan's card or a reading with no batch open. The notice
-  says which, and is the first of those that applies. A rescan gets the notice of a changed count
-  exactly when its card's count isn't that of the attempt it replaces.
-- The lists of held and open batches have those batches alone, in order of name.
-- An election is refused exactly when a style has a blank or repeated name, or allows no length.
-- With a manifest, a batch is released only if it's listed, with just the sheets that its entry
-  expects, each of a style that belongs. That entry never changes afterwards. Only a withdrawal
-  removes an entry, and a batch that's open or held always has one.
+- Each reading joins its scanner's open batch, or gets a notice.
+- A card gets the first of these notices that applies, and otherwise none: it's unreadable, its batch
+  is released, its batch isn't listed, its count isn't the manifest's, it's a rescan with a changed
+  count, or it's a rescan. Nothing else gets a notice.
+- A batch that was opened is always released, held or open. The lists of held and open batches have
+  just those batches, in order of name.
+
+The manifest
+- With a manifest, a batch is released only if it's listed, with as many sheets as its entry expects,
+  each of a style that belongs. That entry never changes afterwards.
 - An entry is refused exactly when its name is unreadable, it leaves no sheet to expect, or it names
   no style or an unknown one. A manifest is also refused for a repeated name, however it's padded.
   `List` also refuses if there's no manifest, or the batch is open, released or counted.
 - An entry is kept as it was given, less its name's padding. Listing it changes nothing else, not even
-  its batch's hold, and a refusal changes nothing at all.
+  its batch's hold.
 - A withdrawal is refused exactly when there's no manifest, the name isn't listed, or the batch is
-  open, held, released or counted. A refusal changes nothing at all.
-- Otherwise it gives back the entry as it stood, and the batch is off the manifest. There's still a
-  manifest, even if it's empty. No other entry changes, and nor does any open, held or released batch.
+  open, held, released or counted.
+- Any other withdrawal removes the entry, and gives it back as it stood. It touches no other entry or
+  batch. Withdrawing the last entry leaves an empty manifest.
+- A refused entry or withdrawal changes nothing.
+- Only a withdrawal removes an entry, and a batch that's open or held always has one.
 - The reconciliation has each listed batch once, in order of name, with its entry and its real state.
   Each total adds up just its own sheets, and listed equals released plus set aside plus outstanding.
   The names that are counted but not listed are given apart, once each and in order.
+
+Everything else
+- A name loses the padding at its ends, and nothing else.
+- An election's styles are refused exactly when one has a blank or repeated name, or allows no length.
 - The library doesn't panic, though it can run out of memory.
 
 ## What's only tested
@@ -177,9 +190,9 @@ The proofs stop at the library's C interface, so none of the Go code is proved.
 - The order of a hold's findings. tests/election_night.tests compares whole nights, and every stack of
   up to three feeds, with a model that follows the paper. It does so with a manifest and without.
 - That findings go deep enough for the sheets that went through after a counter started again.
-- Which characters are padding, and which names are unreadable on a card or in an entry.
-- The words for each fault and notice, and the reason that's given for refusing a style, an entry or a
-  withdrawal.
+- Which characters are padding, and which cards and names are unreadable.
+- The words for each fault and notice, the answer of `IsDoubleFeed`, and the reason that's given for
+  refusing a style, an entry or a withdrawal.
 - That the Go package passes values on unchanged. Its tests try both ends of each style's lengths,
   every fault and notice, the largest numbers, and names that differ only slightly.
 - That it frees results, and gives `ErrLost` when memory runs out, in `New` or later.
@@ -190,10 +203,16 @@ The proofs stop at the library's C interface, so none of the Go code is proved.
 
 At run time, the Go package checks that a record's kind and side are valid, and that names are UTF-8.
 
-Counting a batch only once across a restart depends on the names that your program saves, and
-the reconciliation then takes a counted batch to have had the sheets that its entry expects. And the
-library sees only readings: two sheets of one style that overlap exactly show up only in the count,
-and a stack that's fed again under another name, even one that differs by a capital, looks like new
-ballots. A manifest stops that unless the other name is listed, with a count and styles that fit.
-Positions assume that a feed takes one sheet, or at most two if it's a suspected double feed. If a
-scanner's counter starts again within a batch, only the sheets that left two readings are allowed for.
+## What the library can't know
+- What happened before a restart. A batch is counted only once if your program saves its name. The
+  reconciliation then takes it to have had the sheets that its entry expects.
+- That two names are one stack. A stack that's fed again under another name, even one that differs by
+  a capital, looks like new ballots. A manifest stops that unless the other name is listed, with a
+  count and styles that fit.
+- That a sheet went through unseen. Two sheets of one style that overlap exactly show up only in the
+  count. So does a last sheet with no readings, unless the next card closes the batch and its feed
+  number shows the gap. If the card's count leaves that sheet out too, the batch is released without it.
+- Where the paper really lies. Positions go by feed numbers, and each number that's skipped is taken
+  for a sheet. So a number that's far too high, on a reading or the next card, gives findings far below
+  the real stack. A feed is taken for one sheet, or at most two if it's a suspected double feed. If a
+  counter starts again within a batch, only the sheets that left two readings are allowed for.
