@@ -54,3 +54,59 @@ a city front and back of 280.
 8. **Three sheets in one feed make later findings too shallow.** Card P1 counts 4, feed 1 measures 800,
    and feed 2 has one side. That sheet is at position 4, but its finding says 2 to 3, and the stack is
    called short. The batch is held.
+
+## 2027-01-07, a second look where that review didn't go
+No bug was found.
+
+### What was tried
+This too was on a release build, called from another Go module or through the sample caller.
+- Findings' positions, on 300,000 random stacks of up to 25 feeds, with every fault, interleaved sides,
+  wrong counts, jams, and counters that wrap or start again. Each verdict, and each finding with its
+  positions and its order, agreed with a model of NOTES.md. Where the numbers were in sequence and no
+  reading was lost, the findings also covered where the bad paper really lay.
+- 9,600 collators on 32 goroutines, with constant garbage collection, the profiler's signals, and
+  invalid faults, notices and refusals being put into words. Names in read-only memory, at a page's edge.
+- Really running out of memory, three times in one process. Each gave `ErrLost`, `Close` gave the memory
+  back, and another collator was unharmed. A night of 20,000 batches and 5 million sheets took 13 MB.
+- 300,000 feeds, and as many holds, in five orders that are hard to sort (2 s at most). 200,000
+  withdrawals and listings at each of twelve manifest sizes (about 1 s), and a million counted names.
+- The caller built static, as PIE, with the address sanitizer, and under a path with a space. It was
+  given CRLF lines, and a manifest that's a link, a pipe, a folder or its own input.
+
+### For the owner to decide
+Each of these was seen, and could hurt a user, but no rule forbids it. The worst come first, and the
+numbers go on from the list above.
+
+9. **Listing a late batch under a name that's in use drops the first one's sheets.** The manifest has
+   `P1 50 0 city`. After `desk list P1 1 0 city` and a stack of 1, the caller reports "1 listed, 1
+   released" and exits with 0. Nothing shows that 50 were listed. A withdrawal gives back its entry for
+   the log. Should a replacement do so too?
+10. **A garbled counted name lets its batch be released again.** With no manifest, `New` accepts "Peña"
+    with U+FFFD for its ñ, or a blank name, though neither could ever have been released. Peña is then
+    released. The same name in Latin-1 is refused. The caller likewise takes one argument that has P0 and
+    P1 on two lines, as from `"$(cat counted)"`, and releases P1. Should unreadable counted names be
+    refused?
+11. **A restart can turn an unfinished night into a clean one.** After `desk list P2 50 0 city` and a
+    restart with the same file, P2 is on no list, and the night balances with exit code 0. With no
+    manifest, the same goes for a batch that was held. README.md tells the caller to save entries, but
+    an accepted `list` line prints nothing to save.
+12. **A manifest with bare carriage returns can lose entries.** A comment then runs to the file's end.
+    With `P1 1 0 city # a`, a CR and `P2 1 0 city`, only P1 is listed, and the night balances without
+    P2. If the file starts with a comment, nothing is listed.
+13. **A reading whose side is unreadable doesn't hold its batch.** Card P1 counts 1, and after sheet 1
+    come two readings of feed 2 with no `Side`, and the end. Both get `ErrInvalid`, and P1 is released.
+    An unreadable style does hold it. The caller has no way to say an unreadable side. Should there be one?
+14. **A late side from before a rescan can reach the count,** if the scanner numbers each batch from 1.
+    Card P1 counts 2, then come sheet 1, the front of 2, and P1's card again. The old back of 2 arrives
+    next, and the rescan loses its own back of 2. P1 is released, with sheet 2 marked as flipped. It takes
+    two faults, and a scanner whose numbers run on holds the batch.
+15. **Some double feeds aren't suspected, so findings are too shallow.** Card P1 counts 3, feed 1 takes two
+    sheets, and feed 2 is torn. The torn sheet is at position 3, but its finding says 2, and the stack is
+    called short. That's so if feed 1 is two fronts of which one has no readable style, or three sides of
+    two styles, or 340 long with no readable style in a batch that's listed as city alone. After a counter
+    starts again, even a feed of 500 is taken for one sheet. Each such batch is held.
+16. **A manifest whose entries each name thousands of styles is slow to load.** With 10,000 entries that
+    each name all 4,000 styles, as for unsorted mail ballots, `NewWithManifest` took 37 s and 3.4 GB.
+    Listing them one at a time took 7 s and 1.5 GB. Should an entry be able to admit any style?
+17. **The Go package can't be vendored.** After `go mod vendor`, a program's build fails for want of
+    lib/collator.h. README.md's `replace` line works without vendoring.
