@@ -76,6 +76,23 @@ func TestCountedBeforeARestart(t *testing.T) {
 	same(t, last(t, c, "", front(1)), Outcome{Notice: notice(StrayPage)})
 }
 
+func TestAnUnreadableCountedNameIsRefused(t *testing.T) {
+	for _, name := range []string{"Pe\ufffda", "", " "} {
+		want := fmt.Sprintf("collator: invalid argument: counted name 2, %q, would be unreadable on a card", name)
+		c, err := New(election, []string{"P0", name})
+		same(t, c, nil)
+		same(t, errors.Is(err, ErrInvalid), true)
+		same(t, fmt.Sprint(err), want)
+
+		c, err = NewWithManifest(election, []string{"P0", name}, []Entry{{"P0", 1, 0, city}})
+		same(t, c, nil)
+		same(t, fmt.Sprint(err), want)
+	}
+
+	c := start(t, " Peña ", "Peña")
+	same(t, last(t, c, "north", Card{Batch: "Peña", Count: 1}), Outcome{Notice: notice(AlreadyReleased)})
+}
+
 func TestGarbledNamesAreUnreadable(t *testing.T) {
 	c := start(t)
 	garbled := Page{Feed: 1, Side: Back, Style: "ci\xffty", Length: 280}
