@@ -7,7 +7,7 @@ import ./attempts { Attempt, Card, Ending, Hold, Verdict }
 import ./manifest {
   BadEntry, Entry, Manifest, Refusal, are_listable, index_entries, is_manifest_of, is_well_formed,
 }
-import ./names { unpadded }
+import ./names { is_readable, unpadded }
 import ./reconciliation { BatchState, Reconciliation, Standing, add_up, are_totals_of }
 import ./sheets { BadStyle, Fault, Page, Style, Styles, are_usable, index_styles, is_index_of }
 
@@ -51,6 +51,8 @@ pub type Collator {
   claim every batch, hold in @held {
     hold.card.batch == batch and hold.card.is_legible() and not @released.has(batch)
   }
+  // A released name that no card could have would keep no stack from being counted again.
+  claim every batch in @released { is_readable(batch) }
   claim if @manifest is some(manifest) { is_well_formed(manifest) }
   // With a manifest, a batch is only fed under a card that agrees with its entry, and admits
   // just that entry's styles.

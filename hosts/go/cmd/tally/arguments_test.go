@@ -2,6 +2,8 @@ package main
 
 import (
 	"fmt"
+	"io"
+	"slices"
 	"strconv"
 	"strings"
 	"testing"
@@ -24,5 +26,36 @@ func TestACountedNameThatNoCardCouldHaveIsRefused(t *testing.T) {
 	for _, name := range []string{"P0\nP1", "P0 P1", "", "Pe\ufffda"} {
 		expectRefusal(t, []string{name}, name)
 		expectRefusal(t, withManifest(t, "P1 1 0 city", "P0", name), name)
+	}
+}
+
+// sequences gives every list of up to size of these items.
+func sequences(items []string, size int) [][]string {
+	all := [][]string{nil}
+	for at := 0; at < len(all) && len(all[at]) < size; at++ {
+		for _, item := range items {
+			all = append(all, append(slices.Clone(all[at]), item))
+		}
+	}
+	return all
+}
+
+// Whether a name can have been counted is found by trying to release a batch under it.
+func TestACountedNameIsRefusedUnlessItKeepsABatchFromBeingReleasedAgain(t *testing.T) {
+	const padding = " \n\r\u00a0\u200b\x01"
+	for _, chars := range sequences(append(strings.Split(padding, ""), "ñ", "\ufffd", "\xff"), 4) {
+		arg := strings.Join(chars, "")
+		name := strings.Trim(arg, padding)
+		stack := strings.ReplaceAll(stackOfP1, "P1", name)
+
+		if isReleased, _ := run(strings.NewReader(stack), io.Discard, nil); isReleased {
+			expectRun(t, "n 0 card "+name+" 1\n", []string{arg}, true,
+				"n 0 card "+name+" 1: this batch was already released, so its sheets won't be counted again\n")
+		} else {
+			expectRefusal(t, []string{arg}, arg)
+		}
+		if t.Failed() {
+			return
+		}
 	}
 }
