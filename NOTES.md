@@ -25,6 +25,7 @@
     equals released plus set aside plus outstanding.
 12. A withdrawal touches no other entry or batch.
 13. A refused withdrawal changes nothing.
+14. No collator starts with an unreadable counted name.
 
 ## Other rules
 - A separator card comes before its sheets. The next card, the end of the stack or a jam closes the
@@ -38,6 +39,8 @@
   manifest, its entry has to set it aside too.
 - The caller remembers releases over a restart, since it keeps the tally. It has to save a batch's name
   together with its votes, and give those names to the new collator.
+- A collator is refused for its first counted name that would be unreadable on a card. Its styles are
+  checked before that, and its manifest after. A counted name may be given twice.
 - Padding at either end of a batch's name is no part of it: spaces, control characters and invisible
   ones. That goes for a card, an entry, a withdrawal, the names that are already counted, and asking
   whether one is released. Names come back without it. Capitals and inner characters matter.

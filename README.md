@@ -62,9 +62,10 @@ for _, record := range []collator.Record{
 Padding is no part of a batch's name, so "P1 " is "P1", and comes back as that.
 
 A released sheet names its feed number, which you match to that scanner's images. Save a batch's name
-together with its votes, and pass those names to `New` after a restart. Batches that were open or
-held then have to be rescanned. `Holds` and `OpenBatches` list what's still uncounted. If the library
-runs out of memory, that call and each later one give `ErrLost`, and you recover as from a restart.
+together with its votes, and pass those names to `New` after a restart. It refuses one that's blank,
+all padding or has U+FFFD, and says which. Batches that were open or held then have to be rescanned.
+`Holds` and `OpenBatches` list what's still uncounted. If the library runs out of memory, that call and
+each later one give `ErrLost`, and you recover as from a restart.
 
 | What was read | What happens |
 |-|-|
@@ -135,6 +136,8 @@ Releases
 - Each released sheet has its readings' feed number and style, and is marked as flipped if the back
   came first.
 - No name is released twice, however it's padded, and nor is one that you gave as already counted.
+- No collator starts with a counted name that would be unreadable on a card, and no other counted name
+  is refused.
 - No batch is released empty, or under an unreadable card.
 
 Holds

@@ -29,6 +29,9 @@ pub table Notice   | description: Str {
 // `verdict` is on the batch that the record closed. For a card, that's the batch before it.
 pub data Outcome { verdict: Verdict? = none, notice: Notice? = none }
 
+// The index of the first counted name that would be unreadable on a card.
+pub data BadCounted { at: Int }
+
 // One election's batches, on all of its scanners. It keeps and gives their names without padding.
 pub type Collator {
   styles: Styles,
@@ -83,8 +86,12 @@ pub type Collator {
 // `counted` names the batches that the tally already has, which this collator will never release.
 // `entries` is the manifest, if there is one.
 export fn Collator.new(styles: [Style], counted: [Text], entries: [Entry]? = none) -> Collator
-    fails BadStyle | BadEntry {
-  claim succeeds == (are_usable(styles) and are_listable(entries else [], index_styles(styles)))
+    fails BadStyle | BadCounted | BadEntry {
+  claim succeeds
+    == (are_usable(styles)
+      and (every name in counted { is_readable(unpadded(name)) })
+      and are_listable(entries else [], index_styles(styles)))
+
   claim if succeeds {
     every batch: Text {
       result.is_released(batch) == any name in counted { unpadded(name) == unpadded(batch) }
@@ -102,8 +109,11 @@ export fn Collator.new(styles: [Style], counted: [Text], entries: [Entry]? = non
   }
 
   index = index_styles(styles)
+  names = counted.map(unpadded)
+  if names.find_where(name => not is_readable(name)) is some(at) { fail BadCounted { at } }
+
   manifest: Manifest? = if entries is some(given) { index_entries(given, index) } else { none }
-  Collator { styles: index, manifest, released: Set.of(counted.map(unpadded)) }
+  Collator { styles: index, manifest, released: Set.of(names) }
 }
 
 export fn Collator.is_released(self, batch: Str) -> Bool { @released.has(unpadded(batch)) }

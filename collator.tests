@@ -132,6 +132,16 @@ test "a stack is counted once if its card is unread or garbled, and then read" (
   expect collator.feed(stack("{nothing}{name}", 1, [1]) + end) == ["released {name} city"]
 }
 
+test "no collator is made with a counted name that's unread or garbled" (
+  fillers: List<Filler>,
+  before: Text,
+  after: Text,
+) {
+  name = each(fillers.map(filler => filler.chars).join(""), "{before}\u{fffd}{after}")
+  expect Collator(county, ["P0", name, ""]) fails BadCounted { at: 1 }
+  expect Collator(county, ["P0", name], [entry("P0", 1)]) fails BadCounted { at: 1 }
+}
+
 test "a jam holds the batch at once, and only a whole rescan releases it" {
   var collator = Collator(election, [])
   expect collator.feed(stack("A", 2, [1]) + [Record.jam]) == ["held A jammed 1-2"]

@@ -5,7 +5,7 @@
 // This lives in C's memory, because the library keeps pointers to its heap.
 typedef struct {
   collator_Heap heap;
-  collator_CollatorOrBadEntryOrBadStyle made;
+  collator_CollatorOrBadCountedOrBadEntryOrBadStyle made;
   collator_Outcome outcome;
   collator_ReconciliationOrRefusal reconciled;
   collator_EntryOrRefusal withdrawn;
@@ -13,7 +13,8 @@ typedef struct {
 
 static inline collator_Collator *handle(State *state) { return &state->made.ok; }
 
-static inline collator_BadEntryOrBadStyle *failure(State *state) { return &state->made.failed; }
+static inline collator_BadCountedOrBadEntryOrBadStyle *failure(State *state) { return &state->made.failed; }
+static inline collator_BadCounted *bad_counted(State *state) { return &failure(state)->BadCounted; }
 static inline collator_BadEntry *bad_entry(State *state) { return &failure(state)->BadEntry; }
 
 // Every case of BadStyle holds the style's name, at the same place.

@@ -41,7 +41,8 @@ type Collator struct {
 }
 
 // New makes a collator. counted names the batches that the tally already has, which this collator
-// will never release.
+// will never release. A name that would be unreadable on a card is refused, since it can't be the
+// one that its batch was released under.
 func New(styles []Style, counted []string) (*Collator, error) {
 	return newLimited(styles, counted, nil, 0)
 }
@@ -101,10 +102,14 @@ func newLimited(styles []Style, counted []string, manifest []Entry, heapLimit in
 		if err := check(C.collator_try_Collator_new(&state.heap, styleSlice, countedSlice, entries, &state.made)); err != nil {
 			return err
 		}
-		if state.made.kind == C.collator_CollatorOrBadEntryOrBadStyle_ok {
+		if state.made.kind == C.collator_CollatorOrBadCountedOrBadEntryOrBadStyle_ok {
 			return nil
 		}
-		if C.failure(state).kind == C.collator_BadEntryOrBadStyle_BadEntry {
+		switch C.failure(state).kind {
+		case C.collator_BadCountedOrBadEntryOrBadStyle_BadCounted:
+			at := C.bad_counted(state).at
+			return fmt.Errorf("%w: counted name %d, %q, would be unreadable on a card", ErrInvalid, at+1, counted[at])
+		case C.collator_BadCountedOrBadEntryOrBadStyle_BadEntry:
 			bad := C.bad_entry(state)
 			return fmt.Errorf("%w: entry %d, %q: %w", ErrInvalid, bad.at+1, manifest[bad.at].Batch, Refusal(bad.reason))
 		}

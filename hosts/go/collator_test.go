@@ -71,7 +71,7 @@ func TestJamAndRescan(t *testing.T) {
 }
 
 func TestCountedBeforeARestart(t *testing.T) {
-	c := start(t, "", "A", fmt.Sprint("B", 2))
+	c := start(t, "A", fmt.Sprint("B", 2))
 	same(t, last(t, c, "", Card{Batch: "B2", Count: 1}), Outcome{Notice: notice(AlreadyReleased)})
 	same(t, last(t, c, "", front(1)), Outcome{Notice: notice(StrayPage)})
 }
