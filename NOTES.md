@@ -41,6 +41,7 @@
   together with its votes, and give those names to the new collator.
 - A collator is refused for its first counted name that would be unreadable on a card. Its styles are
   checked before that, and its manifest after. A counted name may be given twice.
+- The sample caller also refuses a counted name that's more than one word once its padding is gone.
 - Padding at either end of a batch's name is no part of it: spaces, control characters and invisible
   ones. That goes for a card, an entry, a withdrawal, the names that are already counted, and asking
   whether one is released. Names come back without it. Capitals and inner characters matter.

@@ -59,7 +59,8 @@ for _, record := range []collator.Record{
 // Output: count P1 [{41 city true}]
 ```
 
-Padding is no part of a batch's name, so "P1 " is "P1", and comes back as that.
+Padding is no part of a batch's name, so "P1 " is "P1", and comes back as that. `IsPadding` says which
+characters those are.
 
 A released sheet names its feed number, which you match to that scanner's images. Save a batch's name
 together with its votes, and pass those names to `New` after a restart. It refuses one that's blank,

@@ -7,7 +7,7 @@ import ./attempts { Attempt, Card, Ending, Hold, Verdict }
 import ./manifest {
   BadEntry, Entry, Manifest, Refusal, are_listable, index_entries, is_manifest_of, is_well_formed,
 }
-import ./names { is_readable, unpadded }
+import ./names { is_readable, is_visible, unpadded }
 import ./reconciliation { BatchState, Reconciliation, Standing, add_up, are_totals_of }
 import ./sheets { BadStyle, Fault, Page, Style, Styles, are_usable, index_styles, is_index_of }
 
@@ -529,6 +529,9 @@ fn Collator.close(edit self, scanner: Str, ending: Ending) -> Verdict? {
 
   verdict
 }
+
+// Whether a character is no part of a batch's name when it's at either end.
+export fn is_padding(c: Char) -> Bool { not is_visible(c) }
 
 // Says what a fault means, in words for staff.
 export fn describe_fault(fault: Fault) -> Str { fault.description }

@@ -192,6 +192,16 @@ func TestOnlyABatchsNameLosesItsPadding(t *testing.T) {
 	}
 }
 
+func TestPaddingIsWhatANameLoses(t *testing.T) {
+	c := start(t, "P")
+	for _, char := range []rune("\x00\r \u00a0\u200b\ufeff\U000e0001#ñ區\ufffd\U0010ffff") {
+		same(t, IsPadding(char), must(c.IsReleased("P"+string(char))))
+	}
+	for _, invalid := range []rune{-1, 0xd800, 0x110000} {
+		same(t, IsPadding(invalid), false)
+	}
+}
+
 // Names that were folded, squeezed or cut at a zero byte would make two batches or scanners into one.
 func TestNamesCrossUnchanged(t *testing.T) {
 	names := []string{"P1", "p 1", "p1", "p1\x00b", "p1\ufffc"} // In order.

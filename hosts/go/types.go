@@ -41,6 +41,13 @@ type Card struct {
 	Count, Feed uint32
 }
 
+// IsPadding reports whether the character is no part of a batch's name when it's at either end.
+func IsPadding(char rune) bool {
+	var answer C.bool
+	status := C.collator_try_is_padding(nil, C.uint32_t(char), &answer)
+	return status == C.collator_RETURNED && bool(answer)
+}
+
 // EndOfStack says that the operator has no more sheets for the batch. Don't push it when the
 // hopper merely needs filling.
 type EndOfStack struct{}

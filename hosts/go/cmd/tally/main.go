@@ -69,16 +69,24 @@ func run(in io.Reader, report io.Writer, args []string) (isSettled bool, err err
 
 func newCollator(args []string) (*collator.Collator, error) {
 	if len(args) == 0 || args[0] != "--manifest" {
-		return collator.New(election, args)
+		counted, err := parseCounted(args)
+		if err != nil {
+			return nil, err
+		}
+		return collator.New(election, counted)
 	}
 	if len(args) == 1 {
 		return nil, errors.New("--manifest needs a file")
+	}
+	counted, err := parseCounted(args[2:])
+	if err != nil {
+		return nil, err
 	}
 	manifest, err := readManifest(args[1])
 	if err != nil {
 		return nil, fmt.Errorf("manifest: %w", err)
 	}
-	return collator.NewWithManifest(election, args[2:], manifest)
+	return collator.NewWithManifest(election, counted, manifest)
 }
 
 // pushAll pushes each record, and reports its outcome at once. It returns how many readings came

@@ -7,11 +7,24 @@ import (
 	"os"
 	"strconv"
 	"strings"
+	"unicode"
 
 	"collator"
 )
 
 var sides = map[string]collator.Side{"front": collator.Front, "back": collator.Back}
+
+// parseCounted reads the arguments that name the counted batches.
+func parseCounted(args []string) (counted []string, err error) {
+	for _, arg := range args {
+		// No card here has such a name, so it would keep no batch from being counted again.
+		if strings.ContainsFunc(strings.TrimFunc(arg, collator.IsPadding), unicode.IsSpace) {
+			return nil, fmt.Errorf("counted name %q is more than one word", arg)
+		}
+		counted = append(counted, arg)
+	}
+	return counted, nil
+}
 
 // wordsOf gives the words of a line, up to any comment.
 func wordsOf(line string) []string {
