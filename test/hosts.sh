@@ -37,6 +37,10 @@ expect_exit 0 '' --manifest "$folder/manifest" A
 expect_exit 1 '' --manifest "$folder/manifest"
 expect_exit 1 "$clean" --manifest "$folder/manifest" X
 expect_exit 2 "$clean" --manifest "$folder/missing"
+expect_exit 2 "$clean" --manifest="$folder/manifest"
+expect_exit 2 "$clean" X --manifest "$folder/manifest"
+expect_exit 2 "$clean" ''
+expect_exit 0 '' --manifest "$folder/manifest" -- A
 
 printf 'A 1 0 city\nB 3 1 city\n' > "$folder/manifest"
 expect_exit 0 "desk withdraw B\ndesk withdraw C\n$clean" --manifest "$folder/manifest"

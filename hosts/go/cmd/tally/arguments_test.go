@@ -29,6 +29,22 @@ func TestACountedNameThatNoCardCouldHaveIsRefused(t *testing.T) {
 	}
 }
 
+func TestAMisplacedOrMisspelledManifestIsRefused(t *testing.T) {
+	file := withManifest(t, "P1 1 0 city")[1]
+	expectRefusal(t, []string{"--manifest=" + file}, "--manifest="+file)
+	expectRefusal(t, []string{"-manifest", file}, "-manifest")
+	expectRefusal(t, []string{"P0", "--manifest", file}, "--manifest")
+	expectRefusal(t, []string{"--manifest", file, "--manifest", file}, "--manifest")
+}
+
+func TestEveryArgumentAfterTwoDashesIsACountedName(t *testing.T) {
+	for _, name := range []string{"P1", "P1\r"} {
+		expectRun(t, "", withManifest(t, "P1 1 0 city\n-5 1 0 city\n", name, "--", "-5"), true,
+			"sheets: 2 listed, 2 released, 0 set aside, 0 outstanding\n")
+	}
+	expectRefusal(t, []string{"--", "P0 P1"}, "P0 P1")
+}
+
 // sequences gives every list of up to size of these items.
 func sequences(items []string, size int) [][]string {
 	all := [][]string{nil}
