@@ -3,6 +3,8 @@ package main
 import (
 	"fmt"
 	"io"
+	"path/filepath"
+	"regexp"
 	"slices"
 	"strconv"
 	"strings"
@@ -72,6 +74,38 @@ func TestACountedNameIsRefusedUnlessItKeepsABatchFromBeingReleasedAgain(t *testi
 		}
 		if t.Failed() {
 			return
+		}
+	}
+}
+
+// No argument is taken for something that it isn't, whatever comes before or after it.
+func TestEveryShortCommandLineIsObeyedOrRefused(t *testing.T) {
+	t.Chdir(filepath.Dir(withManifest(t, "")[1]))
+	words := []string{"--manifest", "manifest.txt", "--manifest=manifest.txt", "-m", "-", "--", "P-0"}
+	usage := regexp.MustCompile(`^( --manifest manifest\.txt)?((?: [^- ]\S*)*)(?: --((?: \S+)*))?$`)
+
+	var cards string
+	for _, word := range words {
+		cards += "n 0 card " + word + " 1\n"
+	}
+
+	for _, args := range sequences(words, 5) {
+		var out strings.Builder
+		_, err := run(strings.NewReader(cards), &out, args)
+		report := out.String()
+
+		parts := usage.FindStringSubmatch(strings.Join(append([]string{""}, args...), " "))
+		isRight := err != nil && report == ""
+		if parts != nil {
+			hasManifest, counted := parts[1] != "", strings.Fields(parts[2]+parts[3])
+			isRight = err == nil && strings.Contains(report, "sheets: 0 listed") == hasManifest
+			for _, word := range words {
+				isCounted := strings.Contains(report, "card "+word+" 1: this batch was already released")
+				isRight = isRight && isCounted == slices.Contains(counted, word)
+			}
+		}
+		if !isRight {
+			t.Fatalf("%q gave %v and:\n%s", args, err, report)
 		}
 	}
 }
