@@ -121,7 +121,9 @@
   expected, but not released. Names that were counted but aren't listed are given apart, once each and
   in order, and are in no total.
 - The sample caller takes `--manifest FILE` only as its first two arguments. It exits with 2, before
-  it reads a record, if the file is bad or missing or isn't named.
+  it reads a record, if the file is bad or missing or isn't named. FILE is whatever comes second, even if
+  it starts with "-".
+- The sample caller stops at one refused argument, so it may take several runs to see them all.
 - A `list` line that's refused, even for having no style or no manifest, is printed with its reason,
   and doesn't change the exit code. One that lacks a number, or has a bad one, stops the run like any
   bad line.

@@ -14,11 +14,17 @@ You need Stet, Go 1.24 or later, and a C compiler.
     go run ./cmd/tally < cmd/tally/night.txt
 
 cmd/tally is a small caller. Its sample night has a flipped sheet, a double feed, a jam and a rescan,
-and it exits with 1 because one batch is still held and one reading was in no batch. Its arguments
-name the batches that are already counted, after an optional `--manifest FILE`. Each line of that
-file is `BATCH SHEETS ASIDE STYLE...`, and the input line `WHO list BATCH SHEETS ASIDE STYLE...` lists
-an entry for that run. The input line `WHO withdraw BATCH` withdraws one. It doesn't write to the
-file, so make the same changes there before a restart.
+and it exits with 1 because one batch is still held and one reading was in no batch.
+
+    tally [--manifest FILE] [COUNTED...] [-- COUNTED...]
+
+Each COUNTED names a batch that's already counted. It has to be one readable word, and may start with
+"-" only after the first `--`. The caller names any other argument on standard error, and exits with 2
+before it reads a record.
+
+Each line of FILE is `BATCH SHEETS ASIDE STYLE...`, and the input line
+`WHO list BATCH SHEETS ASIDE STYLE...` lists an entry for that run. The input line `WHO withdraw BATCH`
+withdraws one. The caller doesn't write to the file, so make the same changes there before a restart.
 
 Ship hosts/go/lib/collator.licenses.txt with your program, since the library has Unicode's tables.
 

@@ -1,9 +1,13 @@
 // Tally is a small caller of the collator. It reads scanners' records from standard input, tells
 // staff what to inspect, and counts the released sheets by style. night.txt shows the format.
 //
-// Its arguments name any batches that were counted in an earlier run. It exits with 1 if a batch is
-// left held or open, or a reading came with no batch open. It exits with 2 instead if it couldn't go
-// on, after it has reported what it counted.
+// Usage:
+//
+//	tally [--manifest FILE] [COUNTED...] [-- COUNTED...]
+//
+// COUNTED names a batch that was counted in an earlier run. It has to be one word, and may start with
+// "-" only after --. Tally exits with 1 if a batch is left held or open, or a reading came with no batch
+// open. It exits with 2 instead if it couldn't go on, after it has reported what it counted.
 //
 // If its first two arguments are --manifest FILE, it checks each batch against that file's lines,
 // which are BATCH SHEETS ASIDE STYLE..., and the input line WHO list BATCH SHEETS ASIDE STYLE...
@@ -68,21 +72,14 @@ func run(in io.Reader, report io.Writer, args []string) (isSettled bool, err err
 }
 
 func newCollator(args []string) (*collator.Collator, error) {
-	if len(args) == 0 || args[0] != "--manifest" {
-		counted, err := parseCounted(args)
-		if err != nil {
-			return nil, err
-		}
-		return collator.New(election, counted)
-	}
-	if len(args) == 1 {
-		return nil, errors.New("--manifest needs a file")
-	}
-	counted, err := parseCounted(args[2:])
+	manifestPath, counted, err := parseArgs(args)
 	if err != nil {
 		return nil, err
 	}
-	manifest, err := readManifest(args[1])
+	if manifestPath == nil {
+		return collator.New(election, counted)
+	}
+	manifest, err := readManifest(*manifestPath)
 	if err != nil {
 		return nil, fmt.Errorf("manifest: %w", err)
 	}

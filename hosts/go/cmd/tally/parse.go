@@ -3,6 +3,7 @@ package main
 import (
 	"bufio"
 	"cmp"
+	"errors"
 	"fmt"
 	"os"
 	"strconv"
@@ -14,16 +15,30 @@ import (
 
 var sides = map[string]collator.Side{"front": collator.Front, "back": collator.Back}
 
-// parseCounted reads the arguments that name the counted batches.
-func parseCounted(args []string) (counted []string, err error) {
-	for _, arg := range args {
-		// No card here has such a name, so it would keep no batch from being counted again.
-		if strings.ContainsFunc(strings.TrimFunc(arg, collator.IsPadding), unicode.IsSpace) {
-			return nil, fmt.Errorf("counted name %q is more than one word", arg)
+// parseArgs reads the command line. manifestPath is nil if there's no manifest.
+func parseArgs(args []string) (manifestPath *string, counted []string, err error) {
+	if len(args) > 0 && args[0] == "--manifest" {
+		if len(args) == 1 {
+			return nil, nil, errors.New("--manifest needs a file")
 		}
-		counted = append(counted, arg)
+		manifestPath, args = &args[1], args[2:]
 	}
-	return counted, nil
+
+	isAfterDashes := false
+	for _, arg := range args {
+		switch {
+		case !isAfterDashes && arg == "--":
+			isAfterDashes = true
+		case !isAfterDashes && strings.HasPrefix(arg, "-"):
+			return nil, nil, fmt.Errorf(`argument %q: --manifest FILE has to come first, and a name that starts with "-" after --`, arg)
+		case strings.ContainsFunc(strings.TrimFunc(arg, collator.IsPadding), unicode.IsSpace):
+			// No card here has such a name, so it would keep no batch from being counted again.
+			return nil, nil, fmt.Errorf("counted name %q is more than one word", arg)
+		default:
+			counted = append(counted, arg)
+		}
+	}
+	return manifestPath, counted, nil
 }
 
 // wordsOf gives the words of a line, up to any comment.
