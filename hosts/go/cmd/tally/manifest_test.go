@@ -62,6 +62,30 @@ sheets: 4 listed, 4 released, 0 set aside, 0 outstanding
 `)
 }
 
+func TestAListingIsReportedWithTheEntryThatItReplaced(t *testing.T) {
+	input := "desk list P1 1 0 city\ndesk list P2 2 1 city rural\n" + stackOfP1
+	expectRun(t, input, withManifest(t, "P1 50 0 city\n"), false, `desk listed P1 1 0 city, in place of P1 50 0 city
+desk listed P2 2 1 city rural
+north released P1: 1 counted, 0 flipped
+counted city: 1
+not fed: P2
+set aside from P2: 1
+sheets: 3 listed, 1 released, 1 set aside, 1 outstanding
+`)
+}
+
+func TestAListingIsReportedAtOnceAndInItsOwnWords(t *testing.T) {
+	var out strings.Builder
+	in := io.MultiReader(strings.NewReader("ann  list P1\u200b 007 01 city city  # Recounted.\n"), onRead(func() {
+		if out.String() != "ann listed P1\u200b 007 01 city city, in place of P1 50 2 rural city\n" {
+			t.Errorf("before the next line, got %q", out.String())
+		}
+	}))
+	if _, err := run(in, &out, withManifest(t, "P1\x00 050 2 rural city\n")); err != nil {
+		t.Error(err)
+	}
+}
+
 func TestARefusedEntryIsReportedAndTheRunGoesOn(t *testing.T) {
 	input := "desk  list A 1 0  # No style.\ndesk list A 1 0 city\nn 0 card A 1\ndesk list A 2 0 city\n" +
 		"n 1 front city 280\nn 1 back city 280\nn end\n"
