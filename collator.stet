@@ -73,6 +73,12 @@ pub type Collator {
   claim every method {
     identical(@styles, old @styles) and every batch in old @released { @released.has(batch) }
   }
+  // An entry stays as it is, except in a method that claims to give it back.
+  claim every method except [withdraw] {
+    every batch: Text {
+      if (old self).entry_of(batch) is some(entry) { @entry_of(batch) == entry }
+    }
+  }
   // Only a withdrawal removes an entry, and a released batch's never changes.
   claim every method except [withdraw] {
     every batch: Text {

@@ -6,6 +6,8 @@ import (
 	"io"
 	"os"
 	"path/filepath"
+	"regexp"
+	"strconv"
 	"strings"
 	"testing"
 )
@@ -172,6 +174,34 @@ sheets: 4 listed, 0 released, 1 set aside, 3 outstanding
 		_, err := run(strings.NewReader(line+withdrawals), &out, withManifest(t, mislisted))
 		if fmt.Sprint(err) != want || out.String() != report {
 			t.Errorf("%q gave %v and:\n%s", line, err, out.String())
+		}
+	}
+}
+
+// An auditor who has only the manifest's file and the report can work out the totals.
+func TestEveryShortNightsReportAccountsForEachEntry(t *testing.T) {
+	steps := []string{
+		"desk list P1 50 0 city\n", "desk list P1\u200b 1 0 city\n", "desk list P2 7 2 city rural\n", "desk list P1 3 0\n",
+		"desk withdraw P1\n", "desk withdraw P2\n", "north 0 card P1 1\n", "north jam\n", stackOfP1,
+	}
+	added := regexp.MustCompile(`desk listed \S+ (\d+)`)
+	removed := regexp.MustCompile(`(?:in place of|desk withdrew) \S+ (\d+)`)
+	sheetsIn := func(report string, pattern *regexp.Regexp) (total int) {
+		for _, match := range pattern.FindAllStringSubmatch(report, -1) {
+			sheets, _ := strconv.Atoi(match[1])
+			total += sheets
+		}
+		return total
+	}
+
+	args := withManifest(t, "P1 50 0 city\n")
+	for _, input := range sequences(steps, 4) {
+		var out strings.Builder
+		_, err := run(strings.NewReader(strings.Join(input, "")), &out, args)
+		report := out.String()
+		listed := 50 + sheetsIn(report, added) - sheetsIn(report, removed)
+		if err != nil || !strings.Contains(report, fmt.Sprintf("sheets: %d listed", listed)) {
+			t.Fatalf("%q gave %v and:\n%s", input, err, report)
 		}
 	}
 }
