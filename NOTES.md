@@ -26,6 +26,7 @@
 12. A withdrawal touches no other entry or batch.
 13. A refused withdrawal changes nothing.
 14. No collator starts with an unreadable counted name.
+15. No entry leaves the manifest, by replacement or withdrawal, without being given back as it stood.
 
 ## Other rules
 - A separator card comes before its sheets. The next card, the end of the stack or a jam closes the
@@ -102,6 +103,7 @@
   batch that's already counted.
 - During the night, an entry adds a batch or replaces the entry of that name. A good one is still
   refused while its batch is open, or once it's released or counted. A refusal changes nothing.
+- An entry that's replaced is given back even if the new one is the same. A refusal gives back none.
 - A held batch keeps its hold when its entry is replaced, until it's rescanned.
 - Staff may withdraw an entry by its batch's name, and get it back as it stood. The batch is then as if
   it had never been listed, and starts afresh if it's listed again. Withdrawing the last entry leaves
@@ -124,6 +126,9 @@
   it reads a record, if the file is bad or missing or isn't named. FILE is whatever comes second, even if
   it starts with "-".
 - The sample caller stops at one refused argument, so it may take several runs to see them all.
+- A `list` line that's accepted prints "WHO listed BATCH SHEETS ASIDE STYLE..." at once, in the line's
+  own words. If it replaced an entry, that follows ", in place of ", in the same form but as it was kept,
+  with no padding or leading zeros.
 - A `list` line that's refused, even for having no style or no manifest, is printed with its reason,
   and doesn't change the exit code. One that lacks a number, or has a bad one, stops the run like any
   bad line.

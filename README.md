@@ -23,8 +23,9 @@ Each COUNTED names a batch that's already counted. It has to be one readable wor
 before it reads a record.
 
 Each line of FILE is `BATCH SHEETS ASIDE STYLE...`, and the input line
-`WHO list BATCH SHEETS ASIDE STYLE...` lists an entry for that run. The input line `WHO withdraw BATCH`
-withdraws one. The caller doesn't write to the file, so make the same changes there before a restart.
+`WHO list BATCH SHEETS ASIDE STYLE...` lists an entry for that run. The caller prints that entry at
+once, with any that it replaced. The input line `WHO withdraw BATCH` withdraws one. The caller doesn't
+write to the file, so make the same changes there before a restart.
 
 Ship hosts/go/lib/collator.licenses.txt with your program, since the library has Unicode's tables.
 
@@ -99,11 +100,13 @@ if err != nil {
 defer c.Close()
 
 // One of P1's sheets turns out to be torn, so its card now has to count 2.
-err = c.List(collator.Entry{Batch: "P1", Sheets: 3, SetAside: 1, Styles: []string{"city"}})
+replaced, err := c.List(collator.Entry{Batch: "P1", Sheets: 3, SetAside: 1, Styles: []string{"city"}})
 if refusal := collator.Refusal(0); errors.As(err, &refusal) {
 	fmt.Println("tell staff:", refusal)
 } else if err != nil {
 	log.Fatal(err)
+} else if replaced != nil {
+	fmt.Println("log the old entry:", *replaced)
 }
 
 report, err := c.Reconcile()
@@ -111,12 +114,15 @@ if err != nil {
 	log.Fatal(err)
 }
 fmt.Printf("%+v\n", report.Totals)
-// Output: {Listed:3 Released:0 SetAside:1 Outstanding:2}
+// Output:
+// log the old entry: {P1 3 0 [city]}
+// {Listed:3 Released:0 SetAside:1 Outstanding:2}
 ```
 
-`List` adds a late batch or replaces an entry, unless that batch is open or released. Save each entry
-that it accepts, for the manifest after a restart. `Reconcile` gives every entry with its state, the
-totals, and the names that were counted but aren't listed.
+`List` adds a late batch or replaces an entry, unless that batch is open or released. It gives back
+the entry that it replaced, for the county's log, or else nil. Save each entry that it accepts, for the
+manifest after a restart. `Reconcile` gives every entry with its state, the totals, and the names that
+were counted but aren't listed.
 
 `Withdraw` takes a batch off the manifest, as when it was listed by mistake or sent to another center,
 and gives back its entry for the county's log. The name may be listed again, and then starts afresh.
@@ -180,6 +186,8 @@ The manifest
   `List` also refuses if there's no manifest, or the batch is open, released or counted.
 - An entry is kept as it was given, less its name's padding. Listing it changes nothing else, not even
   its batch's hold.
+- A listing gives back the entry that it replaced, as it stood, or none if there was none. Nothing but a
+  listing or a withdrawal changes an entry, so none leaves the manifest without being given back.
 - A withdrawal is refused exactly when there's no manifest, the name isn't listed, or the batch is
   open, held, released or counted.
 - Any other withdrawal removes the entry, and gives it back as it stood. It touches no other entry or

@@ -74,7 +74,7 @@ pub type Collator {
     identical(@styles, old @styles) and every batch in old @released { @released.has(batch) }
   }
   // An entry stays as it is, except in a method that claims to give it back.
-  claim every method except [withdraw] {
+  claim every method except [list, withdraw] {
     every batch: Text {
       if (old self).entry_of(batch) is some(entry) { @entry_of(batch) == entry }
     }
@@ -204,8 +204,8 @@ fn Collator.state_of(self, batch: Str, open: Set<Text>) -> BatchState {
   if open.has(batch) { :open } else { :not_fed }
 }
 
-// Adds a late batch to the manifest, or replaces the entry of that name.
-export fn Collator.list(edit self, entry: Entry) fails Refusal {
+// Adds a late batch to the manifest, or replaces the entry of that name and returns it.
+export fn Collator.list(edit self, entry: Entry) -> Entry? fails Refusal {
   spec before = old self
   spec batch = unpadded(entry.batch)
 
@@ -217,6 +217,7 @@ export fn Collator.list(edit self, entry: Entry) fails Refusal {
 
   claim if fails { identical(self, before) }
   claim if succeeds { @entry_of(batch) == entry.unpadded() }
+  claim if succeeds { result == before.entry_of(batch) }
   claim every other: Text { other == batch or @entry_of(other) == before.entry_of(other) }
 
   // Listing opens and releases nothing, and a held batch keeps its hold.
@@ -229,7 +230,7 @@ export fn Collator.list(edit self, entry: Entry) fails Refusal {
   listed = entry.unpadded()
   if @released.has(listed.batch) { fail :batch_released }
   if @open.any((_, attempt) => attempt.card.batch == listed.batch) { fail :batch_open }
-  manifest[listed.batch] = listed
+  manifest.put(listed.batch, listed)
 }
 
 // Takes a batch that hasn't been fed off the manifest, and returns its entry.

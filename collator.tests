@@ -355,7 +355,7 @@ test "a damaged sheet is set aside by a new entry, and its batch stays held unti
   holds = collator.holds()
   expect collator.feed([card("P2", 2)]) == ["unexpected_count"] and collator.holds() == holds
 
-  collator.list(entry("P2", 3, 1, ["city", "rural"]))
+  _ = collator.list(entry("P2", 3, 1, ["city", "rural"]))
   expect collator.holds() == holds
   expect collator.summary() == "P1 not_fed, P10 not_fed, P2 held: 6 0 1 5"
   expect collator.feed([card("P2", 3)]) == ["unexpected_count"] and collator.holds() == holds
@@ -373,15 +373,28 @@ test "a late batch may be listed, and one that's open or released may not" {
     == ["released P1 city,city", "unlisted_batch"]
   expect collator.list(entry("P1 ", 2)) fails :batch_released
 
-  collator.list(entry(each("P9", "P9 "), 1))
+  _ = collator.list(entry(each("P9", "P9 "), 1))
   expect collator.feed([card("P9", 1)]) == [] and collator.open_batches() == ["P9"]
   expect collator.summary() == "P1 released, P10 not_fed, P2 not_fed, P9 open: 7 2 0 5"
+}
+
+test "a listing gives back the entry that it replaced, even if the two are the same" {
+  var collator = Collator(county, [], [entry("P1", 50)])
+  both: List<Text> = ["city", "rural"]
+  expect collator.list(entry(" P1 ", 50, 1, both)) == entry("P1", 50)
+  expect collator.list(entry(" P1 ", 50, 1, both)) == entry("P1", 50, 1, both)
+  expect collator.list(entry("P2", 1, 0, ["rural"])) is none
+  expect collator.list(entry("P1", 50, 0, [])) fails :no_style
+  expect collator.summary() == "P1 not_fed, P2 not_fed: 51 0 1 50"
+
+  _ = collator.withdraw("P2")
+  expect collator.list(entry("P2", 1, 0, ["rural"])) is none
 }
 
 test "a rescan goes by the styles of the new entry alone" {
   var collator = listed()
   expect collator.feed([card("P1", 2)] + city(1) + rural(2) + end) == ["held P1 foreign_style 2-2"]
-  collator.list(entry("P1", 2, 0, ["rural"]))
+  _ = collator.list(entry("P1", 2, 0, ["rural"]))
   expect collator.feed([card("P1", 2)] + city(1) + rural(2) + end)
     == ["rescan", "held P1 foreign_style 1-1"]
 }
@@ -427,7 +440,7 @@ test "a withdrawal gives back the entry, and its batch is then off the manifest"
 
 test "a withdrawal gives back the latest entry, under any padding" (padding: Padding) {
   var collator = mislisted()
-  collator.list(entry("P1O", 5, 2, ["rural", "city"]))
+  _ = collator.list(entry("P1O", 5, 2, ["rural", "city"]))
   expect collator.withdraw(padding.around("P1O")) == entry("P1O", 5, 2, ["rural", "city"])
 }
 
@@ -444,7 +457,7 @@ test "a withdrawal is refused for a name that isn't listed, or with no manifest"
 test "a withdrawn name that's listed again starts afresh" {
   var collator = mislisted()
   _ = collator.withdraw("P1O")
-  collator.list(entry("P1O", 1, 0, ["rural"]))
+  _ = collator.list(entry("P1O", 1, 0, ["rural"]))
   expect collator.feed([card("P1O", 1)]) == [] and collator.open_batches() == ["P1O"]
   expect collator.feed(rural(1) + end) == ["released P1O rural"]
   expect collator.summary() == "P1 not_fed, P10 not_fed, P1O released: 4 1 0 3"

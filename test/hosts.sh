@@ -55,6 +55,13 @@ if [ "$totals" != 'sheets: 858993459000000 listed, 0 released, 200000 set aside,
   exit 1
 fi
 
+replaced=$(seq -f 'desk list P%.0f 1 0 rural' 100000 | "$folder/tally" --manifest "$folder/manifest" |
+  grep -c '^desk listed \(P[0-9]*\) 1 0 rural, in place of \1 4294967295 1 city$' || true)
+if [ "$replaced" != 100000 ]; then
+  echo "replacing all of a huge manifest reported $replaced of its entries" >&2
+  exit 1
+fi
+
 totals=$(seq -f 'desk withdraw P%.0f' 99999 | "$folder/tally" --manifest "$folder/manifest" | tail -n 1)
 if [ "$totals" != 'sheets: 4294967295 listed, 0 released, 1 set aside, 4294967294 outstanding' ]; then
   echo "withdrawing all but one of a huge manifest ended with: $totals" >&2

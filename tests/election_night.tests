@@ -168,7 +168,7 @@ fn Night.list(edit self, listed: Entry) {
   if refusal is some(reason) {
     expect @collator.list(listed) fails reason
   } else {
-    @collator.list(listed)
+    expect @collator.list(listed) == @entries.get(listed.batch)
     @entries[listed.batch] = listed
   }
 }

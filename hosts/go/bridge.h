@@ -8,6 +8,7 @@ typedef struct {
   collator_CollatorOrBadCountedOrBadEntryOrBadStyle made;
   collator_Outcome outcome;
   collator_ReconciliationOrRefusal reconciled;
+  collator_EntryOrNoneOrRefusal listed;
   collator_EntryOrRefusal withdrawn;
 } State;
 
@@ -40,7 +41,8 @@ static inline collator_TryStatus push_kind(State *state, collator_Str scanner, u
   return push(state, scanner, (collator_Record){.kind = kind});
 }
 
-static inline collator_Refusal list_refusal(collator_NothingOrRefusal *result) { return result->failed; }
+static inline collator_EntryOrNone *replaced_entry(State *state) { return &state->listed.ok; }
+static inline collator_Refusal list_refusal(State *state) { return state->listed.failed; }
 
 static inline collator_Entry *withdrawn_entry(State *state) { return &state->withdrawn.ok; }
 static inline collator_Refusal withdraw_refusal(State *state) { return state->withdrawn.failed; }

@@ -176,24 +176,30 @@ func push(state *C.State, scanner C.collator_Str, record Record) error {
 	return fmt.Errorf("%w: a %T isn't a Page, Card, EndOfStack or Jam", ErrInvalid, record)
 }
 
-// List adds a late batch to the manifest, or replaces the entry of that name. A held batch stays
-// held until it's rescanned. If the entry is refused, the error wraps a [Refusal]. Save the entries
-// that are accepted, for the manifest after a restart.
-func (c *Collator) List(entry Entry) error {
+// List adds a late batch to the manifest, or replaces the entry of that name. It returns the entry
+// that it replaced, as it stood, or else nil. A held batch stays held until it's rescanned. If the
+// entry is refused, the error wraps a [Refusal]. Save the entries that are accepted, for the manifest
+// after a restart.
+func (c *Collator) List(entry Entry) (replaced *Entry, err error) {
 	var pinner runtime.Pinner
 	defer pinner.Unpin()
 
 	listed := cEntry(entry, &pinner)
-	return c.use(func(state *C.State) error {
-		var result C.collator_NothingOrRefusal
-		if err := check(C.collator_try_Collator_list(&state.heap, C.handle(state), &listed, &result)); err != nil {
+	err = c.use(func(state *C.State) error {
+		if err := check(C.collator_try_Collator_list(&state.heap, C.handle(state), &listed, &state.listed)); err != nil {
 			return err
 		}
-		if result.kind == C.collator_NothingOrRefusal_failed {
-			return fmt.Errorf("%w: entry %q: %w", ErrInvalid, entry.Batch, Refusal(C.list_refusal(&result)))
+		if state.listed.kind == C.collator_EntryOrNoneOrRefusal_failed {
+			return fmt.Errorf("%w: entry %q: %w", ErrInvalid, entry.Batch, Refusal(C.list_refusal(state)))
+		}
+		if result := C.replaced_entry(state); result.is_some {
+			earlier := goEntry(result.value)
+			replaced = &earlier
+			C.collator_try_drop_EntryOrNone(&state.heap, result)
 		}
 		return nil
 	})
+	return replaced, err
 }
 
 // Withdraw takes a batch off the manifest, and returns its entry as it stood. If the batch isn't

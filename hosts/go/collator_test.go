@@ -150,7 +150,8 @@ func TestClosed(t *testing.T) {
 	same(t, err, ErrClosed)
 	_, err = c.IsReleased("A")
 	same(t, err, ErrClosed)
-	same(t, c.List(manifest[0]), ErrClosed)
+	_, err = c.List(manifest[0])
+	same(t, err, ErrClosed)
 	_, err = c.Withdraw("A")
 	same(t, err, ErrClosed)
 	_, err = c.Reconcile()

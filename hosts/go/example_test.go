@@ -52,11 +52,13 @@ func ExampleNewWithManifest() {
 	defer c.Close()
 
 	// One of P1's sheets turns out to be torn, so its card now has to count 2.
-	err = c.List(collator.Entry{Batch: "P1", Sheets: 3, SetAside: 1, Styles: []string{"city"}})
+	replaced, err := c.List(collator.Entry{Batch: "P1", Sheets: 3, SetAside: 1, Styles: []string{"city"}})
 	if refusal := collator.Refusal(0); errors.As(err, &refusal) {
 		fmt.Println("tell staff:", refusal)
 	} else if err != nil {
 		log.Fatal(err)
+	} else if replaced != nil {
+		fmt.Println("log the old entry:", *replaced)
 	}
 
 	report, err := c.Reconcile()
@@ -64,5 +66,7 @@ func ExampleNewWithManifest() {
 		log.Fatal(err)
 	}
 	fmt.Printf("%+v\n", report.Totals)
-	// Output: {Listed:3 Released:0 SetAside:1 Outstanding:2}
+	// Output:
+	// log the old entry: {P1 3 0 [city]}
+	// {Listed:3 Released:0 SetAside:1 Outstanding:2}
 }

@@ -64,7 +64,7 @@ func TestDesksRaceToListAndFeedTheSameBatches(t *testing.T) {
 			defer desks.Done()
 			for batch := range tally {
 				name := fmt.Sprintf("%03d", batch)
-				err := c.List(Entry{name, 10, desk, city})
+				_, err := c.List(Entry{name, 10, desk, city})
 				same(t, err == nil || errors.Is(err, BatchOpen) || errors.Is(err, BatchReleased), true)
 				if released := last(t, c, fmt.Sprint(desk), cleanStack(name, 10-desk)...).Released; released != nil {
 					tally[batch].Add(uint32(len(released.Sheets)))
@@ -85,13 +85,40 @@ func TestDesksRaceToListAndFeedTheSameBatches(t *testing.T) {
 	}
 }
 
+// Each of one batch's entries has a number of sheets of its own, which shows who got it back.
+func TestEachEntryComesBackOnceInARace(t *testing.T) {
+	const each = 500
+	c := startListed(t, nil)
+	var returns [8 * each]atomic.Int32
+	var desks sync.WaitGroup
+	for desk := range uint32(8) {
+		desks.Add(1)
+		go func() {
+			defer desks.Done()
+			for turn := range uint32(each) {
+				if replaced := must(c.List(Entry{"P1", desk*each + turn + 1, 0, city})); replaced != nil {
+					returns[replaced.Sheets-1].Add(1)
+				}
+			}
+			if withdrawn, err := c.Withdraw("P1"); err == nil {
+				returns[withdrawn.Sheets-1].Add(1)
+			}
+		}()
+	}
+	desks.Wait()
+
+	for entry := range returns {
+		same(t, returns[entry].Load(), 1)
+	}
+}
+
 // Four desks try to withdraw each batch while four scanners feed it.
 func TestABatchIsEitherWithdrawnOrReleasedInARace(t *testing.T) {
 	c := startListed(t, nil)
 	want := []Standing{}
 	for batch := range 500 {
 		entry := Entry{fmt.Sprintf("%03d", batch), 3, 1, city}
-		same(t, c.List(entry), nil)
+		same(t, must(c.List(entry)), nil)
 
 		var withdrawals, releases atomic.Int32
 		var staff sync.WaitGroup
@@ -162,7 +189,7 @@ func TestAHugeStackReadInReverse(t *testing.T) {
 func TestAHugeManifestListedOneEntryAtATime(t *testing.T) {
 	c := startListed(t, nil)
 	for batch := range 100_000 {
-		same(t, c.List(Entry{fmt.Sprint("P", batch), math.MaxUint32, 1, city}), nil)
+		same(t, must(c.List(Entry{fmt.Sprint("P", batch), math.MaxUint32, 1, city})), nil)
 	}
 
 	report := must(c.Reconcile())

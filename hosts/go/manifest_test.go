@@ -29,6 +29,13 @@ func refused(t *testing.T, err error, want Refusal) {
 	}
 }
 
+func listRefused(t *testing.T, c *Collator, entry Entry, want Refusal) {
+	t.Helper()
+	replaced, err := c.List(entry)
+	refused(t, err, want)
+	same(t, replaced, nil)
+}
+
 func TestACardHasToCountWhatIsNotSetAside(t *testing.T) {
 	c := startListed(t, []Entry{{fmt.Sprint(" P", 1), 3, 1, []string{fmt.Sprint("ci", "ty")}}})
 	same(t, last(t, c, "north", Card{Batch: "P1", Count: 3}), Outcome{Notice: notice(UnexpectedCount)})
@@ -74,20 +81,31 @@ func TestInvalidManifests(t *testing.T) {
 func TestListingDuringTheNight(t *testing.T) {
 	c := startListed(t, manifest, "X")
 	for _, test := range badEntries {
-		refused(t, c.List(test.entry), test.want)
+		listRefused(t, c, test.entry, test.want)
 	}
-	refused(t, c.List(Entry{"X", 1, 0, city}), BatchReleased)
-	refused(t, start(t).List(manifest[0]), NoManifest)
+	listRefused(t, c, Entry{"X", 1, 0, city}, BatchReleased)
+	listRefused(t, start(t), manifest[0], NoManifest)
 
 	same(t, last(t, c, "north", Card{Batch: "P1", Count: 2}), Outcome{})
-	same(t, fmt.Sprint(c.List(Entry{"P1 ", 1, 0, city})),
-		`collator: invalid argument: entry "P1 ": this batch is open, so it can't be listed now`)
+	_, err := c.List(Entry{"P1 ", 1, 0, city})
+	same(t, fmt.Sprint(err), `collator: invalid argument: entry "P1 ": this batch is open, so it can't be listed now`)
 
 	// The collator keeps its own copy of an entry.
 	styles := []string{"rural", fmt.Sprint("ci", "ty")}
-	same(t, c.List(Entry{fmt.Sprint("P", 9), 3, 2, styles}), nil)
+	same(t, must(c.List(Entry{fmt.Sprint("P", 9), 3, 2, styles})), nil)
 	styles[1] = "rural"
 	same(t, len(last(t, c, "south", cleanStack("P9", 1)...).Released.Sheets), 1)
+}
+
+func TestAReplacedEntryComesBackWhole(t *testing.T) {
+	c := startListed(t, []Entry{{"P1", 50, 0, city}})
+	both := []string{"city", "rural"}
+	same(t, must(c.List(Entry{" P1 ", 50, 1, both})), &Entry{"P1", 50, 0, city})
+	same(t, must(c.List(Entry{" P1 ", 50, 1, both})), &Entry{"P1", 50, 1, both})
+	same(t, must(c.List(Entry{"P2", 1, 0, []string{"rural"}})), nil)
+	listRefused(t, c, Entry{"P1", 50, 0, nil}, NoStyle)
+	same(t, must(c.Reconcile()).Totals, Totals{51, 0, 1, 50})
+	same(t, must(c.List(must(c.Withdraw("P2")))), nil)
 }
 
 func TestAWithdrawnEntryComesBackWhole(t *testing.T) {

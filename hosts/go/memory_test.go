@@ -32,9 +32,9 @@ func TestEntriesAndReconciliationsAreFreed(t *testing.T) {
 	c := startListed(t, manifest, "X")
 	relist := func(times int) {
 		for range times {
-			same(t, c.List(manifest[1]), nil)
-			same(t, c.List(must(c.Withdraw("P1"))), nil)
-			refused(t, c.List(Entry{"X", 1, 0, city}), BatchReleased)
+			same(t, must(c.List(manifest[1])), &manifest[1])
+			same(t, must(c.List(must(c.Withdraw("P1")))), nil)
+			listRefused(t, c, Entry{"X", 1, 0, city}, BatchReleased)
 			same(t, last(t, c, "north", Card{Batch: "P2", Count: 3}, Jam{}).Held.Fed, 0)
 			same(t, len(must(c.Reconcile()).Batches), 3)
 		}
@@ -131,7 +131,7 @@ func TestEachCallReportsALoss(t *testing.T) {
 func TestTheManifestsCallsReportALoss(t *testing.T) {
 	long := strings.Repeat("x", 1<<20)
 	calls := []func(*Collator) error{
-		func(c *Collator) error { return c.List(Entry{long + "late", 1, 0, city}) },
+		func(c *Collator) error { _, err := c.List(Entry{long + "late", 1, 0, city}); return err },
 		func(c *Collator) error { _, err := c.Withdraw(long); return err },
 		func(c *Collator) error { _, err := c.Reconcile(); return err },
 	}

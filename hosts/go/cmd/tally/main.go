@@ -136,13 +136,23 @@ func pushAll(c *collator.Collator, in io.Reader, out *bufio.Writer, tally map[st
 	return strays, lines.Err()
 }
 
-// list lists the entry on an input line, or reports at once why it was refused.
+// list lists the entry on an input line, and reports at once what it replaced or why it was refused.
 func list(c *collator.Collator, out *bufio.Writer, words []string) error {
 	entry, err := parseEntry(words[2:])
 	if err != nil {
 		return err
 	}
-	return showRefusal(out, words, c.List(entry))
+	replaced, err := c.List(entry)
+	if err != nil {
+		return showRefusal(out, words, err)
+	}
+	fmt.Fprintf(out, "%s listed %s", words[0], strings.Join(words[2:], " "))
+	if replaced != nil {
+		fmt.Fprintf(out, ", in place of %s %d %d %s",
+			replaced.Batch, replaced.Sheets, replaced.SetAside, strings.Join(replaced.Styles, " "))
+	}
+	fmt.Fprintln(out)
+	return out.Flush()
 }
 
 // withdraw withdraws the batch on an input line, and reports at once its entry or why it was refused.

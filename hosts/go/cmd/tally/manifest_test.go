@@ -29,7 +29,8 @@ func withManifest(t *testing.T, manifest string, counted ...string) []string {
 
 func TestANightWithAManifest(t *testing.T) {
 	expectRun(t, oneSetAside+"north 2 front city 280\nsouth 0 card P2 3\n", withManifest(t, countyManifest, "X"), false,
-		`north released P1: 1 counted, 0 flipped
+		`desk listed P1 2 1 city, in place of P1 2 0 city
+north released P1: 1 counted, 0 flipped
 north 2 front city 280: no batch is open on this scanner, so this reading won't be counted
 counted city: 1
 still open: P2
@@ -43,7 +44,8 @@ readings in no batch: 1
 
 func TestANightThatReconciles(t *testing.T) {
 	expectRun(t, oneSetAside, withManifest(t, "# The county's.\r\n\r\n  P1 2 0 city  # Two arrived."), true,
-		`north released P1: 1 counted, 0 flipped
+		`desk listed P1 2 1 city, in place of P1 2 0 city
+north released P1: 1 counted, 0 flipped
 counted city: 1
 set aside from P1: 1
 sheets: 2 listed, 1 released, 1 set aside, 0 outstanding
@@ -92,6 +94,7 @@ func TestARefusedEntryIsReportedAndTheRunGoesOn(t *testing.T) {
 	input := "desk  list A 1 0  # No style.\ndesk list A 1 0 city\nn 0 card A 1\ndesk list A 2 0 city\n" +
 		"n 1 front city 280\nn 1 back city 280\nn end\n"
 	expectRun(t, input, withManifest(t, ""), true, `desk list A 1 0: this entry names no style
+desk listed A 1 0 city
 desk list A 2 0 city: this batch is open, so it can't be listed now
 n released A: 1 counted, 0 flipped
 counted city: 1
