@@ -2,8 +2,11 @@ package main
 
 import (
 	"fmt"
+	"io"
+	"math/rand/v2"
 	"strings"
 	"testing"
+	"testing/iotest"
 )
 
 var lineEnds = []string{"\n", "\r", "\r\n"}
@@ -32,6 +35,66 @@ sheets: 2 listed, 1 released, 0 set aside, 1 outstanding
 		_, err := run(strings.NewReader(file(stackOfP1+"north oops\n")), &out, args)
 		if fmt.Sprint(err) != `line 5: "oops" isn't a record` || out.String() != report {
 			t.Errorf("%q gave %v and:\n%s", end, err, out.String())
+		}
+	}
+}
+
+// A scanner's pipe may have nothing more to read for minutes.
+func TestALineIsObeyedAsSoonAsItEnds(t *testing.T) {
+	for _, end := range lineEnds {
+		var out strings.Builder
+		in := io.MultiReader(strings.NewReader("ann withdraw P1"+end+"ann withdraw P1O"+end), onRead(func() {
+			if strings.Count(out.String(), "ann withdrew") != 2 {
+				t.Errorf("after %q, got %q", end, out.String())
+			}
+		}))
+		if _, err := run(in, &out, withManifest(t, mislisted)); err != nil {
+			t.Error(err)
+		}
+	}
+}
+
+// writeAnyhow writes these lines with random spaces, comments, blank lines and line ends. It also
+// returns the number of the last line that has words.
+func writeAnyhow(random *rand.Rand, lines []string) (file string, lastNumber int) {
+	oneOf := func(choices ...string) string { return choices[random.IntN(len(choices))] }
+	file = oneOf("", "\ufeff")
+	for _, line := range lines {
+		for range random.IntN(3) {
+			file += oneOf("", "\t", "#", "#X 1 0 city", " # a # b")
+			if strings.HasSuffix(file, "\r") {
+				file += oneOf("\r", "\r\n") // A line feed would only finish the last line's end.
+			} else {
+				file += oneOf(lineEnds...)
+			}
+			lastNumber++
+		}
+		file += oneOf("", " ") + strings.ReplaceAll(line, " ", oneOf(" ", "\t", " \u00a0"))
+		file += oneOf("", " ", " #", "\t#rural", " # a#b") + oneOf(lineEnds...)
+		lastNumber++
+	}
+	return oneOf(file, strings.TrimRight(file, "\r\n")), lastNumber
+}
+
+func TestEveryWordIsReadHoweverItsFileIsWritten(t *testing.T) {
+	entries := []string{"A 1 0 city", "A# 2 0 city", "A#2 3 0 city rural", "A\ufeff#3 4 0 rural"}
+	records := []string{"d#1 list A## 5 0 city", "\ufeff#2 withdraw A#2", "n 0 card A#2 3", "n oops#"}
+	const report = "d#1 listed A## 5 0 city\n\ufeff#2 withdrew A#2: 3 listed, 0 set aside\n" +
+		"n 0 card A#2 3: this batch isn't on the manifest, so its sheets won't be counted\n" +
+		"not fed: A\nnot fed: A#\nnot fed: A##\nnot fed: A\ufeff#3\n" +
+		"sheets: 12 listed, 0 released, 0 set aside, 12 outstanding\n"
+
+	random := rand.New(rand.NewPCG(1, 2))
+	for range 1000 {
+		manifest, _ := writeAnyhow(random, entries)
+		input, badLine := writeAnyhow(random, records)
+		args := withManifest(t, manifest)
+		for _, in := range []io.Reader{strings.NewReader(input), iotest.OneByteReader(strings.NewReader(input))} {
+			var out strings.Builder
+			_, err := run(in, &out, args)
+			if fmt.Sprint(err) != fmt.Sprintf(`line %d: "oops#" isn't a record`, badLine) || out.String() != report {
+				t.Fatalf("%q and %q gave %v and:\n%s", manifest, input, err, out.String())
+			}
 		}
 	}
 }
