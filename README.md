@@ -27,6 +27,14 @@ Each line of FILE is `BATCH SHEETS ASIDE STYLE...`, and the input line
 once, with any that it replaced. The input line `WHO withdraw BATCH` withdraws one. The caller doesn't
 write to the file, so make the same changes there before a restart.
 
+In both the file and the input, a word that starts with "#" starts a comment. A line ends at a line
+feed, a carriage return, or the two together, and a byte order mark at the very start is ignored.
+
+**A file that's cut short can look whole,** and the caller can't tell. A manifest that's cut at the end
+of a line or a style just lists less, and the night can balance without the rest. A last line that's cut
+from `desk withdraw P10` to `desk withdraw P1` withdraws P1. So check that each file is complete, and
+compare the report's listed total with the county's.
+
 Ship hosts/go/lib/collator.licenses.txt with your program, since the library has Unicode's tables.
 
 ## Call it

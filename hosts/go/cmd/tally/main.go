@@ -89,7 +89,7 @@ func newCollator(args []string) (*collator.Collator, error) {
 // pushAll pushes each record, and reports its outcome at once. It returns how many readings came
 // with no batch open, even if it stops early.
 func pushAll(c *collator.Collator, in io.Reader, out *bufio.Writer, tally map[string]int) (strays int, err error) {
-	lines := bufio.NewScanner(in)
+	lines := linesOf(in)
 	for number := 1; lines.Scan(); number++ {
 		words := wordsOf(lines.Text())
 		if len(words) == 0 {

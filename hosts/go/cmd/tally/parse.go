@@ -2,9 +2,11 @@ package main
 
 import (
 	"bufio"
+	"bytes"
 	"cmp"
 	"errors"
 	"fmt"
+	"io"
 	"os"
 	"strconv"
 	"strings"
@@ -41,10 +43,37 @@ func parseArgs(args []string) (manifestPath *string, counted []string, err error
 	return manifestPath, counted, nil
 }
 
-// wordsOf gives the words of a line, up to any comment.
+// linesOf reads lines that end in LF, CR or CR LF, after any byte order mark. It doesn't wait to see
+// what follows a CR, since a scanner's next record may be minutes away.
+func linesOf(file io.Reader) *bufio.Scanner {
+	ignored := "\ufeff" // What's no part of the next line, if it comes first.
+	lines := bufio.NewScanner(file)
+	lines.Split(func(data []byte, atEOF bool) (advance int, line []byte, err error) {
+		rest := bytes.TrimPrefix(data, []byte(ignored))
+		if end := bytes.IndexAny(rest, "\r\n"); end >= 0 {
+			ignored = ""
+			if rest[end] == '\r' {
+				ignored = "\n"
+			}
+			return len(data) - len(rest) + end + 1, rest[:end], nil
+		}
+		if atEOF && len(rest) > 0 {
+			return len(data), rest, nil
+		}
+		return 0, nil, nil
+	})
+	return lines
+}
+
+// wordsOf gives the words of a line, up to the first that starts with "#".
 func wordsOf(line string) []string {
-	line, _, _ = strings.Cut(line, "#")
-	return strings.Fields(line)
+	words := strings.Fields(line)
+	for at, word := range words {
+		if strings.HasPrefix(word, "#") {
+			return words[:at]
+		}
+	}
+	return words
 }
 
 // parseRecord reads the words that follow a line's scanner.
@@ -87,7 +116,7 @@ func readManifest(path string) (manifest []collator.Entry, err error) {
 	}
 	defer file.Close()
 
-	lines := bufio.NewScanner(file)
+	lines := linesOf(file)
 	for number := 1; lines.Scan(); number++ {
 		words := wordsOf(lines.Text())
 		if len(words) == 0 {
