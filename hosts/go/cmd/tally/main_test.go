@@ -62,6 +62,14 @@ func TestCountedInAnEarlierRun(t *testing.T) {
 		"n 0 card A 1: this batch was already released, so its sheets won't be counted again\n")
 }
 
+func TestACardThatCountsNothing(t *testing.T) {
+	expectRun(t, "north 0 card P1 0\nnorth 1 front city 280\n", nil, false,
+		`north 0 card P1 0: this card's name or count is unreadable, so its sheets won't be counted
+north 1 front city 280: no batch is open on this scanner, so this reading won't be counted
+readings in no batch: 1
+`)
+}
+
 func TestABadLineStopsTheRun(t *testing.T) {
 	for input, want := range map[string]string{
 		"n":                     `line 1: "" isn't a record`,
