@@ -293,6 +293,18 @@ test "a stack under a misread name isn't counted, and is counted once under its 
   expect collator.feed([card("P10", 7)]) == ["already_released"]
 }
 
+test "a card that's misread gets a notice that mentions the part to check" {
+  (misread, subject) = each(
+    (card("P1", each(0, 1, 3)), "count"),
+    (card(each("", " ", "P\u{fffd}"), 2), "name"),
+    (card("P1O", 2), "manifest"),
+  )
+
+  var collator = listed()
+  notice = collator.push("north", misread).notice else panic("the card was accepted")
+  expect notice.description.replace(",", "").words().has(subject)
+}
+
 test "a card that the manifest rejects closes its scanner's batch, and touches no other" {
   var collator = listed()
   expect collator.feed(stack("P1", 2, [1, 2]), "north") == []
