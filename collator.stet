@@ -19,7 +19,7 @@ pub type Record = page(Page) | separator(Card) | end_of_stack | jam
 pub table Notice   | description: Str {
   rescan           | "this rescan replaces the batch's earlier attempt"
   already_released | "this batch was already released, so its sheets won't be counted again"
-  unreadable_card  | "this card names no batch, so its sheets won't be counted"
+  unreadable_card  | "this card's name or count is unreadable, so its sheets won't be counted"
   stray_page       | "no batch is open on this scanner, so this reading won't be counted"
   changed_count    | "this rescan replaces the batch's earlier attempt, whose card had a different count"
   unlisted_batch   | "this batch isn't on the manifest, so its sheets won't be counted"

@@ -124,7 +124,7 @@ func TestEachNoticeHasItsConstantAndItsWords(t *testing.T) {
 		{[]Record{Card{Batch: "counted", Count: 1}}, AlreadyReleased,
 			"this batch was already released, so its sheets won't be counted again"},
 		{[]Record{Card{Batch: " ", Count: 1}}, UnreadableCard,
-			"this card names no batch, so its sheets won't be counted"},
+			"this card's name or count is unreadable, so its sheets won't be counted"},
 		{[]Record{front(1)}, StrayPage,
 			"no batch is open on this scanner, so this reading won't be counted"},
 		{[]Record{Card{Batch: "A", Count: 3}, Card{Batch: "A", Count: 2}}, ChangedCount,
