@@ -1,10 +1,9 @@
 # Notes
 
 ## Open questions
-- Should staff be able to withdraw a held batch, such as one that jammed here and was then sent to
-  another center? For now that's refused, so its sheets stay outstanding. Treating it as never listed
-  would drop its hold, against rule 6, and let it be fed with a new count and no notice, against
-  rule 8.
+- Should a hold outlast a restart? A held batch can't be withdrawn, since its hold has to stay in the
+  report. But a new collator knows of no earlier attempt, so after a restart that batch is "not fed", and
+  staff can withdraw it.
 
 ## Rules that must always hold
 1. A batch is released only when it has as many sheets as its separator card says.
@@ -111,6 +110,8 @@
 - A withdrawal is refused for the first that applies of: no manifest, a name that isn't listed, a
   batch that's released or counted (rule 10), held (rules 6 and 8) or open (rules 5 and 10). A name
   that isn't UTF-8 isn't listed.
+- A held batch can't be withdrawn even if its paper goes to another center. Its hold is a discrepancy
+  that has to stay in the report, and its sheets stay outstanding.
 - The caller keeps entries and withdrawals over a restart. A new collator knows of no earlier attempt,
   so it lets staff withdraw a batch that was open or held before the restart.
 - A card gets the first notice that applies, as things stood before it: unreadable, already released,

@@ -219,19 +219,21 @@ The proofs stop at the library's C interface, so none of the Go code is proved.
 - Which characters are padding, and which cards and names are unreadable.
 - The words for each fault and notice, the answer of `IsDoubleFeed`, and the reason that's given for
   refusing a style, an entry or a withdrawal.
+- Which counted name an error points at.
 - That the Go package passes values on unchanged. Its tests try both ends of each style's lengths,
   every fault and notice, the largest numbers, and names that differ only slightly.
 - That it frees results, and gives `ErrLost` when memory runs out, in `New` or later.
-- Its lock. The tests race eight goroutines to list, withdraw and feed the same batches, close a
-  collator that's in use, feed 500,000 sheets, and list and withdraw 100,000 batches. Each takes about
+- Its lock. The tests race eight goroutines to list, replace, withdraw and feed the same batches, close
+  a collator that's in use, feed 500,000 sheets, and list and withdraw 100,000 batches. Each takes about
   a second at most.
-- The caller's output and exit codes.
+- The caller's output and exit codes, and how it reads its arguments and files.
 
 At run time, the Go package checks that a record's kind and side are valid, and that names are UTF-8.
 
 ## What the library can't know
-- What happened before a restart. A batch is counted only once if your program saves its name. The
-  reconciliation then takes it to have had the sheets that its entry expects.
+- What happened before a restart. A batch is counted only once if your program saves its name, and a
+  name that's changed into another readable one can't be told from a real one. The reconciliation takes a
+  counted batch to have had the sheets that its entry expects.
 - That two names are one stack. A stack that's fed again under another name, even one that differs by
   a capital, looks like new ballots. A manifest stops that unless the other name is listed, with a
   count and styles that fit.

@@ -1,4 +1,6 @@
 # Reviews
+Gaps 4, 9, 10 and 12 have since been mended, and so have the `#` in gap 6 and the silent `list` line in
+gap 11. On gap 3, the owner has decided that a held batch can't be withdrawn.
 
 ## 2027-01-07, after withdrawals were added
 No bug was found.
