@@ -527,6 +527,9 @@ fn Collator.discard(edit self, batch: Str) -> u32? {
 }
 
 fn Collator.close(edit self, scanner: Str, ending: Ending) -> Verdict? {
+  claim (result is some(:released(_)))
+    == ((old @open).get(scanner) is some(attempt) and attempt.is_clean(ending, @styles))
+
   attempt = try @open.swap_remove(scanner)
   verdict = attempt.judge(ending, @styles)
   match verdict {
