@@ -19,8 +19,8 @@ and it exits with 1 because one batch is still held and one reading was in no ba
     tally [--manifest FILE] [COUNTED...] [-- COUNTED...]
 
 Each COUNTED names a batch that's already counted. It has to be one readable word, and may start with
-"-" only after the first `--`. The caller names any other argument on standard error, and exits with 2
-before it reads a record.
+"-" only after the first `--`. The caller refuses any other argument: it names it on standard error,
+and exits with 2 before it reads a record.
 
 Each line of FILE is `BATCH SHEETS ASIDE STYLE...`, and the input line
 `WHO list BATCH SHEETS ASIDE STYLE...` lists an entry for that run. The caller prints that entry at
