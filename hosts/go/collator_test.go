@@ -3,54 +3,10 @@ package collator_test
 import (
 	"errors"
 	"fmt"
-	"reflect"
 	"testing"
 
 	. "collator"
 )
-
-var election = []Style{{Name: "city", MinLength: 275, MaxLength: 285}}
-
-func start(t *testing.T, counted ...string) *Collator {
-	t.Helper()
-	c, err := New(election, counted)
-	if err != nil {
-		t.Fatal(err)
-	}
-	t.Cleanup(c.Close)
-	return c
-}
-
-func front(feed uint32) Page { return Page{Feed: feed, Side: Front, Style: "city", Length: 280} }
-func back(feed uint32) Page  { return Page{Feed: feed, Side: Back, Style: "city", Length: 280} }
-
-// last pushes the records, and returns the outcome of the last one.
-func last(t *testing.T, c *Collator, scanner string, records ...Record) (outcome Outcome) {
-	t.Helper()
-	for _, record := range records {
-		var err error
-		if outcome, err = c.Push(scanner, record); err != nil {
-			t.Error(err)
-		}
-	}
-	return outcome
-}
-
-func same[T any](t *testing.T, got, want T) {
-	t.Helper()
-	if !reflect.DeepEqual(got, want) {
-		t.Errorf("got %+v, want %+v", got, want)
-	}
-}
-
-func must[T any](value T, err error) T {
-	if err != nil {
-		panic(err)
-	}
-	return value
-}
-
-func notice(n Notice) *Notice { return &n }
 
 func TestJamAndRescan(t *testing.T) {
 	c := start(t)

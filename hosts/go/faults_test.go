@@ -8,11 +8,6 @@ import (
 	. "collator"
 )
 
-// sheet is both sides of one feed, front first.
-func sheet(feed uint32, style string, frontLength, backLength uint32) []Record {
-	return []Record{Page{feed, Front, style, frontLength}, Page{feed, Back, style, backLength}}
-}
-
 // judged feeds a card and then the records, and returns what came of the batch.
 func judged(t *testing.T, styles []Style, card Card, records ...Record) Outcome {
 	t.Helper()

@@ -11,15 +11,6 @@ import (
 	. "collator"
 )
 
-// cleanStack is a card, its good sheets, and the end of the stack.
-func cleanStack(batch string, count uint32) []Record {
-	records := []Record{Card{Batch: batch, Count: count}}
-	for feed := uint32(1); feed <= count; feed++ {
-		records = append(records, front(feed), back(feed))
-	}
-	return append(records, EndOfStack{})
-}
-
 // Every scanner feeds every batch, so they take open batches from each other.
 func TestScannersRaceForTheSameBatches(t *testing.T) {
 	c := start(t)

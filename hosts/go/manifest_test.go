@@ -1,40 +1,11 @@
 package collator_test
 
 import (
-	"errors"
 	"fmt"
 	"testing"
 
 	. "collator"
 )
-
-var (
-	county   = []Style{{"city", 275, 285}, {"rural", 351, 361}}
-	city     = []string{"city"}
-	manifest = []Entry{{"P1", 2, 0, city}, {"P2", 3, 0, []string{"city", "rural"}}, {"P10", 1, 0, []string{"rural"}}}
-)
-
-func startListed(t *testing.T, entries []Entry, counted ...string) *Collator {
-	t.Helper()
-	c := must(NewWithManifest(county, counted, entries))
-	t.Cleanup(c.Close)
-	return c
-}
-
-func refused(t *testing.T, err error, want Refusal) {
-	t.Helper()
-	var got Refusal
-	if !errors.Is(err, ErrInvalid) || !errors.As(err, &got) || got != want {
-		t.Errorf("got %v, want %v", err, want)
-	}
-}
-
-func listRefused(t *testing.T, c *Collator, entry Entry, want Refusal) {
-	t.Helper()
-	replaced, err := c.List(entry)
-	refused(t, err, want)
-	same(t, replaced, nil)
-}
 
 func TestACardHasToCountWhatIsNotSetAside(t *testing.T) {
 	c := startListed(t, []Entry{{fmt.Sprint(" P", 1), 3, 1, []string{fmt.Sprint("ci", "ty")}}})
