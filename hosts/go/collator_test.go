@@ -98,20 +98,13 @@ func TestInvalidElections(t *testing.T) {
 func TestClosed(t *testing.T) {
 	c := start(t)
 	c.Close()
-	_, err := c.Push("north", Jam{})
-	same(t, err, ErrClosed)
-	_, err = c.Holds()
-	same(t, err, ErrClosed)
-	_, err = c.OpenBatches()
-	same(t, err, ErrClosed)
-	_, err = c.IsReleased("A")
-	same(t, err, ErrClosed)
-	_, err = c.List(manifest[0])
-	same(t, err, ErrClosed)
-	_, err = c.Withdraw("A")
-	same(t, err, ErrClosed)
-	_, err = c.Reconcile()
-	same(t, err, ErrClosed)
+	same(t, errorOf(c.Push("north", Jam{})), ErrClosed)
+	same(t, errorOf(c.Holds()), ErrClosed)
+	same(t, errorOf(c.OpenBatches()), ErrClosed)
+	same(t, errorOf(c.IsReleased("A")), ErrClosed)
+	same(t, errorOf(c.List(manifest[0])), ErrClosed)
+	same(t, errorOf(c.Withdraw("A")), ErrClosed)
+	same(t, errorOf(c.Reconcile()), ErrClosed)
 }
 
 func TestWordsForStaff(t *testing.T) {

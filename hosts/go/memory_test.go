@@ -12,6 +12,47 @@ import (
 	. "collator"
 )
 
+func residentBytes(t *testing.T) int {
+	statm, err := os.ReadFile("/proc/self/statm")
+	if err != nil {
+		t.Skip("this system doesn't report a process's memory: ", err)
+	}
+	var total, resident int
+	must(fmt.Sscan(string(statm), &total, &resident))
+	return resident * os.Getpagesize()
+}
+
+func lost(t *testing.T, err error, reason string) {
+	t.Helper()
+	same(t, errors.Is(err, ErrLost), true)
+	same(t, fmt.Sprint(err), "collator: lost: "+reason)
+}
+
+func longNames() (names []string) {
+	for batch := range 100 {
+		names = append(names, strings.Repeat("x", 100+batch))
+	}
+	return names
+}
+
+// startInLeastMemory raises the heap's limit in small steps until newLimited gives a collator, and
+// then lifts it. Each try before that has to give ErrLost and no collator.
+func startInLeastMemory(t *testing.T, newLimited func(limit int) (*Collator, error)) *Collator {
+	t.Helper()
+	for limit, losses := 1, 0; ; limit, losses = limit+128, losses+1 {
+		c, err := newLimited(limit)
+		if err == nil {
+			t.Cleanup(c.Close)
+			c.LimitHeap(0)
+			same(t, losses > 100, true) // The longNames alone take more than 100 such steps.
+			return c
+		}
+		if c != nil || !errors.Is(err, ErrLost) {
+			t.Fatalf("a limit of %d gave %v and %v", limit, c, err)
+		}
+	}
+}
+
 func TestResultsAreFreed(t *testing.T) {
 	c := start(t)
 	rescan := func(times int) {
@@ -63,16 +104,6 @@ func TestOnlyAReleasedBatchsNameIsKept(t *testing.T) {
 	}
 }
 
-func residentBytes(t *testing.T) int {
-	statm, err := os.ReadFile("/proc/self/statm")
-	if err != nil {
-		t.Skip("this system doesn't report a process's memory: ", err)
-	}
-	var total, resident int
-	must(fmt.Sscan(string(statm), &total, &resident))
-	return resident * os.Getpagesize()
-}
-
 // The heap is gone after Close, so only the process's size can show a leak.
 func TestCloseFreesTheHeap(t *testing.T) {
 	const megabyte = 1 << 20
@@ -88,114 +119,70 @@ func TestCloseFreesTheHeap(t *testing.T) {
 
 func TestEachCallReportsALoss(t *testing.T) {
 	long := strings.Repeat("x", 1<<20)
-	type call func(*Collator) error
-	pushing := func(record Record) call {
+	pushing := func(record Record) func(*Collator) error {
 		return func(c *Collator) error {
 			outcome, err := c.Push("north", record)
 			same(t, outcome, Outcome{})
 			return err
 		}
 	}
-	calls := map[string]call{
-		"page":         pushing(Page{1, Front, long, 280}),
-		"card":         pushing(Card{Batch: long + "next", Count: 1}),
-		"end of stack": pushing(EndOfStack{}),
-		"jam":          pushing(Jam{}),
-		"holds":        func(c *Collator) error { _, err := c.Holds(); return err },
-		"open batches": func(c *Collator) error { _, err := c.OpenBatches(); return err },
-		"is released":  func(c *Collator) error { _, err := c.IsReleased(long); return err },
+
+	// Each call has to copy a long name, which is its argument or is in one of these collators.
+	fed := func(t *testing.T) *Collator {
+		c := start(t, "counted")
+		last(t, c, "north", Card{Batch: long + "held", Count: 1}, Jam{}, Card{Batch: long + "open", Count: 1})
+		return c
 	}
-	for name, first := range calls {
+	listed := func(t *testing.T) *Collator { return startListed(t, []Entry{{long, 1, 0, city}}, "counted") }
+	cases := map[string]struct {
+		start func(*testing.T) *Collator
+		call  func(*Collator) error
+	}{
+		"page":         {fed, pushing(Page{1, Front, long, 280})},
+		"card":         {fed, pushing(Card{Batch: long + "next", Count: 1})},
+		"end of stack": {fed, pushing(EndOfStack{})},
+		"jam":          {fed, pushing(Jam{})},
+		"holds":        {fed, func(c *Collator) error { return errorOf(c.Holds()) }},
+		"open batches": {fed, func(c *Collator) error { return errorOf(c.OpenBatches()) }},
+		"is released":  {fed, func(c *Collator) error { return errorOf(c.IsReleased(long)) }},
+		"list":         {listed, func(c *Collator) error { return errorOf(c.List(Entry{long + "late", 1, 0, city})) }},
+		"withdraw":     {listed, func(c *Collator) error { return errorOf(c.Withdraw(long)) }},
+		"reconcile":    {listed, func(c *Collator) error { return errorOf(c.Reconcile()) }},
+	}
+	for name, first := range cases {
 		t.Run(name, func(t *testing.T) {
-			// Each of those calls has to copy a long name.
-			c := start(t, "counted")
-			last(t, c, "north", Card{Batch: long + "held", Count: 1}, Jam{}, Card{Batch: long + "open", Count: 1})
+			c := first.start(t)
 			c.LimitHeap(c.HeapSize())
-			err := first(c)
-			same(t, errors.Is(err, ErrLost), true)
-			same(t, fmt.Sprint(err), "collator: lost: Memory")
+			lost(t, first.call(c), "Memory")
 
 			// It stays lost even with memory to spare, since it has forgotten what was released.
 			c.LimitHeap(0)
-			for _, later := range calls {
-				err = later(c)
-				same(t, errors.Is(err, ErrLost), true)
-				same(t, fmt.Sprint(err), "collator: lost: an earlier call was cut short")
+			for _, later := range cases {
+				lost(t, later.call(c), "an earlier call was cut short")
 			}
-			_, err = c.IsReleased("counted")
-			same(t, errors.Is(err, ErrLost), true)
+			lost(t, errorOf(c.IsReleased("counted")), "an earlier call was cut short")
 		})
-	}
-}
-
-func TestTheManifestsCallsReportALoss(t *testing.T) {
-	long := strings.Repeat("x", 1<<20)
-	calls := []func(*Collator) error{
-		func(c *Collator) error { _, err := c.List(Entry{long + "late", 1, 0, city}); return err },
-		func(c *Collator) error { _, err := c.Withdraw(long); return err },
-		func(c *Collator) error { _, err := c.Reconcile(); return err },
-	}
-	for _, first := range calls {
-		c := startListed(t, []Entry{{long, 1, 0, city}})
-		c.LimitHeap(c.HeapSize())
-		same(t, fmt.Sprint(first(c)), "collator: lost: Memory")
-
-		c.LimitHeap(0)
-		for _, later := range calls {
-			same(t, errors.Is(later(c), ErrLost), true)
-		}
 	}
 }
 
 func TestAManifestIsWholeOrLostWhereverMemoryRunsOut(t *testing.T) {
 	var entries []Entry
-	for batch := range 100 {
-		entries = append(entries, Entry{strings.Repeat("x", 100+batch), 1, 0, city})
+	for _, batch := range longNames() {
+		entries = append(entries, Entry{batch, 1, 0, city})
 	}
 
-	for limit, losses := 1, 0; ; limit, losses = limit+128, losses+1 {
-		c, err := NewLimited(election, nil, entries, limit)
-		if err == nil {
-			defer c.Close()
-			c.LimitHeap(0)
-			same(t, must(c.Reconcile()).Totals, Totals{Listed: 100, Outstanding: 100})
-			same(t, losses > 100, true)
-			return
-		}
-		if c != nil || !errors.Is(err, ErrLost) {
-			t.Fatalf("a limit of %d gave %v and %v", limit, c, err)
-		}
-	}
+	c := startInLeastMemory(t, func(limit int) (*Collator, error) { return NewLimited(election, nil, entries, limit) })
+	same(t, must(c.Reconcile()).Totals, Totals{Listed: 100, Outstanding: 100})
 }
 
 // A collator that had only some of the counted names would release the others again.
 func TestNewGivesAWholeCollatorOrNoneWhereverMemoryRunsOut(t *testing.T) {
-	var counted []string
-	for batch := range 100 {
-		counted = append(counted, strings.Repeat("x", 100+batch))
+	counted := longNames()
+	c := startInLeastMemory(t, func(limit int) (*Collator, error) { return NewLimited(election, counted, nil, limit) })
+	for _, batch := range counted {
+		same(t, must(c.IsReleased(batch)), true)
 	}
-
-	losses := 0
-	for limit := 1; ; limit += 128 {
-		c, err := NewLimited(election, counted, nil, limit)
-		if err != nil {
-			if c != nil || !errors.Is(err, ErrLost) {
-				t.Fatalf("a limit of %d gave %v and %v", limit, c, err)
-			}
-			losses++
-			continue
-		}
-		defer c.Close()
-		c.LimitHeap(0)
-		for _, batch := range counted {
-			same(t, must(c.IsReleased(batch)), true)
-		}
-		same(t, len(last(t, c, "north", cleanStack("A", 1)...).Released.Sheets), 1)
-		break
-	}
-
-	// The names alone take more than 100 such steps.
-	same(t, losses > 100, true)
+	same(t, len(last(t, c, "north", cleanStack("A", 1)...).Released.Sheets), 1)
 }
 
 // This recovers as ErrLost's comment says to, with memory running out later and later in the night.
