@@ -107,13 +107,6 @@ func TestClosed(t *testing.T) {
 	same(t, errorOf(c.Reconcile()), ErrClosed)
 }
 
-func TestWordsForStaff(t *testing.T) {
-	same(t, Jammed.String(), "the scanner jammed here")
-	same(t, Rescan.String(), "this rescan replaces the batch's earlier attempt")
-	same(t, fmt.Sprint(Fault(99), Notice(99)), "Fault(99) Notice(99)")
-	same(t, []bool{TooLong.IsDoubleFeed(), TooShort.IsDoubleFeed()}, []bool{true, false})
-}
-
 func TestOnlyABatchsNameLosesItsPadding(t *testing.T) {
 	names := []string{" p1", "p1", "p1\x00", "p1 "}
 	var styles []Style

@@ -8,11 +8,21 @@ import (
 	. "collator"
 )
 
-// judged feeds a card and then the records, and returns what came of the batch.
-func judged(t *testing.T, styles []Style, card Card, records ...Record) Outcome {
+// startWith makes a collator for a row of a table, which has no manifest if its entries are nil.
+func startWith(t *testing.T, styles []Style, entries []Entry, counted ...string) (c *Collator) {
 	t.Helper()
-	c := must(New(styles, nil))
-	defer c.Close()
+	if entries == nil {
+		c = must(New(styles, counted))
+	} else {
+		c = must(NewWithManifest(styles, counted, entries))
+	}
+	t.Cleanup(c.Close)
+	return c
+}
+
+// judged feeds a card and then the records, and returns what came of the batch.
+func judged(t *testing.T, c *Collator, card Card, records ...Record) Outcome {
+	t.Helper()
 	last(t, c, "north", card)
 	if outcome := last(t, c, "north", records...); outcome != (Outcome{}) {
 		return outcome
@@ -33,8 +43,8 @@ func TestEachStyleAllowsExactlyItsOwnLengths(t *testing.T) {
 		t.Run(style.Name, func(t *testing.T) {
 			expect := func(length uint32, want Outcome) {
 				t.Helper()
-				same(t, judged(t, styles, card, sheet(1, style.Name, length, style.MinLength)...), want)
-				same(t, judged(t, styles, card, sheet(1, style.Name, style.MaxLength, length)...), want)
+				same(t, judged(t, startWith(t, styles, nil), card, sheet(1, style.Name, length, style.MinLength)...), want)
+				same(t, judged(t, startWith(t, styles, nil), card, sheet(1, style.Name, style.MaxLength, length)...), want)
 			}
 			released := Outcome{Released: &Batch{card, "north", []Sheet{{1, style.Name, false}}}}
 			torn := Outcome{Held: &Hold{card, "north", 1, []Finding{{TooShort, 1, 1}}}}
@@ -55,39 +65,43 @@ func TestEachFaultHasItsConstantAndItsWords(t *testing.T) {
 	styles := []Style{{"city", 275, 285}, {"rural", 275, 360}}
 	card := Card{Batch: "A", Count: 2}
 	cases := []struct {
+		manifest     []Entry
 		records      []Record
 		want         Finding
 		isDoubleFeed bool
 		words        string
 	}{
-		{sheet(2, "city", 400, 400), Finding{TooLong, 2, 3}, true,
+		{nil, sheet(2, "city", 400, 400), Finding{TooLong, 2, 3}, true,
 			"suspected double feed: too long for its style"},
-		{[]Record{front(2), Page{2, Back, "rural", 280}}, Finding{MixedStyles, 2, 3}, true,
+		{nil, []Record{front(2), Page{2, Back, "rural", 280}}, Finding{MixedStyles, 2, 3}, true,
 			"suspected double feed: its sides have different styles"},
-		{[]Record{back(2), back(2)}, Finding{SameSide, 2, 3}, true,
+		{nil, []Record{back(2), back(2)}, Finding{SameSide, 2, 3}, true,
 			"suspected double feed: two fronts or two backs"},
-		{sheet(2, "city", 200, 200), Finding{TooShort, 2, 2}, false,
+		{nil, sheet(2, "city", 200, 200), Finding{TooShort, 2, 2}, false,
 			"too short for its style, so it may be torn or folded"},
-		{sheet(2, "City", 280, 280), Finding{UnknownStyle, 2, 2}, false,
+		{nil, sheet(2, "City", 280, 280), Finding{UnknownStyle, 2, 2}, false,
 			"its style is unreadable, or isn't in this election"},
-		{[]Record{front(2)}, Finding{MissingSide, 2, 2}, false,
+		{nil, []Record{front(2)}, Finding{MissingSide, 2, 2}, false,
 			"only one side was read"},
-		{[]Record{front(2), back(2), back(2)}, Finding{ExtraSide, 2, 2}, false,
+		{nil, []Record{front(2), back(2), back(2)}, Finding{ExtraSide, 2, 2}, false,
 			"more than two sides were read"},
-		{[]Record{Card{Batch: "B", Count: 1, Feed: 3}}, Finding{Unread, 2, 2}, false,
+		{nil, []Record{Card{Batch: "B", Count: 1, Feed: 3}}, Finding{Unread, 2, 2}, false,
 			"a sheet was fed, but neither side was read"},
-		{[]Record{front(2), back(2), back(0)}, Finding{OutOfSequence, 1, 2}, false,
+		{nil, []Record{front(2), back(2), back(0)}, Finding{OutOfSequence, 1, 2}, false,
 			"a feed number is repeated, or isn't after the separator card's"},
-		{nil, Finding{TooFew, 1, 2}, false,
+		{nil, nil, Finding{TooFew, 1, 2}, false,
 			"fewer sheets than the separator card says"},
-		{[]Record{front(2), back(2), front(3), back(3)}, Finding{TooMany, 3, 3}, false,
+		{nil, []Record{front(2), back(2), front(3), back(3)}, Finding{TooMany, 3, 3}, false,
 			"more sheets than the separator card says, or a card was missed"},
-		{[]Record{Jam{}}, Finding{Jammed, 1, 2}, false,
+		{nil, []Record{Jam{}}, Finding{Jammed, 1, 2}, false,
 			"the scanner jammed here"},
+		{[]Entry{{"A", 2, 0, city}}, sheet(2, "rural", 280, 280), Finding{ForeignStyle, 2, 2}, false,
+			"this style doesn't belong in this batch"},
 	}
 	for _, test := range cases {
 		t.Run(test.words, func(t *testing.T) {
-			outcome := judged(t, styles, card, append([]Record{front(1), back(1)}, test.records...)...)
+			c := startWith(t, styles, test.manifest)
+			outcome := judged(t, c, card, append([]Record{front(1), back(1)}, test.records...)...)
 			same(t, outcome.Released, nil)
 			same(t, outcome.Held.Findings, []Finding{test.want})
 			same(t, test.want.Fault.String(), test.words)
@@ -95,70 +109,57 @@ func TestEachFaultHasItsConstantAndItsWords(t *testing.T) {
 		})
 	}
 
-	// Only a collator with a manifest finds this one.
-	c := startListed(t, manifest)
-	outcome := last(t, c, "north", Card{Batch: "P10", Count: 1}, front(1), back(1), EndOfStack{})
-	same(t, outcome.Held.Findings, []Finding{{ForeignStyle, 1, 1}})
-	same(t, ForeignStyle.String(), "this style doesn't belong in this batch")
-	same(t, ForeignStyle.IsDoubleFeed(), false)
-
 	// A fault that's added to the library needs a constant, and a case above.
-	unknown := Fault(len(cases) + 1)
-	same(t, unknown.String(), fmt.Sprintf("Fault(%d)", len(cases)+1))
-	same(t, unknown.IsDoubleFeed(), false)
+	for _, unknown := range []int{len(cases), 99} {
+		same(t, Fault(unknown).String(), fmt.Sprintf("Fault(%d)", unknown))
+		same(t, Fault(unknown).IsDoubleFeed(), false)
+	}
 }
 
 func TestEachNoticeHasItsConstantAndItsWords(t *testing.T) {
 	cases := []struct {
-		records []Record
-		want    Notice
-		words   string
+		manifest []Entry
+		records  []Record
+		want     Notice
+		words    string
 	}{
-		{[]Record{Card{Batch: "A", Count: 1}, Card{Batch: "A", Count: 1}}, Rescan,
+		{nil, []Record{Card{Batch: "A", Count: 1}, Card{Batch: "A", Count: 1}}, Rescan,
 			"this rescan replaces the batch's earlier attempt"},
-		{[]Record{Card{Batch: "counted", Count: 1}}, AlreadyReleased,
+		{nil, []Record{Card{Batch: "counted", Count: 1}}, AlreadyReleased,
 			"this batch was already released, so its sheets won't be counted again"},
-		{[]Record{Card{Batch: " ", Count: 1}}, UnreadableCard,
+		{nil, []Record{Card{Batch: " ", Count: 1}}, UnreadableCard,
 			"this card's name or count is unreadable, so its sheets won't be counted"},
-		{[]Record{front(1)}, StrayPage,
+		{nil, []Record{front(1)}, StrayPage,
 			"no batch is open on this scanner, so this reading won't be counted"},
-		{[]Record{Card{Batch: "A", Count: 3}, Card{Batch: "A", Count: 2}}, ChangedCount,
+		{nil, []Record{Card{Batch: "A", Count: 3}, Card{Batch: "A", Count: 2}}, ChangedCount,
 			"this rescan replaces the batch's earlier attempt, whose card had a different count"},
-	}
-	for _, test := range cases {
-		same(t, last(t, start(t, "counted"), "north", test.records...), Outcome{Notice: &test.want})
-		same(t, test.want.String(), test.words)
-	}
-
-	manifestCases := []struct {
-		card  Card
-		want  Notice
-		words string
-	}{
-		{Card{Batch: "P1O", Count: 1}, UnlistedBatch,
+		{manifest, []Record{Card{Batch: "P1O", Count: 1}}, UnlistedBatch,
 			"this batch isn't on the manifest, so its sheets won't be counted"},
-		{Card{Batch: "P10", Count: 2}, UnexpectedCount,
+		{manifest, []Record{Card{Batch: "P10", Count: 2}}, UnexpectedCount,
 			"this card's count isn't the manifest's, so its sheets won't be counted"},
 	}
-	for _, test := range manifestCases {
-		same(t, last(t, startListed(t, manifest), "north", test.card), Outcome{Notice: &test.want})
+	for _, test := range cases {
+		c := startWith(t, county, test.manifest, "counted")
+		same(t, last(t, c, "north", test.records...), Outcome{Notice: &test.want})
 		same(t, test.want.String(), test.words)
 	}
 
-	known := len(cases) + len(manifestCases)
-	same(t, Notice(known).String(), fmt.Sprintf("Notice(%d)", known))
+	// A notice that's added to the library needs a constant, and a case above.
+	for _, unknown := range []int{len(cases), 99} {
+		same(t, Notice(unknown).String(), fmt.Sprintf("Notice(%d)", unknown))
+	}
 }
 
 func TestTheLargestNumbersComeBackWhole(t *testing.T) {
 	const most = math.MaxUint32
 	card := Card{Batch: "A", Count: most}
-	same(t, judged(t, election, card, back(most), back(most), Jam{}).Held, &Hold{card, "north", most, []Finding{
+	same(t, judged(t, start(t), card, back(most), back(most), Jam{}).Held, &Hold{card, "north", most, []Finding{
 		{Unread, 1, most - 1},
 		{SameSide, most, most + 1},
 		{Jammed, most, most + 2},
 	}})
 
 	card = Card{Batch: "A", Count: 1, Feed: most - 1}
-	same(t, judged(t, election, card, back(most), front(most)).Released,
+	same(t, judged(t, start(t), card, back(most), front(most)).Released,
 		&Batch{card, "north", []Sheet{{most, "city", true}}})
 }
