@@ -1,8 +1,6 @@
 package main
 
 import (
-	"fmt"
-	"io"
 	"path/filepath"
 	"regexp"
 	"slices"
@@ -11,17 +9,10 @@ import (
 	"testing"
 )
 
-const stackOfP1 = "north 0 card P1 1\nnorth 1 front city 280\nnorth 1 back city 280\nnorth end\n"
-
-// expectRefusal checks that the run names this argument, and reads and prints nothing.
+// expectRefusal checks that the run names this argument, and doesn't start.
 func expectRefusal(t *testing.T, args []string, refused string) {
 	t.Helper()
-	var out strings.Builder
-	in := strings.NewReader(stackOfP1)
-	_, err := run(in, &out, args)
-	if !strings.Contains(fmt.Sprint(err), strconv.Quote(refused)) || out.Len() > 0 || in.Len() < len(stackOfP1) {
-		t.Errorf("%q gave %v and:\n%s", args, err, out.String())
-	}
+	expectNoStart(t, args, strconv.Quote(refused))
 }
 
 func TestACountedNameThatNoCardCouldHaveIsRefused(t *testing.T) {
@@ -41,21 +32,10 @@ func TestAMisplacedOrMisspelledManifestIsRefused(t *testing.T) {
 
 func TestEveryArgumentAfterTwoDashesIsACountedName(t *testing.T) {
 	for _, name := range []string{"P1", "P1\r"} {
-		expectRun(t, "", withManifest(t, "P1 1 0 city\n-5 1 0 city\n", name, "--", "-5"), true,
-			"sheets: 2 listed, 2 released, 0 set aside, 0 outstanding\n")
+		expectRun(t, "", withManifest(t, "P1 1 0 city\n-5 1 0 city\n", name, "--", "-5"),
+			settled("sheets: 2 listed, 2 released, 0 set aside, 0 outstanding\n"))
 	}
 	expectRefusal(t, []string{"--", "P0 P1"}, "P0 P1")
-}
-
-// sequences gives every list of up to size of these items.
-func sequences(items []string, size int) [][]string {
-	all := [][]string{nil}
-	for at := 0; at < len(all) && len(all[at]) < size; at++ {
-		for _, item := range items {
-			all = append(all, append(slices.Clone(all[at]), item))
-		}
-	}
-	return all
 }
 
 // Whether a name can have been counted is found by trying to release a batch under it.
@@ -66,9 +46,9 @@ func TestACountedNameIsRefusedUnlessItKeepsABatchFromBeingReleasedAgain(t *testi
 		name := strings.Trim(arg, padding)
 		stack := strings.ReplaceAll(stackOfP1, "P1", name)
 
-		if isReleased, _ := run(strings.NewReader(stack), io.Discard, nil); isReleased {
-			expectRun(t, "n 0 card "+name+" 1\n", []string{arg}, true,
-				"n 0 card "+name+" 1: this batch was already released, so its sheets won't be counted again\n")
+		if resultOf(strings.NewReader(stack), nil).isSettled {
+			expectRun(t, "n 0 card "+name+" 1\n", []string{arg},
+				settled("n 0 card "+name+" 1: this batch was already released, so its sheets won't be counted again\n"))
 		} else {
 			expectRefusal(t, []string{arg}, arg)
 		}
@@ -90,22 +70,20 @@ func TestEveryShortCommandLineIsObeyedOrRefused(t *testing.T) {
 	}
 
 	for _, args := range sequences(words, 5) {
-		var out strings.Builder
-		_, err := run(strings.NewReader(cards), &out, args)
-		report := out.String()
+		got := resultOf(strings.NewReader(cards), args)
 
 		parts := usage.FindStringSubmatch(strings.Join(append([]string{""}, args...), " "))
-		isRight := err != nil && report == ""
+		isRight := got.err != "" && got.report == ""
 		if parts != nil {
 			hasManifest, counted := parts[1] != "", strings.Fields(parts[2]+parts[3])
-			isRight = err == nil && strings.Contains(report, "sheets: 0 listed") == hasManifest
+			isRight = got.err == "" && strings.Contains(got.report, "sheets: 0 listed") == hasManifest
 			for _, word := range words {
-				isCounted := strings.Contains(report, "card "+word+" 1: this batch was already released")
+				isCounted := strings.Contains(got.report, "card "+word+" 1: this batch was already released")
 				isRight = isRight && isCounted == slices.Contains(counted, word)
 			}
 		}
 		if !isRight {
-			t.Fatalf("%q gave %v and:\n%s", args, err, report)
+			t.Fatalf("%q gave:\n%+v", args, got)
 		}
 	}
 }

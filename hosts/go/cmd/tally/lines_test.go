@@ -13,11 +13,11 @@ var lineEnds = []string{"\n", "\r", "\r\n"}
 
 func TestAHashInsideAWordStartsNoComment(t *testing.T) {
 	args := withManifest(t, "P1 1 0 city # first\nP1#2 50 0 city\n")
-	expectRun(t, "desk withdraw P1#2 #sent away\n"+stackOfP1, args, true, `desk withdrew P1#2: 50 listed, 0 set aside
+	expectRun(t, "desk withdraw P1#2 #sent away\n"+stackOfP1, args, settled(`desk withdrew P1#2: 50 listed, 0 set aside
 north released P1: 1 counted, 0 flipped
 counted city: 1
 sheets: 1 listed, 1 released, 0 set aside, 0 outstanding
-`)
+`))
 }
 
 func TestAByteOrderMarkAndEachKindOfLineEnd(t *testing.T) {
@@ -29,28 +29,16 @@ sheets: 2 listed, 1 released, 0 set aside, 1 outstanding
 	for _, end := range lineEnds {
 		file := func(lines string) string { return "\ufeff" + strings.ReplaceAll(lines, "\n", end) }
 		args := withManifest(t, file("# county\nP1 1 0 city # a\nP2 1 0 city\n"))
-		expectRun(t, file(stackOfP1), args, false, report)
-
-		var out strings.Builder
-		_, err := run(strings.NewReader(file(stackOfP1+"north oops\n")), &out, args)
-		if fmt.Sprint(err) != `line 5: "oops" isn't a record` || out.String() != report {
-			t.Errorf("%q gave %v and:\n%s", end, err, out.String())
-		}
+		expectRun(t, file(stackOfP1), args, unsettled(report))
+		expectRun(t, file(stackOfP1+"north oops\n"), args, stopped(`line 5: "oops" isn't a record`, report))
 	}
 }
 
 // A scanner's pipe may have nothing more to read for minutes.
 func TestALineIsObeyedAsSoonAsItEnds(t *testing.T) {
 	for _, end := range lineEnds {
-		var out strings.Builder
-		in := io.MultiReader(strings.NewReader("ann withdraw P1"+end+"ann withdraw P1O"+end), onRead(func() {
-			if strings.Count(out.String(), "ann withdrew") != 2 {
-				t.Errorf("after %q, got %q", end, out.String())
-			}
-		}))
-		if _, err := run(in, &out, withManifest(t, mislisted)); err != nil {
-			t.Error(err)
-		}
+		expectAtOnce(t, "ann withdraw P1"+end+"ann withdraw P1O"+end, withManifest(t, mislisted),
+			"ann withdrew P1: 1 listed, 0 set aside\nann withdrew P1O: 3 listed, 1 set aside\n")
 	}
 }
 
@@ -89,11 +77,10 @@ func TestEveryWordIsReadHoweverItsFileIsWritten(t *testing.T) {
 		manifest, _ := writeAnyhow(random, entries)
 		input, badLine := writeAnyhow(random, records)
 		args := withManifest(t, manifest)
+		want := stopped(fmt.Sprintf(`line %d: "oops#" isn't a record`, badLine), report)
 		for _, in := range []io.Reader{strings.NewReader(input), iotest.OneByteReader(strings.NewReader(input))} {
-			var out strings.Builder
-			_, err := run(in, &out, args)
-			if fmt.Sprint(err) != fmt.Sprintf(`line %d: "oops#" isn't a record`, badLine) || out.String() != report {
-				t.Fatalf("%q and %q gave %v and:\n%s", manifest, input, err, out.String())
+			if got := resultOf(in, args); got != want {
+				t.Fatalf("%q and %q gave:\n%+v", manifest, input, got)
 			}
 		}
 	}

@@ -1,10 +1,7 @@
 package main
 
 import (
-	"errors"
 	"fmt"
-	"io"
-	"os"
 	"path/filepath"
 	"regexp"
 	"strconv"
@@ -12,24 +9,9 @@ import (
 	"testing"
 )
 
-const (
-	countyManifest = "P1 2 0 city\nP2 3 0 city rural\nP10 1 0 rural\n"
-	oneSetAside    = "desk list P1 2 1 city\nnorth 0 card P1 1\nnorth 1 front city 280\nnorth 1 back city 280\nnorth end\n"
-)
-
-// withManifest saves the manifest, and returns the arguments for a run with it.
-func withManifest(t *testing.T, manifest string, counted ...string) []string {
-	t.Helper()
-	path := filepath.Join(t.TempDir(), "manifest.txt")
-	if err := os.WriteFile(path, []byte(manifest), 0o600); err != nil {
-		t.Fatal(err)
-	}
-	return append([]string{"--manifest", path}, counted...)
-}
-
 func TestANightWithAManifest(t *testing.T) {
-	expectRun(t, oneSetAside+"north 2 front city 280\nsouth 0 card P2 3\n", withManifest(t, countyManifest, "X"), false,
-		`desk listed P1 2 1 city, in place of P1 2 0 city
+	expectRun(t, oneSetAside+"north 2 front city 280\nsouth 0 card P2 3\n", withManifest(t, countyManifest, "X"),
+		unsettled(`desk listed P1 2 1 city, in place of P1 2 0 city
 north released P1: 1 counted, 0 flipped
 north 2 front city 280: no batch is open on this scanner, so this reading won't be counted
 counted city: 1
@@ -39,128 +21,98 @@ set aside from P1: 1
 counted but not listed: X
 sheets: 6 listed, 1 released, 1 set aside, 4 outstanding
 readings in no batch: 1
-`)
+`))
 }
 
 func TestANightThatReconciles(t *testing.T) {
-	expectRun(t, oneSetAside, withManifest(t, "# The county's.\r\n\r\n  P1 2 0 city  # Two arrived."), true,
-		`desk listed P1 2 1 city, in place of P1 2 0 city
+	expectRun(t, oneSetAside, withManifest(t, "# The county's.\r\n\r\n  P1 2 0 city  # Two arrived."),
+		settled(`desk listed P1 2 1 city, in place of P1 2 0 city
 north released P1: 1 counted, 0 flipped
 counted city: 1
 set aside from P1: 1
 sheets: 2 listed, 1 released, 1 set aside, 0 outstanding
-`)
-	expectRun(t, "", withManifest(t, ""), true, "sheets: 0 listed, 0 released, 0 set aside, 0 outstanding\n")
+`))
+	expectRun(t, "", withManifest(t, ""), settled("sheets: 0 listed, 0 released, 0 set aside, 0 outstanding\n"))
 }
 
 func TestOutstandingSheetsOrAnUnlistedBatchAloneFailTheRun(t *testing.T) {
-	expectRun(t, "", withManifest(t, "B 9 2 city\nA 4 1 city\n"), false, `not fed: A
+	expectRun(t, "", withManifest(t, "B 9 2 city\nA 4 1 city\n"), unsettled(`not fed: A
 not fed: B
 set aside from A: 1
 set aside from B: 2
 sheets: 13 listed, 0 released, 3 set aside, 10 outstanding
-`)
-	expectRun(t, "", withManifest(t, "A 4 0 city\n", "Y", "A", "X"), false, `counted but not listed: X
+`))
+	expectRun(t, "", withManifest(t, "A 4 0 city\n", "Y", "A", "X"), unsettled(`counted but not listed: X
 counted but not listed: Y
 sheets: 4 listed, 4 released, 0 set aside, 0 outstanding
-`)
+`))
 }
 
 func TestAListingIsReportedWithTheEntryThatItReplaced(t *testing.T) {
 	input := "desk list P1 1 0 city\ndesk list P2 2 1 city rural\n" + stackOfP1
-	expectRun(t, input, withManifest(t, "P1 50 0 city\n"), false, `desk listed P1 1 0 city, in place of P1 50 0 city
+	expectRun(t, input, withManifest(t, "P1 50 0 city\n"), unsettled(`desk listed P1 1 0 city, in place of P1 50 0 city
 desk listed P2 2 1 city rural
 north released P1: 1 counted, 0 flipped
 counted city: 1
 not fed: P2
 set aside from P2: 1
 sheets: 3 listed, 1 released, 1 set aside, 1 outstanding
-`)
+`))
 }
 
 func TestAListingIsReportedAtOnceAndInItsOwnWords(t *testing.T) {
-	var out strings.Builder
-	in := io.MultiReader(strings.NewReader("ann  list P1\u200b 007 01 city city  # Recounted.\n"), onRead(func() {
-		if out.String() != "ann listed P1\u200b 007 01 city city, in place of P1 50 2 rural city\n" {
-			t.Errorf("before the next line, got %q", out.String())
-		}
-	}))
-	if _, err := run(in, &out, withManifest(t, "P1\x00 050 2 rural city\n")); err != nil {
-		t.Error(err)
-	}
+	expectAtOnce(t, "ann  list P1\u200b 007 01 city city  # Recounted.\n", withManifest(t, "P1\x00 050 2 rural city\n"),
+		"ann listed P1\u200b 007 01 city city, in place of P1 50 2 rural city\n")
 }
 
 func TestARefusedEntryIsReportedAndTheRunGoesOn(t *testing.T) {
 	input := "desk  list A 1 0  # No style.\ndesk list A 1 0 city\nn 0 card A 1\ndesk list A 2 0 city\n" +
 		"n 1 front city 280\nn 1 back city 280\nn end\n"
-	expectRun(t, input, withManifest(t, ""), true, `desk list A 1 0: this entry names no style
+	expectRun(t, input, withManifest(t, ""), settled(`desk list A 1 0: this entry names no style
 desk listed A 1 0 city
 desk list A 2 0 city: this batch is open, so it can't be listed now
 n released A: 1 counted, 0 flipped
 counted city: 1
 sheets: 1 listed, 1 released, 0 set aside, 0 outstanding
-`)
-	expectRun(t, "desk list A 1 0 city\n", nil, true, "desk list A 1 0 city: there's no manifest\n")
+`))
+	expectRun(t, "desk list A 1 0 city\n", nil, settled("desk list A 1 0 city: there's no manifest\n"))
 }
 
 func TestABadListLineStopsTheRunAndLosesNoReconciliation(t *testing.T) {
+	const report = "not fed: A\nsheets: 2 listed, 0 released, 0 set aside, 2 outstanding\n"
 	for input, want := range map[string]string{
 		"desk list":                     `line 1: "" isn't an entry`,
 		"\ndesk list A 1":               `line 2: "A 1" isn't an entry`,
 		"desk list A 1 city":            `line 1: "city" isn't a number from 0 to 4294967295`,
 		"desk list A 4294967296 0 city": `line 1: "4294967296" isn't a number from 0 to 4294967295`,
 	} {
-		var out strings.Builder
-		_, err := run(strings.NewReader(input), &out, withManifest(t, "A 2 0 city"))
-		if fmt.Sprint(err) != want || out.String() != "not fed: A\nsheets: 2 listed, 0 released, 0 set aside, 2 outstanding\n" {
-			t.Errorf("%q gave %v and:\n%s", input, err, out.String())
-		}
+		expectRun(t, input, withManifest(t, "A 2 0 city"), stopped(want, report))
 	}
 }
 
-const (
-	mislisted   = "P1 1 0 city\nP1O 3 1 city\n"
-	withdrawals = "desk withdraw P1O\ndesk withdraw P9\nnorth 0 card P1 1\nnorth 1 front city 280\nnorth 1 back city 280\nnorth end\n"
-)
-
 func TestANightReconcilesOnceAMistakeIsWithdrawn(t *testing.T) {
-	expectRun(t, withdrawals, withManifest(t, mislisted), true, `desk withdrew P1O: 3 listed, 1 set aside
+	expectRun(t, withdrawals, withManifest(t, mislisted), settled(`desk withdrew P1O: 3 listed, 1 set aside
 desk withdraw P9: this batch isn't on the manifest
 north released P1: 1 counted, 0 flipped
 counted city: 1
 sheets: 1 listed, 1 released, 0 set aside, 0 outstanding
-`)
+`))
 }
 
 func TestAWithdrawalIsReportedAtOnceAndWithoutPadding(t *testing.T) {
-	var out strings.Builder
-	in := io.MultiReader(strings.NewReader("ann withdraw \ufeffP1O\x00  # A typo.\n"), onRead(func() {
-		if out.String() != "ann withdrew P1O: 3 listed, 1 set aside\n" {
-			t.Errorf("before the next line, got %q", out.String())
-		}
-	}))
-	if _, err := run(in, &out, withManifest(t, mislisted)); err != nil {
-		t.Error(err)
-	}
-}
-
-// onRead is an empty input that calls a function when it's read.
-type onRead func()
-
-func (call onRead) Read([]byte) (int, error) {
-	call()
-	return 0, io.EOF
+	expectAtOnce(t, "ann withdraw \ufeffP1O\x00  # A typo.\n", withManifest(t, mislisted),
+		"ann withdrew P1O: 3 listed, 1 set aside\n")
 }
 
 func TestARefusedWithdrawalIsReportedAndTheRunGoesOn(t *testing.T) {
 	input := "n 0 card A 1\ndesk  withdraw A\nn 1 front city 280\nn 1 back city 280\nn end\ndesk withdraw A\n"
-	expectRun(t, input, withManifest(t, "A 1 0 city"), true, `desk withdraw A: this batch is open, so it can't be withdrawn
+	expectRun(t, input, withManifest(t, "A 1 0 city"), settled(`desk withdraw A: this batch is open, so it can't be withdrawn
 n released A: 1 counted, 0 flipped
 desk withdraw A: this batch was already released, so it can't be withdrawn
 counted city: 1
 sheets: 1 listed, 1 released, 0 set aside, 0 outstanding
-`)
-	expectRun(t, "desk withdraw A\n", nil, true, "desk withdraw A: there's no manifest\n")
+`))
+	expectRun(t, "desk withdraw A\n", nil, settled("desk withdraw A: there's no manifest\n"))
 }
 
 func TestABadWithdrawLineStopsTheRunAndWithdrawsNothing(t *testing.T) {
@@ -173,11 +125,7 @@ sheets: 4 listed, 0 released, 1 set aside, 3 outstanding
 		"desk withdraw\n":        `line 1: "" isn't one batch's name`,
 		"desk withdraw P1 P1O\n": `line 1: "P1 P1O" isn't one batch's name`,
 	} {
-		var out strings.Builder
-		_, err := run(strings.NewReader(line+withdrawals), &out, withManifest(t, mislisted))
-		if fmt.Sprint(err) != want || out.String() != report {
-			t.Errorf("%q gave %v and:\n%s", line, err, out.String())
-		}
+		expectRun(t, line+withdrawals, withManifest(t, mislisted), stopped(want, report))
 	}
 }
 
@@ -199,12 +147,10 @@ func TestEveryShortNightsReportAccountsForEachEntry(t *testing.T) {
 
 	args := withManifest(t, "P1 50 0 city\n")
 	for _, input := range sequences(steps, 4) {
-		var out strings.Builder
-		_, err := run(strings.NewReader(strings.Join(input, "")), &out, args)
-		report := out.String()
-		listed := 50 + sheetsIn(report, added) - sheetsIn(report, removed)
-		if err != nil || !strings.Contains(report, fmt.Sprintf("sheets: %d listed", listed)) {
-			t.Fatalf("%q gave %v and:\n%s", input, err, report)
+		got := resultOf(strings.NewReader(strings.Join(input, "")), args)
+		listed := 50 + sheetsIn(got.report, added) - sheetsIn(got.report, removed)
+		if got.err != "" || !strings.Contains(got.report, fmt.Sprintf("sheets: %d listed", listed)) {
+			t.Fatalf("%q gave:\n%+v", input, got)
 		}
 	}
 }
@@ -220,25 +166,6 @@ func TestABadManifestStopsTheRunBeforeAnyRecord(t *testing.T) {
 		`entry 4, "P1": this batch is on the manifest twice`: withManifest(t, countyManifest+countyManifest),
 		"token too long":                                     withManifest(t, countyManifest+strings.Repeat("x", 1<<20)),
 	} {
-		var out strings.Builder
-		in := strings.NewReader(oneSetAside)
-		_, err := run(in, &out, args)
-		if !strings.Contains(fmt.Sprint(err), want) || out.Len() > 0 || in.Len() < len(oneSetAside) {
-			t.Errorf("wanted %q, and got %v and:\n%s", want, err, out.String())
-		}
-	}
-}
-
-func TestLosingAnyOfTheReconciliationFailsTheRun(t *testing.T) {
-	args := withManifest(t, countyManifest, "X")
-	for room := 0; ; room++ {
-		out := disk{room: room}
-		_, err := run(strings.NewReader("desk list P3 0 0 city\ndesk withdraw P10\ndesk withdraw P9\n"+oneSetAside), &out, args)
-		if errors.Is(err, errFull) != out.wasFull {
-			t.Fatalf("room for %d bytes gave %v", room, err)
-		}
-		if !out.wasFull {
-			return
-		}
+		expectNoStart(t, args, want)
 	}
 }
