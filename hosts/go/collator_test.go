@@ -95,6 +95,17 @@ func TestInvalidElections(t *testing.T) {
 	same(t, errors.Is(err, ErrInvalid), true)
 }
 
+func TestStylesAreCheckedFirstThenCountedNamesThenTheManifest(t *testing.T) {
+	expect := func(styles []Style, counted []string, want string) {
+		t.Helper()
+		_, err := NewWithManifest(styles, counted, []Entry{{"P1", 0, 0, city}})
+		same(t, fmt.Sprint(err), "collator: invalid argument: "+want)
+	}
+	expect([]Style{county[0], county[1], county[0]}, []string{"P0", " "}, `style "city" is listed twice`)
+	expect(county, []string{"P0", " "}, `counted name 2, " ", would be unreadable on a card`)
+	expect(county, []string{"P0"}, `entry 1, "P1": this entry leaves no sheet to expect`)
+}
+
 func TestClosed(t *testing.T) {
 	c := start(t)
 	c.Close()

@@ -109,6 +109,18 @@ func TestRefusedWithdrawalsChangeNothing(t *testing.T) {
 	same(t, fmt.Sprint(err), `collator: invalid argument: batch "P1 ": there's no manifest`)
 }
 
+func TestAHoldDoesNotOutlastARestart(t *testing.T) {
+	entry := Entry{"P1", 1, 0, city}
+	c := startListed(t, []Entry{entry})
+	last(t, c, "north", Card{Batch: "P1", Count: 1}, Jam{})
+	refused(t, errorOf(c.Withdraw("P1")), WithdrawingHeld)
+
+	restarted := startListed(t, []Entry{entry})
+	same(t, must(restarted.Holds()), []Hold{})
+	same(t, must(restarted.Reconcile()).Batches, []Standing{{entry, NotFed}})
+	same(t, must(restarted.Withdraw("P1")), entry)
+}
+
 func TestEachRefusalHasItsConstantAndItsWords(t *testing.T) {
 	words := map[Refusal]string{
 		UnreadableName:     "this entry's name would be unreadable on a card",

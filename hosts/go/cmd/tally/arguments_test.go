@@ -1,6 +1,7 @@
 package main
 
 import (
+	"os"
 	"path/filepath"
 	"regexp"
 	"slices"
@@ -28,6 +29,17 @@ func TestAMisplacedOrMisspelledManifestIsRefused(t *testing.T) {
 	expectRefusal(t, []string{"-manifest", file}, "-manifest")
 	expectRefusal(t, []string{"P0", "--manifest", file}, "--manifest")
 	expectRefusal(t, []string{"--manifest", file, "--manifest", file}, "--manifest")
+}
+
+func TestAManifestsFileMayStartWithADash(t *testing.T) {
+	t.Chdir(t.TempDir())
+	if err := os.WriteFile("-m", []byte("P1 1 0 city\n"), 0o600); err != nil {
+		t.Fatal(err)
+	}
+	expectRun(t, stackOfP1, []string{"--manifest", "-m"}, settled(`north released P1: 1 counted, 0 flipped
+counted city: 1
+sheets: 1 listed, 1 released, 0 set aside, 0 outstanding
+`))
 }
 
 func TestEveryArgumentAfterTwoDashesIsACountedName(t *testing.T) {

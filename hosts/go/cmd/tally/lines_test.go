@@ -20,6 +20,27 @@ sheets: 1 listed, 1 released, 0 set aside, 0 outstanding
 `))
 }
 
+func TestNamesMayBeTheCallersOwnKeywords(t *testing.T) {
+	input := "list list end 1 0 city\nwithdraw withdraw jam\n" +
+		"end 0 card end 1\nend 1 front city 280\nend 1 back city 280\nend end\n"
+	expectRun(t, input, withManifest(t, "jam 2 1 city\n"), settled(`list listed end 1 0 city
+withdraw withdrew jam: 2 listed, 1 set aside
+end released end: 1 counted, 0 flipped
+counted city: 1
+sheets: 1 listed, 1 released, 0 set aside, 0 outstanding
+`))
+}
+
+func TestEveryKindOfLineCountsTowardABadLinesNumber(t *testing.T) {
+	input := stackOfP1 + "desk list P1 1 0 town\n\n\xff end\ndesk list P2 1 0 city\n"
+	const err = `line 7: collator: invalid argument: scanner "\xff" isn't UTF-8`
+	expectRun(t, input, withManifest(t, "P1 1 0 city\n"), stopped(err, `north released P1: 1 counted, 0 flipped
+desk list P1 1 0 town: this entry names a style that isn't in this election
+counted city: 1
+sheets: 1 listed, 1 released, 0 set aside, 0 outstanding
+`))
+}
+
 func TestAByteOrderMarkAndEachKindOfLineEnd(t *testing.T) {
 	const report = `north released P1: 1 counted, 0 flipped
 counted city: 1

@@ -44,6 +44,26 @@ still held: A
 `))
 }
 
+func TestACounterThatWraps(t *testing.T) {
+	input := "north 4294967294 card P1 2\nnorth 4294967295 front city 280\nnorth 4294967295 back city 280\n" +
+		"north 0 front city 280\nnorth 0 back city 280\nnorth end\n"
+	expectRun(t, input, nil, unsettled(`north HELD P1: at least 1 fed, and the card says 2
+  inspect positions 1 to 2: a feed number is repeated, or isn't after the separator card's
+still held: P1
+`))
+}
+
+func TestThreeSidesOfTwoStylesAreNotASuspectedDoubleFeed(t *testing.T) {
+	input := "north 0 card P1 3\nnorth 1 front city 280\nnorth 1 back city 280\nnorth 1 front rural 356\n" +
+		"north 2 front city 200\nnorth 2 back city 200\nnorth end\n"
+	expectRun(t, input, nil, unsettled(`north HELD P1: 2 fed, and the card says 3
+  inspect position 1: more than two sides were read
+  inspect position 2: too short for its style, so it may be torn or folded
+  inspect positions 1 to 3: fewer sheets than the separator card says
+still held: P1
+`))
+}
+
 func TestCountedInAnEarlierRun(t *testing.T) {
 	expectRun(t, "n 0 card A 1\nn end\n", []string{"A"},
 		settled("n 0 card A 1: this batch was already released, so its sheets won't be counted again\n"))
@@ -107,6 +127,19 @@ func TestLosingAnyOfTheOutputFailsTheRun(t *testing.T) {
 			if !out.wasFull {
 				break
 			}
+		}
+	}
+}
+
+func TestAFailedWriteNamesTheLineOfAListingOrAWithdrawal(t *testing.T) {
+	for input, want := range map[string]string{
+		"desk list P2 1 0 city": "line 1: the disk is full",
+		"desk withdraw P1":      "line 1: the disk is full",
+		"desk withdraw P9":      "line 1: the disk is full",
+		stackOfP1:               "the disk is full",
+	} {
+		if _, err := run(strings.NewReader(input), &disk{}, withManifest(t, mislisted)); fmt.Sprint(err) != want {
+			t.Errorf("%q gave %v", input, err)
 		}
 	}
 }
