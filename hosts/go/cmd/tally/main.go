@@ -90,30 +90,27 @@ func newCollator(args []string) (*collator.Collator, error) {
 // with no batch open, even if it stops early.
 func pushAll(c *collator.Collator, in io.Reader, out *bufio.Writer, tally map[string]int) (strays int, err error) {
 	lines := linesOf(in)
-	for number := 1; lines.Scan(); number++ {
-		words := wordsOf(lines.Text())
-		if len(words) == 0 {
-			continue
-		}
+	for lines.next() {
+		words := lines.words
 		if len(words) > 1 && words[1] == "list" {
 			if err := list(c, out, words); err != nil {
-				return strays, fmt.Errorf("line %d: %w", number, err)
+				return strays, lines.numbered(err)
 			}
 			continue
 		}
 		if len(words) > 1 && words[1] == "withdraw" {
 			if err := withdraw(c, out, words); err != nil {
-				return strays, fmt.Errorf("line %d: %w", number, err)
+				return strays, lines.numbered(err)
 			}
 			continue
 		}
 		record, err := parseRecord(words[1:])
 		if err != nil {
-			return strays, fmt.Errorf("line %d: %w", number, err)
+			return strays, lines.numbered(err)
 		}
 		outcome, err := c.Push(words[0], record)
 		if err != nil {
-			return strays, fmt.Errorf("line %d: %w", number, err)
+			return strays, lines.numbered(err)
 		}
 
 		if batch := outcome.Released; batch != nil {
@@ -133,7 +130,7 @@ func pushAll(c *collator.Collator, in io.Reader, out *bufio.Writer, tally map[st
 			return strays, err
 		}
 	}
-	return strays, lines.Err()
+	return strays, lines.err()
 }
 
 // list lists the entry on an input line, and reports at once what it replaced or why it was refused.

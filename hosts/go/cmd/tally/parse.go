@@ -1,12 +1,9 @@
 package main
 
 import (
-	"bufio"
-	"bytes"
 	"cmp"
 	"errors"
 	"fmt"
-	"io"
 	"os"
 	"strconv"
 	"strings"
@@ -43,38 +40,7 @@ func parseArgs(args []string) (manifestPath *string, counted []string, err error
 	return manifestPath, counted, nil
 }
 
-// linesOf reads lines that end in LF, CR or CR LF, after any byte order mark. It doesn't wait to see
-// what follows a CR, since a scanner's next record may be minutes away.
-func linesOf(file io.Reader) *bufio.Scanner {
-	ignored := "\ufeff" // What's no part of the next line, if it comes first.
-	lines := bufio.NewScanner(file)
-	lines.Split(func(data []byte, atEOF bool) (advance int, line []byte, err error) {
-		rest := bytes.TrimPrefix(data, []byte(ignored))
-		if end := bytes.IndexAny(rest, "\r\n"); end >= 0 {
-			ignored = ""
-			if rest[end] == '\r' {
-				ignored = "\n"
-			}
-			return len(data) - len(rest) + end + 1, rest[:end], nil
-		}
-		if atEOF && len(rest) > 0 {
-			return len(data), rest, nil
-		}
-		return 0, nil, nil
-	})
-	return lines
-}
 
-// wordsOf gives the words of a line, up to the first that starts with "#".
-func wordsOf(line string) []string {
-	words := strings.Fields(line)
-	for at, word := range words {
-		if strings.HasPrefix(word, "#") {
-			return words[:at]
-		}
-	}
-	return words
-}
 
 // parseRecord reads the words that follow a line's scanner.
 func parseRecord(words []string) (collator.Record, error) {
@@ -117,18 +83,14 @@ func readManifest(path string) (manifest []collator.Entry, err error) {
 	defer file.Close()
 
 	lines := linesOf(file)
-	for number := 1; lines.Scan(); number++ {
-		words := wordsOf(lines.Text())
-		if len(words) == 0 {
-			continue
-		}
-		entry, err := parseEntry(words)
+	for lines.next() {
+		entry, err := parseEntry(lines.words)
 		if err != nil {
-			return nil, fmt.Errorf("line %d: %w", number, err)
+			return nil, lines.numbered(err)
 		}
 		manifest = append(manifest, entry)
 	}
-	return manifest, lines.Err()
+	return manifest, lines.err()
 }
 
 func parseNumber(word string) (uint32, error) {
