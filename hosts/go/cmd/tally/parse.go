@@ -40,8 +40,6 @@ func parseArgs(args []string) (manifestPath *string, counted []string, err error
 	return manifestPath, counted, nil
 }
 
-
-
 // parseRecord reads the words that follow a line's scanner.
 func parseRecord(words []string) (collator.Record, error) {
 	switch {
