@@ -2,6 +2,11 @@
 #include <stdlib.h>
 #include "lib/collator.h"
 
+// That header makes these types' names macros too. cgo then reports "inconsistent definitions" if one
+// Go file names such a type, and another only uses it within other types.
+#undef collator_Text
+#undef collator_TextList
+
 // This lives in C's memory, because the library keeps pointers to its heap.
 typedef struct {
   collator_Heap heap;

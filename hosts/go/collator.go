@@ -44,89 +44,13 @@ type Collator struct {
 // will never release. A name that would be unreadable on a card is refused, since it can't be the
 // one that its batch was released under.
 func New(styles []Style, counted []string) (*Collator, error) {
-	return newLimited(styles, counted, nil, 0)
+	return setup{styles: styles, counted: counted}.start()
 }
 
 // NewWithManifest is like [New], but the collator releases only the batches on the manifest, which
 // may be empty or nil. If an entry is bad or repeats a name, the error wraps a [Refusal].
 func NewWithManifest(styles []Style, counted []string, manifest []Entry) (*Collator, error) {
-	if manifest == nil {
-		manifest = []Entry{}
-	}
-	return newLimited(styles, counted, manifest, 0)
-}
-
-// newLimited lets the tests limit the library's heap from the start. 0 is no limit, and nil is no
-// manifest.
-func newLimited(styles []Style, counted []string, manifest []Entry, heapLimit int) (*Collator, error) {
-	var pinner runtime.Pinner
-	defer pinner.Unpin()
-
-	cStyles := make([]C.collator_Style, len(styles))
-	for i, style := range styles {
-		if err := checkName("style", style.Name); err != nil {
-			return nil, err
-		}
-		cStyles[i] = C.collator_Style{
-			name:       text(style.Name),
-			min_length: C.uint32_t(style.MinLength),
-			max_length: C.uint32_t(style.MaxLength),
-		}
-		pinner.Pin(cStyles[i].name.data)
-	}
-
-	cCounted := make([]C.collator_Text, len(counted))
-	for i, batch := range counted {
-		if err := checkName("batch", batch); err != nil {
-			return nil, err
-		}
-		cCounted[i] = text(batch)
-		pinner.Pin(cCounted[i].data)
-	}
-
-	cEntries := make([]C.collator_Entry, len(manifest))
-	for i, entry := range manifest {
-		cEntries[i] = cEntry(entry, &pinner)
-	}
-
-	c := &Collator{state: (*C.State)(C.malloc(C.sizeof_State))}
-	clear(unsafe.Slice((*byte)(unsafe.Pointer(c.state)), C.sizeof_State))
-	c.state.heap.limit = C.size_t(heapLimit)
-	err := c.use(func(state *C.State) error {
-		styleSlice := C.collator_StyleSlice{data: unsafe.SliceData(cStyles), size: C.size_t(len(cStyles))}
-		countedSlice := C.collator_TextSlice{data: unsafe.SliceData(cCounted), size: C.size_t(len(cCounted))}
-		entries := C.collator_EntrySliceOrNone{
-			is_some: manifest != nil,
-			value:   C.collator_EntrySlice{data: unsafe.SliceData(cEntries), size: C.size_t(len(cEntries))},
-		}
-		if err := check(C.collator_try_Collator_new(&state.heap, styleSlice, countedSlice, entries, &state.made)); err != nil {
-			return err
-		}
-		if state.made.kind == C.collator_CollatorOrBadCountedOrBadEntryOrBadStyle_ok {
-			return nil
-		}
-		switch C.failure(state).kind {
-		case C.collator_BadCountedOrBadEntryOrBadStyle_BadCounted:
-			at := C.bad_counted(state).at
-			return fmt.Errorf("%w: counted name %d, %q, would be unreadable on a card", ErrInvalid, at+1, counted[at])
-		case C.collator_BadCountedOrBadEntryOrBadStyle_BadEntry:
-			bad := C.bad_entry(state)
-			return fmt.Errorf("%w: entry %d, %q: %w", ErrInvalid, bad.at+1, manifest[bad.at].Batch, Refusal(bad.reason))
-		}
-		problem := styleProblems[C.bad_style(state).kind]
-		return fmt.Errorf("%w: style %q %s", ErrInvalid, goText(C.bad_style_name(state)), problem)
-	})
-	if err != nil {
-		c.Close()
-		return nil, err
-	}
-	return c, nil
-}
-
-var styleProblems = map[C.uint8_t]string{
-	C.collator_BadStyle_blank_name:    "has a blank name",
-	C.collator_BadStyle_repeated_name: "is listed twice",
-	C.collator_BadStyle_empty_range:   "has a MinLength above its MaxLength",
+	return setup{styles: styles, counted: counted, hasManifest: true, manifest: manifest}.start()
 }
 
 // Push takes a scanner's next record. A released batch is given out once, here, and isn't kept.
@@ -150,7 +74,7 @@ func push(state *C.State, scanner C.collator_Str, record Record) error {
 	case Page:
 		page := C.collator_Page{
 			feed:   C.uint32_t(record.Feed),
-			style:  scanned(record.Style),
+			style:  text(blankIfGarbled(record.Style)),
 			length: C.uint32_t(record.Length),
 		}
 		switch record.Side {
@@ -164,7 +88,7 @@ func push(state *C.State, scanner C.collator_Str, record Record) error {
 		return check(C.push_page(state, scanner, page))
 	case Card:
 		return check(C.push_card(state, scanner, C.collator_Card{
-			batch: scanned(record.Batch),
+			batch: text(blankIfGarbled(record.Batch)),
 			count: C.uint32_t(record.Count),
 			feed:  C.uint32_t(record.Feed),
 		}))
@@ -206,13 +130,9 @@ func (c *Collator) List(entry Entry) (replaced *Entry, err error) {
 // listed, or is open, held or released, the error wraps a [Refusal]. Leave a withdrawn entry out of
 // the manifest after a restart.
 func (c *Collator) Withdraw(batch string) (entry Entry, err error) {
-	// A garbled name can't have been listed, and nor can an empty one.
-	name := batch
-	if !utf8.ValidString(name) {
-		name = ""
-	}
+	name := str(blankIfGarbled(batch))
 	err = c.use(func(state *C.State) error {
-		if err := check(C.collator_try_Collator_withdraw(&state.heap, C.handle(state), str(name), &state.withdrawn)); err != nil {
+		if err := check(C.collator_try_Collator_withdraw(&state.heap, C.handle(state), name, &state.withdrawn)); err != nil {
 			return err
 		}
 		if state.withdrawn.kind == C.collator_EntryOrRefusal_failed {

@@ -20,30 +20,50 @@ func text(s string) C.collator_Text {
 	return C.collator_Text{data: borrowed.data, size: borrowed.size}
 }
 
-// scanned is for a name that a scanner read. One that's garbled counts as unreadable, since
-// refusing its record would hide that a sheet or a card went through.
-func scanned(s string) C.collator_Text {
-	if !utf8.ValidString(s) {
-		return text("")
+// blankIfGarbled passes off a name that isn't UTF-8 as one that wasn't read, so that the library deals
+// with it by its own rules. Refusing a record here would hide that a sheet or a card went through,
+// and an entry or a withdrawal wouldn't get its [Refusal].
+func blankIfGarbled(name string) string {
+	if !utf8.ValidString(name) {
+		return ""
 	}
-	return text(s)
+	return name
 }
 
-// cEntry pins all that the result points to. A garbled name or style is passed as an unreadable
-// one, so that the library refuses it with its reason.
-func cEntry(entry Entry, pinner *runtime.Pinner) C.collator_Entry {
-	batch := scanned(entry.Batch)
-	pinner.Pin(batch.data)
+// The functions below build an argument that has pointers in it, and pin all that those point to.
 
+func cText(s string, pinner *runtime.Pinner) C.collator_Text {
+	borrowed := text(s)
+	pinner.Pin(borrowed.data)
+	return borrowed
+}
+
+func cList[From, To any](items []From, pinner *runtime.Pinner, convert func(From, *runtime.Pinner) To) (*To, C.size_t) {
+	list := make([]To, len(items))
+	for i, item := range items {
+		list[i] = convert(item, pinner)
+	}
+	pinner.Pin(unsafe.SliceData(list))
+	return unsafe.SliceData(list), C.size_t(len(list))
+}
+
+func cStyle(style Style, pinner *runtime.Pinner) C.collator_Style {
+	return C.collator_Style{
+		name:       cText(style.Name, pinner),
+		min_length: C.uint32_t(style.MinLength),
+		max_length: C.uint32_t(style.MaxLength),
+	}
+}
+
+func cEntry(entry Entry, pinner *runtime.Pinner) C.collator_Entry {
 	styles := make([]C.collator_Text, len(entry.Styles))
 	pinner.Pin(unsafe.SliceData(styles))
 	for i, style := range entry.Styles {
-		styles[i] = scanned(style)
-		pinner.Pin(styles[i].data)
+		styles[i] = cText(blankIfGarbled(style), pinner)
 	}
 
 	return C.collator_Entry{
-		batch:     batch,
+		batch:     cText(blankIfGarbled(entry.Batch), pinner),
 		sheets:    C.uint32_t(entry.Sheets),
 		set_aside: C.uint32_t(entry.SetAside),
 		styles:    C.collator_TextList{data: unsafe.SliceData(styles), size: C.size_t(len(styles))},

@@ -171,14 +171,16 @@ func TestAManifestIsWholeOrLostWhereverMemoryRunsOut(t *testing.T) {
 		entries = append(entries, Entry{batch, 1, 0, city})
 	}
 
-	c := startInLeastMemory(t, func(limit int) (*Collator, error) { return NewLimited(election, nil, entries, limit) })
+	c := startInLeastMemory(t, func(limit int) (*Collator, error) {
+		return NewLimitedWithManifest(election, nil, entries, limit)
+	})
 	same(t, must(c.Reconcile()).Totals, Totals{Listed: 100, Outstanding: 100})
 }
 
 // A collator that had only some of the counted names would release the others again.
 func TestNewGivesAWholeCollatorOrNoneWhereverMemoryRunsOut(t *testing.T) {
 	counted := longNames()
-	c := startInLeastMemory(t, func(limit int) (*Collator, error) { return NewLimited(election, counted, nil, limit) })
+	c := startInLeastMemory(t, func(limit int) (*Collator, error) { return NewLimited(election, counted, limit) })
 	for _, batch := range counted {
 		same(t, must(c.IsReleased(batch)), true)
 	}
