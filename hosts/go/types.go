@@ -119,11 +119,9 @@ const (
 
 // String says what the fault means, in words for staff.
 func (f Fault) String() string {
-	var words C.collator_Str
-	if C.collator_try_describe_fault(nil, C.collator_Fault(f), &words) != C.collator_RETURNED {
-		return fmt.Sprintf("Fault(%d)", uint8(f))
-	}
-	return goString(words.data, words.size)
+	return describe("Fault", uint8(f), func(words *C.collator_Str) C.collator_TryStatus {
+		return C.collator_try_describe_fault(nil, C.collator_Fault(f), words)
+	})
 }
 
 // IsDoubleFeed reports whether the fault suggests that two sheets went through together.
@@ -148,11 +146,9 @@ const (
 
 // String says what the notice means, in words for staff.
 func (n Notice) String() string {
-	var words C.collator_Str
-	if C.collator_try_describe_notice(nil, C.collator_Notice(n), &words) != C.collator_RETURNED {
-		return fmt.Sprintf("Notice(%d)", uint8(n))
-	}
-	return goString(words.data, words.size)
+	return describe("Notice", uint8(n), func(words *C.collator_Str) C.collator_TryStatus {
+		return C.collator_try_describe_notice(nil, C.collator_Notice(n), words)
+	})
 }
 
 // Entry is a batch on the manifest. It arrived with Sheets sheets, of which SetAside won't be fed,
@@ -186,11 +182,9 @@ const (
 
 // Error says what the refusal means, in words for staff.
 func (r Refusal) Error() string {
-	var words C.collator_Str
-	if C.collator_try_describe_refusal(nil, C.collator_Refusal(r), &words) != C.collator_RETURNED {
-		return fmt.Sprintf("Refusal(%d)", uint8(r))
-	}
-	return goString(words.data, words.size)
+	return describe("Refusal", uint8(r), func(words *C.collator_Str) C.collator_TryStatus {
+		return C.collator_try_describe_refusal(nil, C.collator_Refusal(r), words)
+	})
 }
 
 // Reconciliation accounts for every sheet on the manifest. Unlisted names the batches that were
@@ -221,4 +215,14 @@ const (
 // Outstanding are expected, but not released.
 type Totals struct {
 	Listed, Released, SetAside, Outstanding uint64
+}
+
+// describe gives the words that ask gets from the library. For a value that the library doesn't know,
+// it gives the type's name and the number, as in "Fault(99)".
+func describe(typeName string, value uint8, ask func(words *C.collator_Str) C.collator_TryStatus) string {
+	var words C.collator_Str
+	if ask(&words) != C.collator_RETURNED {
+		return fmt.Sprintf("%s(%d)", typeName, value)
+	}
+	return goString(words.data, words.size)
 }
