@@ -13,7 +13,7 @@ import ./sheets {
 // is `feed + 1`.
 pub data Card { batch: Text, count: u32, feed: u32 }
 
-pub fn Card.is_legible(self) -> Bool { @count > 0 and is_readable(@batch) }
+pub fn Card.is_readable(self) -> Bool { @count > 0 and is_readable(@batch) }
 
 pub fn Card.unpadded(self) -> Card { Card { ..self, batch: unpadded(@batch) } }
 

@@ -7,7 +7,7 @@ import ./attempts { Attempt, Card, Ending, Hold, Verdict }
 import ./manifest {
   BadEntry, Entry, Manifest, Refusal, are_listable, index_entries, is_manifest_of, is_well_formed,
 }
-import ./names { is_readable, is_visible, unpadded }
+import ./names { is_readable, unpadded }
 import ./reconciliation { BatchState, Reconciliation, Standing, add_up, are_totals_of }
 import ./sheets { BadStyle, Fault, Page, Style, Styles, are_usable, index_styles, is_index_of }
 
@@ -43,7 +43,7 @@ pub type Collator {
   // A batch is in one state at most, and open on one scanner at most.
   claim every scanner, attempt in @open {
     attempt.scanner == scanner
-      and attempt.card.is_legible()
+      and attempt.card.is_readable()
       and attempt.card.batch == unpadded(attempt.card.batch)
       and not @released.has(attempt.card.batch)
       and not @held.has(attempt.card.batch)
@@ -52,7 +52,7 @@ pub type Collator {
     every other, b in @open { one == other or a.card.batch != b.card.batch }
   }
   claim every batch, hold in @held {
-    hold.card.batch == batch and hold.card.is_legible() and not @released.has(batch)
+    hold.card.batch == batch and hold.card.is_readable() and not @released.has(batch)
   }
   // A released name that no card could have would keep no stack from being counted again.
   claim every batch in @released { is_readable(batch) }
@@ -311,7 +311,7 @@ export fn Collator.push(edit self, scanner: Str, record: Record) -> Outcome {
   }
 
   // Nor is one released under a name that was misread, since it could be fed again under its own.
-  claim if result.verdict is some(:released(batch)) { batch.card.is_legible() }
+  claim if result.verdict is some(:released(batch)) { batch.card.is_readable() }
 
   // A release locks out any later stack of that name, so it never happens with no ballots.
   claim if result.verdict is some(:released(batch)) { batch.sheets.size > 0 }
@@ -350,7 +350,7 @@ export fn Collator.push(edit self, scanner: Str, record: Record) -> Outcome {
 
   // A card that opens no batch says why, and a rescan is announced. There are no other notices.
   claim result.notice == match card_in(record) {
-    some(card) if not card.is_legible() => :unreadable_card
+    some(card) if not card.is_readable() => :unreadable_card
     some(card) if before.is_released(card.batch) => :already_released
     some(card) if @manifest is some(manifest) and not manifest.has(card.batch) => :unlisted_batch
     some(card) if not agrees_with(@manifest, card) => :unexpected_count
@@ -454,7 +454,7 @@ spec fn belongs_in(manifest: Manifest?, batch: Str, style: Str) -> Bool {
 // A card that's unreadable, or disagrees with the manifest, is no batch's, whatever it names.
 spec fn Collator.accepted_card(self, record: Record) -> Card? {
   card = card_in(record) else return none
-  if card.is_legible() and agrees_with(@manifest, card) { card } else { none }
+  if card.is_readable() and agrees_with(@manifest, card) { card } else { none }
 }
 
 spec fn Collator.is_card_of(self, record: Record, card: Card) -> Bool {
@@ -495,7 +495,7 @@ fn Collator.start(edit self, scanner: Str, card: Card) -> Outcome {
 fn Collator.objection_to(self, card: Card) -> Notice? {
   // A stack that was released under a garbled name could be counted again under its real one, and
   // an empty release would lock a batch's ballots out.
-  if not card.is_legible() { return :unreadable_card }
+  if not card.is_readable() { return :unreadable_card }
   if @released.has(card.batch) { return :already_released }
 
   manifest = @manifest else return none
@@ -539,9 +539,6 @@ fn Collator.close(edit self, scanner: Str, ending: Ending) -> Verdict? {
 
   verdict
 }
-
-// Whether a character is no part of a batch's name when it's at either end.
-export fn is_padding(c: Char) -> Bool { not is_visible(c) }
 
 // Says what a fault means, in words for staff.
 export fn describe_fault(fault: Fault) -> Str { fault.description }
