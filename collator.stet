@@ -190,18 +190,23 @@ export fn Collator.reconcile(self) -> Reconciliation fails Refusal {
   manifest = @manifest else fail :no_manifest
   open = Set.of(@open_batches())
   batches = manifest.keys().sorted().map(name => {
-    Standing { entry: manifest[name], state: @state_of(name, open) }
+    Standing { entry: manifest[name], state: @state_by(name, batch => open.has(batch)) }
   })
 
   unlisted = @released.keys().filter(name => not manifest.has(name)).sorted()
   Reconciliation { totals: add_up(batches), batches, unlisted }
 }
 
-// `open` names the open batches.
-fn Collator.state_of(self, batch: Str, open: Set<Text>) -> BatchState {
+fn Collator.state_of(self, batch: Str) -> BatchState {
+  @state_by(batch, name => @open.any((_, attempt) => attempt.card.batch == name))
+}
+
+// The caller says how to tell that a batch is open, since looking through every scanner for each
+// batch of a manifest would be slow.
+fn Collator.state_by(self, batch: Str, is_open: fn(Str) -> Bool) -> BatchState {
   if @released.has(batch) { return :released }
   if @held.has(batch) { return :held }
-  if open.has(batch) { :open } else { :not_fed }
+  if is_open(batch) { :open } else { :not_fed }
 }
 
 // Adds a late batch to the manifest, or replaces the entry of that name and returns it.
@@ -224,13 +229,15 @@ export fn Collator.list(edit self, entry: Entry) -> Entry? fails Refusal {
   claim identical(@open, before.open) and identical(@held, before.held)
   claim identical(@released, before.released)
 
-  edit manifest = @manifest else fail :no_manifest
+  if @manifest is none { fail :no_manifest }
   if entry.refusal(@styles) is some(reason) { fail reason }
 
   listed = entry.unpadded()
-  if @released.has(listed.batch) { fail :batch_released }
-  if @open.any((_, attempt) => attempt.card.batch == listed.batch) { fail :batch_open }
-  manifest.put(listed.batch, listed)
+  match @state_of(listed.batch) {
+    :not_fed | :held => @manifest?.put(listed.batch, listed)
+    :open => fail :batch_open
+    :released => fail :batch_released
+  }
 }
 
 // Takes a batch that hasn't been fed off the manifest, and returns its entry.
@@ -252,16 +259,19 @@ export fn Collator.withdraw(edit self, name: Str) -> Entry fails Refusal {
   claim identical(@open, before.open) and identical(@held, before.held)
   claim identical(@released, before.released)
 
-  edit manifest = @manifest else fail :no_manifest
+  manifest = @manifest else fail :no_manifest
   key = unpadded(name)
   entry = manifest.get(key) else fail :not_listed
 
   // Once a batch has been fed, its entry is what accounts for those sheets.
-  if @released.has(key) { fail :withdrawing_released }
-  if @held.has(key) { fail :withdrawing_held }
-  if @open.any((_, attempt) => attempt.card.batch == key) { fail :withdrawing_open }
+  match @state_of(key) {
+    :not_fed => {}
+    :open => fail :withdrawing_open
+    :held => fail :withdrawing_held
+    :released => fail :withdrawing_released
+  }
 
-  manifest.swap_remove(key)
+  _ = @manifest?.swap_remove(key)
   entry
 }
 
