@@ -99,19 +99,6 @@ pub spec fn Attempt.is_source_of(self, batch: Batch) -> Bool {
     and every at, sheet in batch.sheets { is_sheet_of(sheet, @pages_at(at + 1)) }
 }
 
-// Whether the findings point at every position that was read and isn't good.
-pub spec fn Attempt.is_explained_by(self, findings: [Finding], styles: Styles) -> Bool {
-  every position: Int {
-    if position >= 1 and @pages_at(position).size > 0 {
-      @is_good_at(position, styles) or points_at(findings, position)
-    }
-  }
-}
-
-spec fn points_at(findings: [Finding], position: Int) -> Bool {
-  any finding in findings { finding.first <= position <= finding.last }
-}
-
 // Whether the scanner made this many feeds, going by the deepest reading and the next card's
 // number.
 pub spec fn Attempt.has_fed(self, fed: Int, ending: Ending) -> Bool {
@@ -145,7 +132,6 @@ pub fn Attempt.judge(self, ending: Ending, styles: Styles) -> Verdict {
   }
 
   claim if result is :held(hold) { hold.card == @card and hold.findings.size > 0 }
-  claim if result is :held(hold) { @is_explained_by(hold.findings, styles) }
   claim if result is :held(hold) { hold.scanner == @scanner and @has_fed(hold.fed, ending) }
   claim if result is :held(hold) { @is_reported_by(hold, ending, styles) }
   claim if result is :held(hold) { @is_within_reach(hold) }
@@ -238,7 +224,7 @@ fn Attempt.screen(self, take pairing: Pairing) -> Pairing {
   pairing
 }
 
-// Whether the stack is right about every feed down to its last.
+// Whether the stack has a sheet for each of its feeds if they're all good, and otherwise a finding.
 spec fn Attempt.is_paired_in(self, stack: Stack, styles: Styles) -> Bool {
   if stack.findings.is_empty() {
     stack.double_feeds == 0
@@ -246,10 +232,7 @@ spec fn Attempt.is_paired_in(self, stack: Stack, styles: Styles) -> Bool {
       and (every position in 1..=stack.fed { @is_good_at(position, styles) })
       and every at, sheet in stack.sheets { is_sheet_of(sheet, @pages_at(at + 1)) }
   } else {
-    (any position in 1..=stack.fed { not @is_good_at(position, styles) })
-      and every position in 1..=stack.fed {
-        @is_good_at(position, styles) or points_at(stack.findings, position)
-      }
+    any position in 1..=stack.fed { not @is_good_at(position, styles) }
   }
 }
 

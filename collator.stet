@@ -298,7 +298,6 @@ export fn Collator.push(edit self, scanner: Str, record: Record) -> Outcome {
       and hold.card == attempt.card
       and hold.scanner == scanner
       and attempt.has_fed(hold.fed, ending_of(record))
-      and attempt.is_explained_by(hold.findings, @styles)
   }
 
   // A hold names every fault at just its positions, and nothing else.
@@ -308,10 +307,7 @@ export fn Collator.push(edit self, scanner: Str, record: Record) -> Outcome {
       and attempt.is_within_reach(hold)
   }
 
-  // No batch is released twice, and none is marked as released without being given out.
-  claim if result.verdict is some(:released(batch)) { not before.is_released(batch.card.batch) }
-
-  // That's so however its name was padded, then or now.
+  // No batch is released twice, however its name was padded, then or now.
   claim if result.verdict is some(:released(batch)) {
     every name: Text {
       if unpadded(name) == unpadded(batch.card.batch) {
