@@ -3,6 +3,8 @@
 // A panic would cost the caller every batch that's open or held.
 must not panic
 
+part terms
+
 import ./attempts { Attempt, Card, Ending, Hold, Verdict }
 import ./manifest {
   BadEntry, Entry, Manifest, Refusal, are_listable, index_entries, is_manifest_of, is_well_formed,
@@ -279,32 +281,23 @@ export fn Collator.withdraw(edit self, name: Str) -> Entry fails Refusal {
 export fn Collator.push(edit self, scanner: Str, record: Record) -> Outcome {
   spec before = old self
 
-  // A batch is released exactly when this record closes it and it was fed cleanly.
+  // A batch that this record closes gets a verdict, and is released exactly if it was fed cleanly.
+  claim (result.verdict is not none) == (before.closed_by(scanner, record) is not none)
   claim (result.verdict is some(:released(_)))
     == (before.closed_by(scanner, record) is some(attempt)
       and attempt.is_clean(ending_of(record), @styles))
 
+  // A released batch has just the sheets that were read for it.
   claim if result.verdict is some(:released(batch)) {
     before.open.get(scanner) is some(attempt) and attempt.is_source_of(batch)
   }
 
-  // Any other that it closes is held, and staff are told where to look.
-  claim (result.verdict is not none) == (before.closed_by(scanner, record) is not none)
-
-  claim if result.verdict is some(:held(hold)) {
-    @held.get(hold.card.batch) == hold
-      and hold.findings.size > 0
-      and before.open.get(scanner) is some(attempt)
-      and hold.card == attempt.card
-      and hold.scanner == scanner
-      and attempt.has_fed(hold.fed, ending_of(record))
-  }
-
-  // A hold names every fault at just its positions, and nothing else.
-  claim if result.verdict is some(:held(hold)) {
-    before.open.get(scanner) is some(attempt)
-      and attempt.is_reported_by(hold, ending_of(record), @styles)
-      and attempt.is_within_reach(hold)
+  // With a manifest, it's listed, and has just the sheets that its entry expects, each of a style
+  // that belongs.
+  claim if result.verdict is some(:released(batch)) and @manifest is some(manifest) {
+    manifest.get(batch.card.batch) is some(entry)
+      and batch.sheets.size + entry.set_aside == entry.sheets
+      and every sheet in batch.sheets { entry.styles.has(sheet.style) }
   }
 
   // No batch is released twice, however its name was padded, then or now.
@@ -322,20 +315,42 @@ export fn Collator.push(edit self, scanner: Str, record: Record) -> Outcome {
   // A release locks out any later stack of that name, so it never happens with no ballots.
   claim if result.verdict is some(:released(batch)) { batch.sheets.size > 0 }
 
-  // With a manifest, a batch is released only if it's listed, with just the sheets that it expects,
-  // each of a style that belongs.
-  claim if result.verdict is some(:released(batch)) and @manifest is some(manifest) {
-    manifest.get(batch.card.batch) is some(entry)
-      and batch.sheets.size + entry.set_aside == entry.sheets
-      and every sheet in batch.sheets { entry.styles.has(sheet.style) }
-  }
-
-  claim identical(@manifest, before.manifest)
-
+  // No batch is marked as released without being given out.
   claim every name: Text {
     @is_released(name)
       == (before.is_released(name)
         or result.verdict is some(:released(batch)) and batch.card.batch == unpadded(name))
+  }
+
+  // A hold is kept, and names every fault of its attempt at just its positions, and nothing else.
+  claim if result.verdict is some(:held(hold)) {
+    @held.get(hold.card.batch) == hold
+      and hold.findings.size > 0
+      and before.open.get(scanner) is some(attempt)
+      and hold.card == attempt.card
+      and hold.scanner == scanner
+      and attempt.has_fed(hold.fed, ending_of(record))
+      and attempt.is_reported_by(hold, ending_of(record), @styles)
+      and attempt.is_within_reach(hold)
+  }
+
+  // The only new hold is the one that's given out.
+  claim every batch, hold in @held {
+    before.held.get(batch) == hold or result.verdict is some(:held(given)) and given == hold
+  }
+
+  // A hold stays until its own card is fed again, and gives way only to an attempt that has ballots
+  // to count.
+  claim every batch, hold in before.held {
+    before.is_card_of(record, hold.card) or @held.get(batch) == hold
+  }
+
+  claim every batch, hold in before.held {
+    @held.get(batch) == hold
+      or @open.get(scanner) is some(attempt)
+        and attempt.card.batch == batch
+        and attempt.card.count > 0
+        and agrees_with(@manifest, attempt.card)
   }
 
   // A card starts its batch from nothing, so a rescan keeps nothing of an earlier attempt.
@@ -354,26 +369,7 @@ export fn Collator.push(edit self, scanner: Str, record: Record) -> Outcome {
     }
   }
 
-  // A card that opens no batch says why, and a rescan is announced. There are no other notices.
-  claim result.notice == match card_in(record) {
-    some(card) if not card.is_readable() => :unreadable_card
-    some(card) if before.is_released(card.batch) => :already_released
-    some(card) if @manifest is some(manifest) and not manifest.has(card.batch) => :unlisted_batch
-    some(card) if not agrees_with(@manifest, card) => :unexpected_count
-    some(card) if before.has_other_count_than(card) => :changed_count
-    some(card) if before.accounts_for(card.batch) => :rescan
-    none if record is :page(_) and not before.open.has(scanner) => :stray_page
-    else => none
-  }
-
-  // No batch's count changes without staff being told.
-  claim every _, attempt in @open {
-    if before.has_other_count_than(attempt.card) { result.notice == :changed_count }
-  }
-
-  claim every _, hold in @held { not before.has_other_count_than(hold.card) }
-
-  // Other scanners' attempts and the holds stay as they are, until their own card is fed again.
+  // Other scanners' attempts stay as they are, until their own card is fed again.
   claim every other: Text {
     other == scanner
       or if before.open.get(other) is some(attempt) and before.is_card_of(record, attempt.card) {
@@ -383,28 +379,22 @@ export fn Collator.push(edit self, scanner: Str, record: Record) -> Outcome {
       }
   }
 
-  claim every batch, hold in before.held {
-    before.is_card_of(record, hold.card) or @held.get(batch) == hold
+  // A card that opens no batch says why, and a rescan is announced. There are no other notices.
+  claim result.notice == before.notice_for(scanner, record)
+
+  // No batch's count changes without staff being told.
+  claim every _, attempt in @open {
+    if before.has_other_count_than(attempt.card) { result.notice == :changed_count }
   }
 
-  // A hold gives way only to an attempt that has ballots to count.
-  claim every batch, hold in before.held {
-    @held.get(batch) == hold
-      or @open.get(scanner) is some(attempt)
-        and attempt.card.batch == batch
-        and attempt.card.count > 0
-        and agrees_with(@manifest, attempt.card)
-  }
+  claim every _, hold in @held { not before.has_other_count_than(hold.card) }
 
-  // The only new hold is the one that's given out.
-  claim every batch, hold in @held {
-    before.held.get(batch) == hold or result.verdict is some(:held(given)) and given == hold
-  }
-
-  // No batch is forgotten.
+  // No batch is forgotten, and no entry changes.
   claim every batch: Text {
     if before.accounts_for(batch) { @accounts_for(batch) }
   }
+
+  claim identical(@manifest, before.manifest)
 
   match record {
     :page(page) => {
@@ -416,69 +406,6 @@ export fn Collator.push(edit self, scanner: Str, record: Record) -> Outcome {
     :end_of_stack => Outcome { verdict: @close(scanner, :end_of_stack) }
     :jam => Outcome { verdict: @close(scanner, :jam) }
   }
-}
-
-spec fn Collator.accounts_for(self, batch: Str) -> Bool {
-  @released.has(batch) or @held.has(batch) or @is_open(batch)
-}
-
-spec fn Collator.is_open(self, batch: Str) -> Bool {
-  any _, attempt in @open { attempt.card.batch == batch }
-}
-
-spec fn Collator.entry_of(self, batch: Str) -> Entry? {
-  manifest = @manifest else return none
-  manifest.get(batch)
-}
-
-// Whether the card's batch is held or open under a card with a different count.
-spec fn Collator.has_other_count_than(self, card: Card) -> Bool {
-  (@held.get(card.batch) is some(hold) and hold.card.count != card.count)
-    or any _, attempt in @open {
-      attempt.card.batch == card.batch and attempt.card.count != card.count
-    }
-}
-
-// The record's card, with no padding on its name.
-spec fn card_in(record: Record) -> Card? {
-  :separator(card) = record else return none
-  Card { batch: unpadded(card.batch), count: card.count, feed: card.feed }
-}
-
-// Whether the card's batch is listed and the card counts what it expects, if there's a manifest.
-spec fn agrees_with(manifest: Manifest?, card: Card) -> Bool {
-  entries = manifest else return true
-  entries.get(card.batch) is some(entry) and card.count + entry.set_aside == entry.sheets
-}
-
-// With no manifest, any style belongs in any batch.
-spec fn belongs_in(manifest: Manifest?, batch: Str, style: Str) -> Bool {
-  entries = manifest else return true
-  entries.get(batch) is some(entry) and entry.styles.has(style)
-}
-
-// A card that's unreadable, or disagrees with the manifest, is no batch's, whatever it names.
-spec fn Collator.accepted_card(self, record: Record) -> Card? {
-  card = card_in(record) else return none
-  if card.is_readable() and agrees_with(@manifest, card) { card } else { none }
-}
-
-spec fn Collator.is_card_of(self, record: Record, card: Card) -> Bool {
-  @accepted_card(record) is some(fed) and fed.batch == card.batch
-}
-
-spec fn ending_of(record: Record) -> Ending {
-  match record {
-    :separator(card) => :next_card(card.feed)
-    :jam => :jam
-    :end_of_stack | :page(_) => :end_of_stack
-  }
-}
-
-// The attempt that this record brings to a verdict. Its own card replaces it instead.
-spec fn Collator.closed_by(self, scanner: Str, record: Record) -> Attempt? {
-  attempt = @open.get(scanner) else return none
-  if record is :page(_) or @is_card_of(record, attempt.card) { none } else { attempt }
 }
 
 fn Collator.start(edit self, scanner: Str, card: Card) -> Outcome {
