@@ -191,11 +191,17 @@ export fn Collator.reconcile(self) -> Reconciliation fails Refusal {
 
   manifest = @manifest else fail :no_manifest
   open = Set.of(@open_batches())
-  batches = manifest.keys().sorted().map(name => {
+  prove every name: Text { open.has(name) == @is_open(name) }
+
+  names = manifest.keys().sorted()
+  prove every at in 1..names.size { names[at - 1] < names[at] }
+  batches = names.map(name => {
     Standing { entry: manifest[name], state: @state_by(name, batch => open.has(batch)) }
   })
 
   unlisted = @released.keys().filter(name => not manifest.has(name)).sorted()
+  prove every name: Text { unlisted.has(name) == (@released.has(name) and not manifest.has(name)) }
+  prove every at in 1..unlisted.size { unlisted[at - 1] < unlisted[at] }
   Reconciliation { totals: add_up(batches), batches, unlisted }
 }
 
@@ -410,6 +416,9 @@ export fn Collator.push(edit self, scanner: Str, record: Record) -> Outcome {
 
 fn Collator.start(edit self, scanner: Str, card: Card) -> Outcome {
   proved require card.batch == unpadded(card.batch)
+  claim every batch: Text {
+    if (old self).accounts_for(batch) { @accounts_for(batch) }
+  }
 
   if @objection_to(card) is some(notice) {
     return Outcome { verdict: @close(scanner, :next_card(card.feed)), notice }
@@ -446,6 +455,9 @@ fn Collator.styles_of(self, batch: Str) -> [Text]? {
 // Drops the batch's held or open attempt, and returns its card's count.
 fn Collator.discard(edit self, batch: Str) -> u32? {
   claim not @held.has(batch) and every _, attempt in @open { attempt.card.batch != batch }
+  claim every other: Text {
+    if other != batch and (old self).accounts_for(other) { @accounts_for(other) }
+  }
 
   if @held.swap_remove(batch) is some(hold) { return hold.card.count }
   for scanner, attempt in @open {
@@ -462,6 +474,10 @@ fn Collator.discard(edit self, batch: Str) -> u32? {
 fn Collator.close(edit self, scanner: Str, ending: Ending) -> Verdict? {
   claim (result is some(:released(_)))
     == ((old @open).get(scanner) is some(attempt) and attempt.is_clean(ending, @styles))
+
+  claim every batch: Text {
+    if (old self).accounts_for(batch) { @accounts_for(batch) }
+  }
 
   attempt = try @open.swap_remove(scanner)
   verdict = attempt.judge(ending, @styles)
