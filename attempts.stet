@@ -209,6 +209,7 @@ fn Attempt.pair_all(self, styles: Styles) -> Stack {
     prove stack.fed < position <= u32.max_value()
     prove every skipped in stack.fed + 1..position { not @readings.has(skipped) }
     proof @unread_feeds_move_nothing(stack.fed, position - 1, styles)
+    prove if position - 1 > stack.fed { not @is_good_at(position - 1, styles) }
     stack.skip_to(position - 1)
     prove @is_paired_in(stack, styles)
     prove @is_flagged_in(stack, styles)

@@ -200,7 +200,10 @@ export fn Collator.reconcile(self) -> Reconciliation fails Refusal {
   })
 
   unlisted = @released.keys().filter(name => not manifest.has(name)).sorted()
-  prove every name: Text { unlisted.has(name) == (@released.has(name) and not manifest.has(name)) }
+  prove every name: Text {
+    unlisted.has(name) == (@released.has(name) and not manifest.has(name))
+  }
+
   prove every at in 1..unlisted.size { unlisted[at - 1] < unlisted[at] }
   Reconciliation { totals: add_up(batches), batches, unlisted }
 }
@@ -287,8 +290,7 @@ export fn Collator.withdraw(edit self, name: Str) -> Entry fails Refusal {
 export fn Collator.push(edit self, scanner: Str, record: Record) -> Outcome {
   spec before = old self
 
-  // A batch that this record closes gets a verdict, and is released exactly if it was fed cleanly.
-  claim (result.verdict is not none) == (before.closed_by(scanner, record) is not none)
+  // A batch is released exactly when this record closes it and it was fed cleanly.
   claim (result.verdict is some(:released(_)))
     == (before.closed_by(scanner, record) is some(attempt)
       and attempt.is_clean(ending_of(record), @styles))
@@ -327,6 +329,9 @@ export fn Collator.push(edit self, scanner: Str, record: Record) -> Outcome {
       == (before.is_released(name)
         or result.verdict is some(:released(batch)) and batch.card.batch == unpadded(name))
   }
+
+  // Any other batch that this record closes is held.
+  claim (result.verdict is not none) == (before.closed_by(scanner, record) is not none)
 
   // A hold is kept, and names every fault of its attempt at just its positions, and nothing else.
   claim if result.verdict is some(:held(hold)) {
