@@ -1,11 +1,11 @@
-import ./samples { back, clean, election, front }
+import ./samples { back, clean, front, overlapping_styles }
 import ./sheets { index_styles }
 
 // The card's feed number is 100, so 101 is at position 1.
 fn judged(count: u32, pages: [Page], ending: Ending = :end_of_stack) -> Verdict {
   var attempt = Attempt(Card { batch: "A", count, feed: 100 }, "north")
   for page in pages { attempt.add(page) }
-  attempt.judge(ending, index_styles(election))
+  attempt.judge(ending, index_styles(overlapping_styles))
 }
 
 fn found(verdict: Verdict) -> List<(Fault, Int, Int)> {

@@ -1,4 +1,4 @@
-import ./samples { back, bad_entries, clean, county, election, entry, front }
+import ./samples { back, bad_entries, clean, disjoint_styles, entry, front, overlapping_styles }
 
 fn card(batch: Str, count: u32, feed: u32 = 0) -> Record { :separator(Card { batch, count, feed }) }
 
@@ -36,7 +36,7 @@ fn Collator.feed(edit self, records: [Record], scanner: Str = "north") -> List<T
 fn Collator.held_batches(self) -> List<Text> { @holds().map(hold => hold.card.batch) }
 
 test "a batch is closed by the next card or the end of the stack, and not by reaching its count" {
-  var collator = Collator(election, [])
+  var collator = Collator(overlapping_styles, [])
   expect collator.feed(stack("A", 2, [1, 2])) == []
   expect collator.open_batches() == ["A"] and not collator.is_released("A")
   expect collator.feed(stack("B", 1, [1])) == ["released A city,city"]
@@ -46,7 +46,7 @@ test "a batch is closed by the next card or the end of the stack, and not by rea
 }
 
 test "scanners that run at the same time don't share sheets" {
-  var collator = Collator(election, [])
+  var collator = Collator(overlapping_styles, [])
   expect collator.feed([card("B", 1), :page(front(1))], "north") == []
   expect collator.feed([card("A", 1), :page(back(1))], "south") == []
   expect collator.open_batches() == ["A", "B"]
@@ -56,7 +56,7 @@ test "scanners that run at the same time don't share sheets" {
 }
 
 test "a released batch isn't released again, on any scanner" {
-  var collator = Collator(election, [])
+  var collator = Collator(overlapping_styles, [])
   expect collator.feed(stack("A", 1, [1]) + end) == ["released A city"]
   expect collator.feed(stack("A", 1, [1]) + end, each("north", "south"))
     == ["already_released", "stray_page", "stray_page"]
@@ -64,13 +64,13 @@ test "a released batch isn't released again, on any scanner" {
 }
 
 test "a batch that was counted before a restart isn't released again" {
-  var collator = Collator(election, ["A"])
+  var collator = Collator(overlapping_styles, ["A"])
   expect collator.feed(stack("B", 1, [1]) + stack("A", 1, [1]) + end)
     == ["released B city", "already_released", "stray_page", "stray_page"]
 }
 
 test "a rescan replaces the held attempt, and its card's count too" {
-  var collator = Collator(election, [])
+  var collator = Collator(overlapping_styles, [])
   expect collator.feed(stack("A", 3, [1, 2]) + end) == ["held A too_few 1-3"]
   expect collator.feed([card("A", 1)] + pages([front(1, "rural"), back(1, "rural")]) + end, "south")
     == ["changed_count", "released A rural"]
@@ -78,20 +78,20 @@ test "a rescan replaces the held attempt, and its card's count too" {
 }
 
 test "two bad attempts don't add up to a good one" {
-  var collator = Collator(election, [])
+  var collator = Collator(overlapping_styles, [])
   expect collator.feed(stack("A", 2, [1]) + end) == ["held A too_few 1-2"]
   expect collator.feed(stack("A", 2, [2]) + end) == ["rescan", "held A unread 1-1"]
   expect collator.holds().map(hold => hold.fed) == [2]
 }
 
 test "a batch's own card replaces its open attempt, even one that would balance" {
-  var collator = Collator(election, [])
+  var collator = Collator(overlapping_styles, [])
   expect collator.feed(stack("A", 1, [1]) + stack("A", 1, []) + end)
     == ["rescan", "held A too_few 1-1"]
 }
 
 test "a rescan on another scanner takes the batch from the first" {
-  var collator = Collator(election, [])
+  var collator = Collator(overlapping_styles, [])
   expect collator.feed(stack("A", 1, [1]), "north") == []
   expect collator.feed(stack("A", 1, [1]), "south") == ["rescan"]
   expect collator.feed(pages([front(2)]) + end, "north") == ["stray_page"]
@@ -99,7 +99,7 @@ test "a rescan on another scanner takes the batch from the first" {
 }
 
 test "readings with no usable card are reported" {
-  var collator = Collator(election, [])
+  var collator = Collator(overlapping_styles, [])
   expect collator.feed(pages([front(1)]) + end) == ["stray_page"]
   expect collator.feed(stack("A", 1, [1]) + stack(each("", " "), 1, [1]) + end)
     == ["released A city", "unreadable_card", "stray_page", "stray_page"]
@@ -126,7 +126,7 @@ test "a stack is counted once if its card is unread or garbled, and then read" (
 ) {
   nothing = fillers.map(filler => filler.chars).join("")
   name = each("P", "7", "#", "ñ", "區")
-  var collator = Collator(election, [])
+  var collator = Collator(overlapping_styles, [])
   expect collator.feed(stack(each(nothing, "{before}\u{fffd}{after}"), 1, [1]) + end)
     == ["unreadable_card", "stray_page", "stray_page"]
   expect collator.feed(stack("{nothing}{name}", 1, [1]) + end) == ["released {name} city"]
@@ -138,12 +138,12 @@ test "no collator is made with a counted name that's unread or garbled" (
   after: Text,
 ) {
   name = each(fillers.map(filler => filler.chars).join(""), "{before}\u{fffd}{after}")
-  expect Collator(county, ["P0", name, ""]) fails BadCounted { at: 1 }
-  expect Collator(county, ["P0", name], [entry("P0", 1)]) fails BadCounted { at: 1 }
+  expect Collator(disjoint_styles, ["P0", name, ""]) fails BadCounted { at: 1 }
+  expect Collator(disjoint_styles, ["P0", name], [entry("P0", 1)]) fails BadCounted { at: 1 }
 }
 
 test "a jam holds the batch at once, and only a whole rescan releases it" {
-  var collator = Collator(election, [])
+  var collator = Collator(overlapping_styles, [])
   expect collator.feed(stack("A", 2, [1]) + [Record.jam]) == ["held A jammed 1-2"]
   expect collator.feed(pages(clean([2])) + end) == ["stray_page", "stray_page"]
   expect collator.feed([card("A", 2, feed: 3)] + pages(clean([4, 5])) + end)
@@ -151,20 +151,20 @@ test "a jam holds the batch at once, and only a whole rescan releases it" {
 }
 
 test "a jam touches only the batch that's open on its scanner" {
-  var collator = Collator(election, [])
+  var collator = Collator(overlapping_styles, [])
   expect collator.feed(stack("A", 1, [1]), "north") == []
   expect collator.feed([:jam], "south") == []
   expect collator.feed([:end_of_stack, :jam], "north") == ["released A city"]
 }
 
 test "an unread sheet just before the next card holds the batch" {
-  var collator = Collator(election, [])
+  var collator = Collator(overlapping_styles, [])
   expect collator.feed(stack("A", 1, [1]) + [card("B", 1, feed: 3)])
     == ["held A unread 2-2,too_many 2-2"]
 }
 
 test "a stack isn't counted again on a scanner that pads its name" {
-  var collator = Collator(county, [])
+  var collator = Collator(disjoint_styles, [])
   expect collator.feed(stack("P1", 1, [1]) + end) == ["released P1 city"]
   expect collator.feed([card("P1 ", 1), card(" P1", 1), card("P1\u{0}\u{0}", 1)], "south")
     == ["already_released", "already_released", "already_released"]
@@ -185,14 +185,14 @@ test "a batch is one batch under any padding, whether it's open, held, released 
 ) {
   name = each("P", "區", "P{inner.chars}1")
   written = pads.map(padding => padding.around(name))
-  var collator = Collator(election, [])
+  var collator = Collator(overlapping_styles, [])
   expect collator.feed(stack(written[0], 1, [1])) == [] and collator.open_batches() == [name]
   expect collator.feed([card(written[1], 1), :jam]) == ["rescan", "held {name} jammed 1-1"]
   expect collator.held_batches() == [name]
   expect collator.feed(stack(written[2], 1, [1]) + end, "south")
     == ["rescan", "released {name} city"]
 
-  if each(false, true) { collator = Collator(election, [written[3]]) }
+  if each(false, true) { collator = Collator(overlapping_styles, [written[3]]) }
   expect collator.is_released(written[4])
   expect collator.feed([card(written[5], 1)]) == ["already_released"]
   for other in ["p", "P1", "{name}{inner.chars}2"] {
@@ -201,7 +201,7 @@ test "a batch is one batch under any padding, whether it's open, held, released 
 }
 
 test "padding is no part of a name that's counted, asked about or held" {
-  var collator = Collator(county, ["P2 "])
+  var collator = Collator(disjoint_styles, ["P2 "])
   expect collator.feed([card("P2", 1)]) == ["already_released"]
   expect collator.is_released(" P2")
   expect collator.feed([card(" P3 ", 1), :jam]) == ["held P3 jammed 1-1"]
@@ -210,7 +210,7 @@ test "padding is no part of a name that's counted, asked about or held" {
 }
 
 test "a card that's read as 0 doesn't lock its batch's ballots out" {
-  var collator = Collator(county, [])
+  var collator = Collator(disjoint_styles, [])
   expect collator.feed(stack("P1", 2, [1]) + [Record.jam]) == ["held P1 jammed 1-2"]
   holds = collator.holds()
   expect collator.feed([card("P1", 0)] + end) == ["unreadable_card"]
@@ -220,7 +220,7 @@ test "a card that's read as 0 doesn't lock its batch's ballots out" {
 
 test "a card that counts 0 closes its scanner's batch and touches no other, whatever it names" {
   zero = card(each("A", "B", "counted", "new"), 0)
-  var collator = Collator(election, ["counted"])
+  var collator = Collator(overlapping_styles, ["counted"])
   expect collator.feed(stack("A", 1, [1]), "north") == []
   expect collator.feed(stack("B", 2, [1]), "south") == []
   expect collator.feed([zero] + pages([front(1)]), "north")
@@ -231,7 +231,7 @@ test "a card that counts 0 closes its scanner's batch and touches no other, what
 }
 
 test "staff are told when a rescan's card has a different count" {
-  var collator = Collator(county, [])
+  var collator = Collator(disjoint_styles, [])
   expect collator.feed(stack("P1", 3, [1, 2]) + end) == ["held P1 too_few 1-3"]
   expect collator.feed([card("P1", 3)]) == ["rescan"]
   expect collator.feed([card("P1", 2)], "south") == ["changed_count"]
@@ -247,15 +247,15 @@ fn stack_with_no_style_at_2(length: u32) -> List<Record> {
 }
 
 test "a feed that's longer than any style moves the later findings down, though it has no style" {
-  var collator = Collator(county, [])
+  var collator = Collator(disjoint_styles, [])
   expect collator.feed(stack_with_no_style_at_2(362)) == ["held P1 too_long 2-3,too_short 4-5"]
-  collator = Collator(county, [])
+  collator = Collator(disjoint_styles, [])
   expect collator.feed(stack_with_no_style_at_2(361))
     == ["held P1 unknown_style 2-2,too_short 4-4,too_few 1-5"]
 }
 
 test "sheets that all have one feed number lie no deeper than there are sheets" {
-  var collator = Collator(county, [])
+  var collator = Collator(disjoint_styles, [])
   expect collator.feed(stack("P1", 1, [0, 0, 0, 0]) + end) == ["held P1 out_of_sequence 1-4"]
 }
 
@@ -265,7 +265,7 @@ const county_manifest: List<Entry> = [
   entry("P10", 1, 0, ["rural"]),
 ]
 
-fn listed() -> Collator { Collator(county, [], county_manifest) }
+fn listed() -> Collator { Collator(disjoint_styles, [], county_manifest) }
 
 // Each batch's state, and then the sheets that are listed, released, set aside and outstanding.
 fn Collator.summary(self) -> Text {
@@ -323,17 +323,17 @@ test "a card that the manifest rejects closes its scanner's batch, and touches n
 }
 
 test "an empty manifest lists nothing, and with none any batch may open" {
-  var collator = Collator(county, [], List<Entry>())
+  var collator = Collator(disjoint_styles, [], List<Entry>())
   expect collator.feed([card("P1", 2), card("P1", 0)]) == ["unlisted_batch", "unreadable_card"]
   expect collator.open_batches() == [] and collator.summary() == ": 0 0 0 0"
 
-  collator = Collator(county, [])
+  collator = Collator(disjoint_styles, [])
   expect collator.feed([card("P1", 2)]) == [] and collator.open_batches() == ["P1"]
   expect collator.reconcile() fails :no_manifest
 }
 
 test "no collator is made from a bad manifest" {
-  expect Collator(county, [], [entry("P1", 2), entry("P1 ", 2)]) fails BadEntry {
+  expect Collator(disjoint_styles, [], [entry("P1", 2), entry("P1 ", 2)]) fails BadEntry {
     at: 1,
     reason: :repeated_name,
   }
@@ -391,7 +391,7 @@ test "a late batch may be listed, and one that's open or released may not" {
 }
 
 test "a listing gives back the entry that it replaced, even if the two are the same" {
-  var collator = Collator(county, [], [entry("P1", 50)])
+  var collator = Collator(disjoint_styles, [], [entry("P1", 50)])
   both: List<Text> = ["city", "rural"]
   expect collator.list(entry(" P1 ", 50, 1, both)) == entry("P1", 50)
   expect collator.list(entry(" P1 ", 50, 1, both)) == entry("P1", 50, 1, both)
@@ -420,26 +420,31 @@ test "a bad entry is refused during the night too, and changes nothing" {
 }
 
 test "an entry is refused with no manifest, or for a batch that was counted before a restart" {
-  var collator = Collator(county, [])
+  var collator = Collator(disjoint_styles, [])
   expect collator.list(entry("P2", 3)) fails :no_manifest
 
-  collator = Collator(county, ["P2 ", "X"], county_manifest)
+  collator = Collator(disjoint_styles, ["P2 ", "X"], county_manifest)
   expect collator.feed([card("X", 1)]) == ["already_released"]
   expect collator.list(entry(each("X", "P2"), 1)) fails :batch_released
 }
 
 test "after a restart, a counted batch is released with what its entry expects, or is given apart" {
   entries = [entry("P1", 2), entry("P2", 3, 1, ["city", "rural"]), entry("P10", 1, 0, ["rural"])]
-  collator = Collator(county, ["P2 ", "X"], entries)
+  collator = Collator(disjoint_styles, ["P2 ", "X"], entries)
   expect collator.summary() == "P1 not_fed, P10 not_fed, P2 released: 6 2 1 3"
   expect collator.reconcile().batches[2].entry == entries[1]
   expect collator.reconcile().unlisted == ["X"]
-  expect Collator(county, ["Y", " X", "P1", "X "], entries).reconcile().unlisted == ["X", "Y"]
+  expect Collator(disjoint_styles, ["Y", " X", "P1", "X "], entries).reconcile().unlisted
+    == ["X", "Y"]
 }
 
 // P1O, with a letter O, is a mistake for P10.
 fn mislisted(counted: [Text] = []) -> Collator {
-  Collator(county, counted, [entry("P1", 2), entry("P10", 1, 0, ["rural"]), entry("P1O", 3, 1)])
+  Collator(disjoint_styles, counted, [
+    entry("P1", 2),
+    entry("P10", 1, 0, ["rural"]),
+    entry("P1O", 3, 1),
+  ])
 }
 
 test "a withdrawal gives back the entry, and its batch is then off the manifest" {
@@ -462,7 +467,7 @@ test "a withdrawal is refused for a name that isn't listed, or with no manifest"
   expect collator.withdraw(each("P1O", "p1", "P9", " ", "X")) fails :not_listed
   expect collator.summary() == "P1 not_fed, P10 not_fed: 3 0 0 3"
 
-  collator = Collator(county, [])
+  collator = Collator(disjoint_styles, [])
   expect collator.withdraw("P1") fails :no_manifest
 }
 

@@ -1,7 +1,7 @@
-import ./samples { bad_entries, county, entry }
+import ./samples { bad_entries, disjoint_styles, entry }
 import ./sheets { index_styles }
 
-fn indexed(entries: [Entry]) -> Manifest { index_entries(entries, index_styles(county)) }
+fn indexed(entries: [Entry]) -> Manifest { index_entries(entries, index_styles(disjoint_styles)) }
 
 test "an entry expects the sheets that aren't set aside, and is kept without padding" {
   manifest = indexed([entry(" P1\u{0}", 3, 2, ["rural", "city", "rural"])])

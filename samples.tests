@@ -3,13 +3,14 @@
 import ./manifest { Entry, Refusal }
 import ./sheets { Page, Style }
 
-pub const election: List<Style> = [
+// An election in which a city sheet has a length that a rural one may have too.
+pub const overlapping_styles: List<Style> = [
   Style { name: "city", min_length: 275, max_length: 285 },
   Style { name: "rural", min_length: 275, max_length: 360 },
 ]
 
 // An election whose styles have no length in common.
-pub const county: List<Style> = [
+pub const disjoint_styles: List<Style> = [
   Style { name: "city", min_length: 275, max_length: 285 },
   Style { name: "rural", min_length: 351, max_length: 361 },
 ]

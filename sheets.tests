@@ -1,6 +1,6 @@
-import ./samples { back, election, front }
+import ./samples { back, front, overlapping_styles }
 
-fn paired(pages: [Page]) -> Pairing { pair(pages, index_styles(election)) }
+fn paired(pages: [Page]) -> Pairing { pair(pages, index_styles(overlapping_styles)) }
 
 test "a front and a back make a sheet, which is flipped if the back came first" {
   expect paired([front(7), back(7)]) == :sheet(Sheet { feed: 7, style: "city", is_flipped: false })
@@ -49,7 +49,7 @@ test "a style has to be one of the election's" {
 
 test "styles that would make a reading ambiguous or impossible are refused" {
   expect index_styles([Style { name: " ", min_length: 1, max_length: 2 }]) fails :blank_name(" ")
-  expect index_styles(election + [election[0]]) fails :repeated_name("city")
+  expect index_styles(overlapping_styles + [overlapping_styles[0]]) fails :repeated_name("city")
   expect index_styles([Style { name: "a", min_length: 3, max_length: 2 }]) fails :empty_range("a")
   expect index_styles([Style { name: "a", min_length: 2, max_length: 2 }]).size == 1
 }

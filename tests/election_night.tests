@@ -5,7 +5,7 @@ import ../attempts { Card, Finding, Verdict }
 import ../collator { Collator, Outcome, Record }
 import ../manifest { Entry, Refusal }
 import ../reconciliation { BatchState, Standing, Totals }
-import ../samples { back, election, entry, front }
+import ../samples { back, entry, front, overlapping_styles }
 import ../sheets { Fault, Page, Sheet }
 
 type Scanner = north | south
@@ -131,9 +131,9 @@ type Night {
 
 fn Night.restart(edit self) {
   collator = if @has_manifest {
-    Collator(election, @counted, @entries.values())
+    Collator(overlapping_styles, @counted, @entries.values())
   } else {
-    Collator(election, @counted)
+    Collator(overlapping_styles, @counted)
   }
 
   self = Night {
@@ -319,7 +319,7 @@ fn Night.settle(edit self, scanner: Scanner, verdict: Verdict?, is_jammed: Bool 
 test "exactly the clean stacks are counted, once each, and every bad sheet is pointed at" (
   steps: List<(Scanner, Step)>,
 ) {
-  var night = Night { collator: Collator(election, []) }
+  var night = Night { collator: Collator(overlapping_styles, []) }
   if each(false, true) {
     night.has_manifest = true
     night.entries = Map.of_pairs([("b", entry("b", 3, 1, styles_in(:both))), ("a", entry("a", 1))])
@@ -359,7 +359,7 @@ test "exactly the clean stacks are counted, once each, and every bad sheet is po
 }
 
 test "every stack of up to three feeds gets the right verdict and findings" {
-  var night = Night { collator: Collator(election, []), has_manifest: each(false, true) }
+  var night = Night { collator: Collator(overlapping_styles, []), has_manifest: each(false, true) }
   night.restart()
   var stacks: List<List<Feed>> = [[]]
   for size in 0..3 {
@@ -399,7 +399,7 @@ test "wherever a counter starts again, staff are sent to the paper, and none is 
   card = Card { batch: "a", count: u32(max(depth + missing - extra, 1)), feed: each(0, card_feed) }
   ending = each(Record.jam, :end_of_stack, :separator(Card { ..card, batch: "b", feed: 0 }))
 
-  var collator = Collator(election, [])
+  var collator = Collator(overlapping_styles, [])
   _ = collator.push("north", :separator(card))
   for (counter, run) in [(card.feed, before), (0, after)] {
     for at, kind in run {

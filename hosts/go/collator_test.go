@@ -35,12 +35,12 @@ func TestCountedBeforeARestart(t *testing.T) {
 func TestAnUnreadableCountedNameIsRefused(t *testing.T) {
 	for _, name := range []string{"Pe\ufffda", "", " "} {
 		want := fmt.Sprintf("collator: invalid argument: counted name 2, %q, would be unreadable on a card", name)
-		c, err := New(election, []string{"P0", name})
+		c, err := New(cityOnly, []string{"P0", name})
 		same(t, c, nil)
 		same(t, errors.Is(err, ErrInvalid), true)
 		same(t, fmt.Sprint(err), want)
 
-		c, err = NewWithManifest(election, []string{"P0", name}, []Entry{{"P0", 1, 0, city}})
+		c, err = NewWithManifest(cityOnly, []string{"P0", name}, []Entry{{"P0", 1, 0, city}})
 		same(t, c, nil)
 		same(t, fmt.Sprint(err), want)
 	}
@@ -84,7 +84,7 @@ func TestInvalidArgumentsChangeNothing(t *testing.T) {
 func TestInvalidElections(t *testing.T) {
 	for want, styles := range map[string][]Style{
 		`style "" has a blank name`:                     {{}},
-		`style "city" is listed twice`:                  {election[0], election[0]},
+		`style "city" is listed twice`:                  {cityOnly[0], cityOnly[0]},
 		`style "a" has a MinLength above its MaxLength`: {{"a", 2, 1}},
 		`style "\xff" isn't UTF-8`:                      {{"\xff", 1, 2}},
 	} {
@@ -101,9 +101,9 @@ func TestStylesAreCheckedFirstThenCountedNamesThenTheManifest(t *testing.T) {
 		_, err := NewWithManifest(styles, counted, []Entry{{"P1", 0, 0, city}})
 		same(t, fmt.Sprint(err), "collator: invalid argument: "+want)
 	}
-	expect([]Style{county[0], county[1], county[0]}, []string{"P0", " "}, `style "city" is listed twice`)
-	expect(county, []string{"P0", " "}, `counted name 2, " ", would be unreadable on a card`)
-	expect(county, []string{"P0"}, `entry 1, "P1": this entry leaves no sheet to expect`)
+	expect([]Style{disjointStyles[0], disjointStyles[1], disjointStyles[0]}, []string{"P0", " "}, `style "city" is listed twice`)
+	expect(disjointStyles, []string{"P0", " "}, `counted name 2, " ", would be unreadable on a card`)
+	expect(disjointStyles, []string{"P0"}, `entry 1, "P1": this entry leaves no sheet to expect`)
 }
 
 func TestClosed(t *testing.T) {

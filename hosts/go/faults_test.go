@@ -62,7 +62,6 @@ func TestEachStyleAllowsExactlyItsOwnLengths(t *testing.T) {
 
 // Each case's card counts two sheets, and its records follow one good sheet.
 func TestEachFaultHasItsConstantAndItsWords(t *testing.T) {
-	styles := []Style{{"city", 275, 285}, {"rural", 275, 360}}
 	card := Card{Batch: "A", Count: 2}
 	cases := []struct {
 		manifest     []Entry
@@ -100,7 +99,7 @@ func TestEachFaultHasItsConstantAndItsWords(t *testing.T) {
 	}
 	for _, test := range cases {
 		t.Run(test.words, func(t *testing.T) {
-			c := startWith(t, styles, test.manifest)
+			c := startWith(t, overlappingStyles, test.manifest)
 			outcome := judged(t, c, card, append([]Record{front(1), back(1)}, test.records...)...)
 			same(t, outcome.Released, nil)
 			same(t, outcome.Held.Findings, []Finding{test.want})
@@ -139,7 +138,7 @@ func TestEachNoticeHasItsConstantAndItsWords(t *testing.T) {
 			"this card's count isn't the manifest's, so its sheets won't be counted"},
 	}
 	for _, test := range cases {
-		c := startWith(t, county, test.manifest, "counted")
+		c := startWith(t, disjointStyles, test.manifest, "counted")
 		same(t, last(t, c, "north", test.records...), Outcome{Notice: &test.want})
 		same(t, test.want.String(), test.words)
 	}

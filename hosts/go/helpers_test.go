@@ -10,20 +10,22 @@ import (
 	. "collator"
 )
 
-// An election's styles, and a manifest of the second.
+// Three elections. In the second, a city sheet has a length that a rural one may have too.
 var (
-	election = []Style{{Name: "city", MinLength: 275, MaxLength: 285}}
-	county   = []Style{{"city", 275, 285}, {"rural", 351, 361}}
-	manifest = []Entry{{"P1", 2, 0, city}, {"P2", 3, 0, []string{"city", "rural"}}, {"P10", 1, 0, []string{"rural"}}}
+	cityOnly          = []Style{{"city", 275, 285}}
+	overlappingStyles = []Style{{"city", 275, 285}, {"rural", 275, 360}}
+	disjointStyles    = []Style{{"city", 275, 285}, {"rural", 351, 361}}
 )
+
+var manifest = []Entry{{"P1", 2, 0, city}, {"P2", 3, 0, []string{"city", "rural"}}, {"P10", 1, 0, []string{"rural"}}}
 
 // city is the styles of most entries.
 var city = []string{"city"}
 
-// start makes a collator with no manifest.
+// start makes a collator for cityOnly, with no manifest.
 func start(t *testing.T, counted ...string) *Collator {
 	t.Helper()
-	c, err := New(election, counted)
+	c, err := New(cityOnly, counted)
 	if err != nil {
 		t.Fatal(err)
 	}
@@ -31,10 +33,10 @@ func start(t *testing.T, counted ...string) *Collator {
 	return c
 }
 
-// startListed makes a collator with these entries as its manifest.
+// startListed makes a collator for disjointStyles, with these entries as its manifest.
 func startListed(t *testing.T, entries []Entry, counted ...string) *Collator {
 	t.Helper()
-	c := must(NewWithManifest(county, counted, entries))
+	c := must(NewWithManifest(disjointStyles, counted, entries))
 	t.Cleanup(c.Close)
 	return c
 }

@@ -36,12 +36,12 @@ var badEntries = []struct {
 
 func TestInvalidManifests(t *testing.T) {
 	for _, test := range badEntries {
-		c, err := NewWithManifest(county, nil, []Entry{manifest[1], test.entry, manifest[2]})
+		c, err := NewWithManifest(disjointStyles, nil, []Entry{manifest[1], test.entry, manifest[2]})
 		same(t, c, nil)
 		refused(t, err, test.want)
 	}
 
-	_, err := NewWithManifest(county, nil, []Entry{{"P1", 2, 0, city}, {"P1 ", 2, 0, city}})
+	_, err := NewWithManifest(disjointStyles, nil, []Entry{{"P1", 2, 0, city}, {"P1 ", 2, 0, city}})
 	refused(t, err, RepeatedName)
 	same(t, fmt.Sprint(err), `collator: invalid argument: entry 2, "P1 ": this batch is on the manifest twice`)
 

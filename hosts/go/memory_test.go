@@ -172,7 +172,7 @@ func TestAManifestIsWholeOrLostWhereverMemoryRunsOut(t *testing.T) {
 	}
 
 	c := startInLeastMemory(t, func(limit int) (*Collator, error) {
-		return NewLimitedWithManifest(election, nil, entries, limit)
+		return NewLimitedWithManifest(cityOnly, nil, entries, limit)
 	})
 	same(t, must(c.Reconcile()).Totals, Totals{Listed: 100, Outstanding: 100})
 }
@@ -180,7 +180,7 @@ func TestAManifestIsWholeOrLostWhereverMemoryRunsOut(t *testing.T) {
 // A collator that had only some of the counted names would release the others again.
 func TestNewGivesAWholeCollatorOrNoneWhereverMemoryRunsOut(t *testing.T) {
 	counted := longNames()
-	c := startInLeastMemory(t, func(limit int) (*Collator, error) { return NewLimited(election, counted, limit) })
+	c := startInLeastMemory(t, func(limit int) (*Collator, error) { return NewLimited(cityOnly, counted, limit) })
 	for _, batch := range counted {
 		same(t, must(c.IsReleased(batch)), true)
 	}
@@ -215,13 +215,13 @@ func TestEachBatchIsCountedOnceWhereverMemoryRunsOut(t *testing.T) {
 			return nil
 		}
 
-		limited := must(New(election, nil))
+		limited := must(New(cityOnly, nil))
 		limited.LimitHeap(limit)
 		if err := play(limited); errors.Is(err, ErrLost) != (len(tally) < len(want)) {
 			t.Fatalf("a limit of %d counted %d batches, and gave %v", limit, len(tally), err)
 		}
 		lostAfter[len(tally)] = true
-		same(t, play(must(New(election, slices.Collect(maps.Keys(tally))))), nil)
+		same(t, play(must(New(cityOnly, slices.Collect(maps.Keys(tally))))), nil)
 		same(t, tally, want)
 	}
 

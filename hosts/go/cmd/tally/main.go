@@ -24,8 +24,8 @@ import (
 	"collator"
 )
 
-// Lengths are in millimeters.
-var election = []collator.Style{
+// The ballot styles that this caller knows. Lengths are in millimeters.
+var styles = []collator.Style{
 	{Name: "city", MinLength: 275, MaxLength: 285},
 	{Name: "rural", MinLength: 351, MaxLength: 361},
 }
@@ -62,11 +62,11 @@ func newCollator(args []string) (*collator.Collator, error) {
 		return nil, err
 	}
 	if manifestPath == nil {
-		return collator.New(election, counted)
+		return collator.New(styles, counted)
 	}
 	manifest, err := readManifest(*manifestPath)
 	if err != nil {
 		return nil, fmt.Errorf("manifest: %w", err)
 	}
-	return collator.NewWithManifest(election, counted, manifest)
+	return collator.NewWithManifest(styles, counted, manifest)
 }
