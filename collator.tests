@@ -1,122 +1,80 @@
 import ./samples { back, bad_entries, clean, disjoint_styles, entry, front, overlapping_styles }
-
-fn card(batch: Str, count: u32, feed: u32 = 0) -> Record { :separator(Card { batch, count, feed }) }
-
-fn pages(readings: [Page]) -> List<Record> { readings.map(page => Record.page(page)) }
-
-// A card, followed by good sheets at these feeds.
-fn stack(batch: Str, count: u32, feeds: [u32]) -> List<Record> {
-  [card(batch, count)] + pages(clean(feeds))
+import ./tests/feeding {
+  Filler, Padding, card, city, county_manifest, end, feed, held_batches, listed, pages, rural,
+  stack, summary,
 }
-
-const end: List<Record> = [:end_of_stack]
-
-// Pushes the records, and returns a line for each verdict and notice.
-fn Collator.feed(edit self, records: [Record], scanner: Str = "north") -> List<Text> {
-  var lines = List<Text>()
-  for record in records {
-    outcome = @push(scanner, record)
-    match outcome.verdict {
-      some(:released(batch)) => {
-        lines.push("released {batch.card.batch} {batch.sheets.map(sheet => sheet.style).join(",")}")
-      }
-      some(:held(hold)) => {
-        findings = hold.findings.map(found => "{found.fault.name} {found.first}-{found.last}")
-        lines.push("held {hold.card.batch} {findings.join(",")}")
-      }
-      none => {}
-    }
-
-    if outcome.notice is some(notice) { lines.push(notice.name) }
-  }
-
-  lines
-}
-
-fn Collator.held_batches(self) -> List<Text> { @holds().map(hold => hold.card.batch) }
 
 test "a batch is closed by the next card or the end of the stack, and not by reaching its count" {
   var collator = Collator(overlapping_styles, [])
-  expect collator.feed(stack("A", 2, [1, 2])) == []
+  expect feed(edit collator, stack("A", 2, [1, 2])) == []
   expect collator.open_batches() == ["A"] and not collator.is_released("A")
-  expect collator.feed(stack("B", 1, [1])) == ["released A city,city"]
-  expect collator.feed(pages(clean([2])) + end) == ["held B too_many 2-2"]
+  expect feed(edit collator, stack("B", 1, [1])) == ["released A city,city"]
+  expect feed(edit collator, pages(clean([2])) + end) == ["held B too_many 2-2"]
   expect collator.is_released("A") and not collator.is_released("B")
-  expect collator.open_batches() == [] and collator.held_batches() == ["B"]
+  expect collator.open_batches() == [] and held_batches(collator) == ["B"]
 }
 
 test "scanners that run at the same time don't share sheets" {
   var collator = Collator(overlapping_styles, [])
-  expect collator.feed([card("B", 1), :page(front(1))], "north") == []
-  expect collator.feed([card("A", 1), :page(back(1))], "south") == []
+  expect feed(edit collator, [card("B", 1), :page(front(1))], "north") == []
+  expect feed(edit collator, [card("A", 1), :page(back(1))], "south") == []
   expect collator.open_batches() == ["A", "B"]
-  expect collator.feed(end, "north") == ["held B missing_side 1-1"]
-  expect collator.feed(end, "south") == ["held A missing_side 1-1"]
-  expect collator.held_batches() == ["A", "B"]
+  expect feed(edit collator, end, "north") == ["held B missing_side 1-1"]
+  expect feed(edit collator, end, "south") == ["held A missing_side 1-1"]
+  expect held_batches(collator) == ["A", "B"]
 }
 
 test "a released batch isn't released again, on any scanner" {
   var collator = Collator(overlapping_styles, [])
-  expect collator.feed(stack("A", 1, [1]) + end) == ["released A city"]
-  expect collator.feed(stack("A", 1, [1]) + end, each("north", "south"))
+  expect feed(edit collator, stack("A", 1, [1]) + end) == ["released A city"]
+  expect feed(edit collator, stack("A", 1, [1]) + end, each("north", "south"))
     == ["already_released", "stray_page", "stray_page"]
-  expect collator.held_batches() == [] and collator.open_batches() == []
+  expect held_batches(collator) == [] and collator.open_batches() == []
 }
 
 test "a batch that was counted before a restart isn't released again" {
   var collator = Collator(overlapping_styles, ["A"])
-  expect collator.feed(stack("B", 1, [1]) + stack("A", 1, [1]) + end)
+  expect feed(edit collator, stack("B", 1, [1]) + stack("A", 1, [1]) + end)
     == ["released B city", "already_released", "stray_page", "stray_page"]
 }
 
 test "a rescan replaces the held attempt, and its card's count too" {
   var collator = Collator(overlapping_styles, [])
-  expect collator.feed(stack("A", 3, [1, 2]) + end) == ["held A too_few 1-3"]
-  expect collator.feed([card("A", 1)] + pages([front(1, "rural"), back(1, "rural")]) + end, "south")
-    == ["changed_count", "released A rural"]
-  expect collator.held_batches() == []
+  expect feed(edit collator, stack("A", 3, [1, 2]) + end) == ["held A too_few 1-3"]
+  expect feed(
+    edit collator,
+    [card("A", 1)] + pages([front(1, "rural"), back(1, "rural")]) + end,
+    "south",
+  ) == ["changed_count", "released A rural"]
+  expect held_batches(collator) == []
 }
 
 test "two bad attempts don't add up to a good one" {
   var collator = Collator(overlapping_styles, [])
-  expect collator.feed(stack("A", 2, [1]) + end) == ["held A too_few 1-2"]
-  expect collator.feed(stack("A", 2, [2]) + end) == ["rescan", "held A unread 1-1"]
+  expect feed(edit collator, stack("A", 2, [1]) + end) == ["held A too_few 1-2"]
+  expect feed(edit collator, stack("A", 2, [2]) + end) == ["rescan", "held A unread 1-1"]
   expect collator.holds().map(hold => hold.fed) == [2]
 }
 
 test "a batch's own card replaces its open attempt, even one that would balance" {
   var collator = Collator(overlapping_styles, [])
-  expect collator.feed(stack("A", 1, [1]) + stack("A", 1, []) + end)
+  expect feed(edit collator, stack("A", 1, [1]) + stack("A", 1, []) + end)
     == ["rescan", "held A too_few 1-1"]
 }
 
 test "a rescan on another scanner takes the batch from the first" {
   var collator = Collator(overlapping_styles, [])
-  expect collator.feed(stack("A", 1, [1]), "north") == []
-  expect collator.feed(stack("A", 1, [1]), "south") == ["rescan"]
-  expect collator.feed(pages([front(2)]) + end, "north") == ["stray_page"]
-  expect collator.feed(end, "south") == ["released A city"]
+  expect feed(edit collator, stack("A", 1, [1]), "north") == []
+  expect feed(edit collator, stack("A", 1, [1]), "south") == ["rescan"]
+  expect feed(edit collator, pages([front(2)]) + end, "north") == ["stray_page"]
+  expect feed(edit collator, end, "south") == ["released A city"]
 }
 
 test "readings with no usable card are reported" {
   var collator = Collator(overlapping_styles, [])
-  expect collator.feed(pages([front(1)]) + end) == ["stray_page"]
-  expect collator.feed(stack("A", 1, [1]) + stack(each("", " "), 1, [1]) + end)
+  expect feed(edit collator, pages([front(1)]) + end) == ["stray_page"]
+  expect feed(edit collator, stack("A", 1, [1]) + stack(each("", " "), 1, [1]) + end)
     == ["released A city", "unreadable_card", "stray_page", "stray_page"]
-}
-
-// What may stand in a name's field where nothing was read.
-table Filler  | chars: Str {
-  zero        | "\u{0}"
-  escape      | "\u{1b}"
-  delete      | "\u{7f}"
-  space       | " "
-  line_end    | "\r\n"
-  no_break    | "\u{a0}"
-  wide_space  | "\u{3000}"
-  soft_hyphen | "\u{ad}"
-  direction   | "\u{200e}"
-  byte_order  | "\u{feff}"
 }
 
 test "a stack is counted once if its card is unread or garbled, and then read" (
@@ -127,9 +85,9 @@ test "a stack is counted once if its card is unread or garbled, and then read" (
   nothing = fillers.map(filler => filler.chars).join("")
   name = each("P", "7", "#", "ñ", "區")
   var collator = Collator(overlapping_styles, [])
-  expect collator.feed(stack(each(nothing, "{before}\u{fffd}{after}"), 1, [1]) + end)
+  expect feed(edit collator, stack(each(nothing, "{before}\u{fffd}{after}"), 1, [1]) + end)
     == ["unreadable_card", "stray_page", "stray_page"]
-  expect collator.feed(stack("{nothing}{name}", 1, [1]) + end) == ["released {name} city"]
+  expect feed(edit collator, stack("{nothing}{name}", 1, [1]) + end) == ["released {name} city"]
 }
 
 test "no collator is made with a counted name that's unread or garbled" (
@@ -144,39 +102,33 @@ test "no collator is made with a counted name that's unread or garbled" (
 
 test "a jam holds the batch at once, and only a whole rescan releases it" {
   var collator = Collator(overlapping_styles, [])
-  expect collator.feed(stack("A", 2, [1]) + [Record.jam]) == ["held A jammed 1-2"]
-  expect collator.feed(pages(clean([2])) + end) == ["stray_page", "stray_page"]
-  expect collator.feed([card("A", 2, feed: 3)] + pages(clean([4, 5])) + end)
+  expect feed(edit collator, stack("A", 2, [1]) + [Record.jam]) == ["held A jammed 1-2"]
+  expect feed(edit collator, pages(clean([2])) + end) == ["stray_page", "stray_page"]
+  expect feed(edit collator, [card("A", 2, feed: 3)] + pages(clean([4, 5])) + end)
     == ["rescan", "released A city,city"]
 }
 
 test "a jam touches only the batch that's open on its scanner" {
   var collator = Collator(overlapping_styles, [])
-  expect collator.feed(stack("A", 1, [1]), "north") == []
-  expect collator.feed([:jam], "south") == []
-  expect collator.feed([:end_of_stack, :jam], "north") == ["released A city"]
+  expect feed(edit collator, stack("A", 1, [1]), "north") == []
+  expect feed(edit collator, [:jam], "south") == []
+  expect feed(edit collator, [:end_of_stack, :jam], "north") == ["released A city"]
 }
 
 test "an unread sheet just before the next card holds the batch" {
   var collator = Collator(overlapping_styles, [])
-  expect collator.feed(stack("A", 1, [1]) + [card("B", 1, feed: 3)])
+  expect feed(edit collator, stack("A", 1, [1]) + [card("B", 1, feed: 3)])
     == ["held A unread 2-2,too_many 2-2"]
 }
 
 test "a stack isn't counted again on a scanner that pads its name" {
   var collator = Collator(disjoint_styles, [])
-  expect collator.feed(stack("P1", 1, [1]) + end) == ["released P1 city"]
-  expect collator.feed([card("P1 ", 1), card(" P1", 1), card("P1\u{0}\u{0}", 1)], "south")
+  expect feed(edit collator, stack("P1", 1, [1]) + end) == ["released P1 city"]
+  expect feed(edit collator, [card("P1 ", 1), card(" P1", 1), card("P1\u{0}\u{0}", 1)], "south")
     == ["already_released", "already_released", "already_released"]
-  expect collator.feed([card("p1", 1)], "south") == []
-  expect collator.feed([card("P 1", 1)], "east") == []
+  expect feed(edit collator, [card("p1", 1)], "south") == []
+  expect feed(edit collator, [card("P 1", 1)], "east") == []
   expect collator.open_batches() == ["P 1", "p1"]
-}
-
-type Padding { left: List<Filler>, right: List<Filler> }
-
-fn Padding.around(self, name: Str) -> Text {
-  @left.map(filler => filler.chars).join("") + name + @right.map(filler => filler.chars).join("")
 }
 
 test "a batch is one batch under any padding, whether it's open, held, released or counted" (
@@ -186,15 +138,15 @@ test "a batch is one batch under any padding, whether it's open, held, released 
   name = each("P", "區", "P{inner.chars}1")
   written = pads.map(padding => padding.around(name))
   var collator = Collator(overlapping_styles, [])
-  expect collator.feed(stack(written[0], 1, [1])) == [] and collator.open_batches() == [name]
-  expect collator.feed([card(written[1], 1), :jam]) == ["rescan", "held {name} jammed 1-1"]
-  expect collator.held_batches() == [name]
-  expect collator.feed(stack(written[2], 1, [1]) + end, "south")
+  expect feed(edit collator, stack(written[0], 1, [1])) == [] and collator.open_batches() == [name]
+  expect feed(edit collator, [card(written[1], 1), :jam]) == ["rescan", "held {name} jammed 1-1"]
+  expect held_batches(collator) == [name]
+  expect feed(edit collator, stack(written[2], 1, [1]) + end, "south")
     == ["rescan", "released {name} city"]
 
   if each(false, true) { collator = Collator(overlapping_styles, [written[3]]) }
   expect collator.is_released(written[4])
-  expect collator.feed([card(written[5], 1)]) == ["already_released"]
+  expect feed(edit collator, [card(written[5], 1)]) == ["already_released"]
   for other in ["p", "P1", "{name}{inner.chars}2"] {
     expect not collator.is_released(pads[6].around(other))
   }
@@ -202,40 +154,40 @@ test "a batch is one batch under any padding, whether it's open, held, released 
 
 test "padding is no part of a name that's counted, asked about or held" {
   var collator = Collator(disjoint_styles, ["P2 "])
-  expect collator.feed([card("P2", 1)]) == ["already_released"]
+  expect feed(edit collator, [card("P2", 1)]) == ["already_released"]
   expect collator.is_released(" P2")
-  expect collator.feed([card(" P3 ", 1), :jam]) == ["held P3 jammed 1-1"]
-  expect collator.held_batches() == ["P3"]
-  expect collator.feed([card("P3", 1)]) == ["rescan"]
+  expect feed(edit collator, [card(" P3 ", 1), :jam]) == ["held P3 jammed 1-1"]
+  expect held_batches(collator) == ["P3"]
+  expect feed(edit collator, [card("P3", 1)]) == ["rescan"]
 }
 
 test "a card that's read as 0 doesn't lock its batch's ballots out" {
   var collator = Collator(disjoint_styles, [])
-  expect collator.feed(stack("P1", 2, [1]) + [Record.jam]) == ["held P1 jammed 1-2"]
+  expect feed(edit collator, stack("P1", 2, [1]) + [Record.jam]) == ["held P1 jammed 1-2"]
   holds = collator.holds()
-  expect collator.feed([card("P1", 0)] + end) == ["unreadable_card"]
+  expect feed(edit collator, [card("P1", 0)] + end) == ["unreadable_card"]
   expect collator.holds() == holds and not collator.is_released("P1")
-  expect collator.feed(stack("P1", 2, [1, 2]) + end) == ["rescan", "released P1 city,city"]
+  expect feed(edit collator, stack("P1", 2, [1, 2]) + end) == ["rescan", "released P1 city,city"]
 }
 
 test "a card that counts 0 closes its scanner's batch and touches no other, whatever it names" {
   zero = card(each("A", "B", "counted", "new"), 0)
   var collator = Collator(overlapping_styles, ["counted"])
-  expect collator.feed(stack("A", 1, [1]), "north") == []
-  expect collator.feed(stack("B", 2, [1]), "south") == []
-  expect collator.feed([zero] + pages([front(1)]), "north")
+  expect feed(edit collator, stack("A", 1, [1]), "north") == []
+  expect feed(edit collator, stack("B", 2, [1]), "south") == []
+  expect feed(edit collator, [zero] + pages([front(1)]), "north")
     == ["released A city", "unreadable_card", "stray_page"]
   expect collator.open_batches() == ["B"]
-  expect collator.feed([zero], "south") == ["held B too_few 1-2", "unreadable_card"]
-  expect collator.held_batches() == ["B"] and collator.open_batches() == []
+  expect feed(edit collator, [zero], "south") == ["held B too_few 1-2", "unreadable_card"]
+  expect held_batches(collator) == ["B"] and collator.open_batches() == []
 }
 
 test "staff are told when a rescan's card has a different count" {
   var collator = Collator(disjoint_styles, [])
-  expect collator.feed(stack("P1", 3, [1, 2]) + end) == ["held P1 too_few 1-3"]
-  expect collator.feed([card("P1", 3)]) == ["rescan"]
-  expect collator.feed([card("P1", 2)], "south") == ["changed_count"]
-  expect collator.feed(pages(clean([1, 2])) + end, "south") == ["released P1 city,city"]
+  expect feed(edit collator, stack("P1", 3, [1, 2]) + end) == ["held P1 too_few 1-3"]
+  expect feed(edit collator, [card("P1", 3)]) == ["rescan"]
+  expect feed(edit collator, [card("P1", 2)], "south") == ["changed_count"]
+  expect feed(edit collator, pages(clean([1, 2])) + end, "south") == ["released P1 city,city"]
 }
 
 // A card that counts 5, two good feeds, one of this length with no style, and one that's torn.
@@ -248,49 +200,26 @@ fn stack_with_no_style_at_2(length: u32) -> List<Record> {
 
 test "a feed that's longer than any style moves the later findings down, though it has no style" {
   var collator = Collator(disjoint_styles, [])
-  expect collator.feed(stack_with_no_style_at_2(362)) == ["held P1 too_long 2-3,too_short 4-5"]
+  expect feed(edit collator, stack_with_no_style_at_2(362))
+    == ["held P1 too_long 2-3,too_short 4-5"]
   collator = Collator(disjoint_styles, [])
-  expect collator.feed(stack_with_no_style_at_2(361))
+  expect feed(edit collator, stack_with_no_style_at_2(361))
     == ["held P1 unknown_style 2-2,too_short 4-4,too_few 1-5"]
 }
 
 test "sheets that all have one feed number lie no deeper than there are sheets" {
   var collator = Collator(disjoint_styles, [])
-  expect collator.feed(stack("P1", 1, [0, 0, 0, 0]) + end) == ["held P1 out_of_sequence 1-4"]
-}
-
-const county_manifest: List<Entry> = [
-  entry("P1", 2),
-  entry("P2", 3, 0, ["city", "rural"]),
-  entry("P10", 1, 0, ["rural"]),
-]
-
-fn listed() -> Collator { Collator(disjoint_styles, [], county_manifest) }
-
-// Each batch's state, and then the sheets that are listed, released, set aside and outstanding.
-fn Collator.summary(self) -> Text {
-  report = @reconcile()
-  states = report.batches.map(batch => "{batch.entry.batch} {batch.state.name}").join(", ")
-  totals = report.totals
-  "{states}: {totals.listed} {totals.released} {totals.set_aside} {totals.outstanding}"
-}
-
-fn city(feed: u32, length: u32 = 280) -> List<Record> {
-  pages([front(feed, "city", length), back(feed, "city", length)])
-}
-
-fn rural(feed: u32, length: u32 = 356) -> List<Record> {
-  pages([front(feed, "rural", length), back(feed, "rural", length)])
+  expect feed(edit collator, stack("P1", 1, [0, 0, 0, 0]) + end) == ["held P1 out_of_sequence 1-4"]
 }
 
 test "a stack under a misread name isn't counted, and is counted once under its own" {
   var collator = listed()
-  expect collator.feed([card("P1O", 1)] + rural(1) + end)
+  expect feed(edit collator, [card("P1O", 1)] + rural(1) + end)
     == ["unlisted_batch", "stray_page", "stray_page"]
-  expect collator.held_batches() == [] and not collator.is_released("P1O")
-  expect collator.feed([card(" P10 ", 1)] + rural(1) + end) == ["released P10 rural"]
-  expect collator.summary() == "P1 not_fed, P10 released, P2 not_fed: 6 1 0 5"
-  expect collator.feed([card("P10", 7)]) == ["already_released"]
+  expect held_batches(collator) == [] and not collator.is_released("P1O")
+  expect feed(edit collator, [card(" P10 ", 1)] + rural(1) + end) == ["released P10 rural"]
+  expect summary(collator) == "P1 not_fed, P10 released, P2 not_fed: 6 1 0 5"
+  expect feed(edit collator, [card("P10", 7)]) == ["already_released"]
 }
 
 test "a card that's misread gets a notice that mentions the part to check" {
@@ -307,28 +236,30 @@ test "a card that's misread gets a notice that mentions the part to check" {
 
 test "a card that the manifest rejects closes its scanner's batch, and touches no other" {
   var collator = listed()
-  expect collator.feed(stack("P1", 2, [1, 2]), "north") == []
-  expect collator.feed(stack("P2", 3, [1]), "south") == []
-  expect collator.feed([card("P1", 1), card("P2", 4)], "east")
+  expect feed(edit collator, stack("P1", 2, [1, 2]), "north") == []
+  expect feed(edit collator, stack("P2", 3, [1]), "south") == []
+  expect feed(edit collator, [card("P1", 1), card("P2", 4)], "east")
     == ["unexpected_count", "unexpected_count"]
   expect collator.open_batches() == ["P1", "P2"]
 
   // The notice is for things as they stood before the card, when P1 wasn't released.
-  expect collator.feed([card("P1", 3)] + pages([front(1)]), "north")
+  expect feed(edit collator, [card("P1", 3)] + pages([front(1)]), "north")
     == ["released P1 city,city", "unexpected_count", "stray_page"]
-  expect collator.feed([card("P2", 1)], "south") == ["held P2 too_few 1-3", "unexpected_count"]
-  expect collator.feed([card("P2", 1)], "south") == ["unexpected_count"]
-  expect collator.held_batches() == ["P2"] and collator.open_batches() == []
-  expect collator.feed([card("P2", 3)], "south") == ["rescan"]
+  expect feed(edit collator, [card("P2", 1)], "south")
+    == ["held P2 too_few 1-3", "unexpected_count"]
+  expect feed(edit collator, [card("P2", 1)], "south") == ["unexpected_count"]
+  expect held_batches(collator) == ["P2"] and collator.open_batches() == []
+  expect feed(edit collator, [card("P2", 3)], "south") == ["rescan"]
 }
 
 test "an empty manifest lists nothing, and with none any batch may open" {
   var collator = Collator(disjoint_styles, [], List<Entry>())
-  expect collator.feed([card("P1", 2), card("P1", 0)]) == ["unlisted_batch", "unreadable_card"]
-  expect collator.open_batches() == [] and collator.summary() == ": 0 0 0 0"
+  expect feed(edit collator, [card("P1", 2), card("P1", 0)])
+    == ["unlisted_batch", "unreadable_card"]
+  expect collator.open_batches() == [] and summary(collator) == ": 0 0 0 0"
 
   collator = Collator(disjoint_styles, [])
-  expect collator.feed([card("P1", 2)]) == [] and collator.open_batches() == ["P1"]
+  expect feed(edit collator, [card("P1", 2)]) == [] and collator.open_batches() == ["P1"]
   expect collator.reconcile() fails :no_manifest
 }
 
@@ -350,44 +281,45 @@ test "a sheet whose style isn't in its batch's entry holds the batch, if it has 
   ]
   for (sheets, verdict) in verdicts {
     var collator = listed()
-    expect collator.feed([card("P1", 2)] + sheets + end) == [verdict]
+    expect feed(edit collator, [card("P1", 2)] + sheets + end) == [verdict]
   }
 }
 
 test "a batch may mix the styles of its entry" {
   var collator = listed()
-  expect collator.feed([card("P2", 3)] + city(1) + rural(2) + rural(3) + end)
+  expect feed(edit collator, [card("P2", 3)] + city(1) + rural(2) + rural(3) + end)
     == ["released P2 city,rural,rural"]
 }
 
 test "a damaged sheet is set aside by a new entry, and its batch stays held until it's rescanned" {
   var collator = listed()
-  expect collator.feed([card("P2", 3)] + city(1) + city(2, 200) + city(3) + end)
+  expect feed(edit collator, [card("P2", 3)] + city(1) + city(2, 200) + city(3) + end)
     == ["held P2 too_short 2-2"]
   holds = collator.holds()
-  expect collator.feed([card("P2", 2)]) == ["unexpected_count"] and collator.holds() == holds
+  expect feed(edit collator, [card("P2", 2)]) == ["unexpected_count"] and collator.holds() == holds
 
   _ = collator.list(entry("P2", 3, 1, ["city", "rural"]))
   expect collator.holds() == holds
-  expect collator.summary() == "P1 not_fed, P10 not_fed, P2 held: 6 0 1 5"
-  expect collator.feed([card("P2", 3)]) == ["unexpected_count"] and collator.holds() == holds
-  expect collator.feed(stack("P2", 2, [1, 2]) + end) == ["changed_count", "released P2 city,city"]
-  expect collator.summary() == "P1 not_fed, P10 not_fed, P2 released: 6 2 1 3"
+  expect summary(collator) == "P1 not_fed, P10 not_fed, P2 held: 6 0 1 5"
+  expect feed(edit collator, [card("P2", 3)]) == ["unexpected_count"] and collator.holds() == holds
+  expect feed(edit collator, stack("P2", 2, [1, 2]) + end)
+    == ["changed_count", "released P2 city,city"]
+  expect summary(collator) == "P1 not_fed, P10 not_fed, P2 released: 6 2 1 3"
 }
 
 test "a late batch may be listed, and one that's open or released may not" {
   var collator = listed()
-  expect collator.feed(stack("P1", 2, [1]), "north") == []
+  expect feed(edit collator, stack("P1", 2, [1]), "north") == []
   expect collator.list(entry(each("P1", " P1"), 1)) fails :batch_open
-  expect collator.feed([card("P1", 5)], "south") == ["unexpected_count"]
+  expect feed(edit collator, [card("P1", 5)], "south") == ["unexpected_count"]
   expect collator.open_batches() == ["P1"]
-  expect collator.feed(city(2) + [card("P9", 1, feed: 3)], "north")
+  expect feed(edit collator, city(2) + [card("P9", 1, feed: 3)], "north")
     == ["released P1 city,city", "unlisted_batch"]
   expect collator.list(entry("P1 ", 2)) fails :batch_released
 
   _ = collator.list(entry(each("P9", "P9 "), 1))
-  expect collator.feed([card("P9", 1)]) == [] and collator.open_batches() == ["P9"]
-  expect collator.summary() == "P1 released, P10 not_fed, P2 not_fed, P9 open: 7 2 0 5"
+  expect feed(edit collator, [card("P9", 1)]) == [] and collator.open_batches() == ["P9"]
+  expect summary(collator) == "P1 released, P10 not_fed, P2 not_fed, P9 open: 7 2 0 5"
 }
 
 test "a listing gives back the entry that it replaced, even if the two are the same" {
@@ -397,7 +329,7 @@ test "a listing gives back the entry that it replaced, even if the two are the s
   expect collator.list(entry(" P1 ", 50, 1, both)) == entry("P1", 50, 1, both)
   expect collator.list(entry("P2", 1, 0, ["rural"])) is none
   expect collator.list(entry("P1", 50, 0, [])) fails :no_style
-  expect collator.summary() == "P1 not_fed, P2 not_fed: 51 0 1 50"
+  expect summary(collator) == "P1 not_fed, P2 not_fed: 51 0 1 50"
 
   _ = collator.withdraw("P2")
   expect collator.list(entry("P2", 1, 0, ["rural"])) is none
@@ -405,9 +337,10 @@ test "a listing gives back the entry that it replaced, even if the two are the s
 
 test "a rescan goes by the styles of the new entry alone" {
   var collator = listed()
-  expect collator.feed([card("P1", 2)] + city(1) + rural(2) + end) == ["held P1 foreign_style 2-2"]
+  expect feed(edit collator, [card("P1", 2)] + city(1) + rural(2) + end)
+    == ["held P1 foreign_style 2-2"]
   _ = collator.list(entry("P1", 2, 0, ["rural"]))
-  expect collator.feed([card("P1", 2)] + city(1) + rural(2) + end)
+  expect feed(edit collator, [card("P1", 2)] + city(1) + rural(2) + end)
     == ["rescan", "held P1 foreign_style 1-1"]
 }
 
@@ -424,14 +357,14 @@ test "an entry is refused with no manifest, or for a batch that was counted befo
   expect collator.list(entry("P2", 3)) fails :no_manifest
 
   collator = Collator(disjoint_styles, ["P2 ", "X"], county_manifest)
-  expect collator.feed([card("X", 1)]) == ["already_released"]
+  expect feed(edit collator, [card("X", 1)]) == ["already_released"]
   expect collator.list(entry(each("X", "P2"), 1)) fails :batch_released
 }
 
 test "after a restart, a counted batch is released with what its entry expects, or is given apart" {
   entries = [entry("P1", 2), entry("P2", 3, 1, ["city", "rural"]), entry("P10", 1, 0, ["rural"])]
   collator = Collator(disjoint_styles, ["P2 ", "X"], entries)
-  expect collator.summary() == "P1 not_fed, P10 not_fed, P2 released: 6 2 1 3"
+  expect summary(collator) == "P1 not_fed, P10 not_fed, P2 released: 6 2 1 3"
   expect collator.reconcile().batches[2].entry == entries[1]
   expect collator.reconcile().unlisted == ["X"]
   expect Collator(disjoint_styles, ["Y", " X", "P1", "X "], entries).reconcile().unlisted
@@ -449,10 +382,11 @@ fn mislisted(counted: [Text] = []) -> Collator {
 
 test "a withdrawal gives back the entry, and its batch is then off the manifest" {
   var collator = mislisted()
-  expect collator.summary() == "P1 not_fed, P10 not_fed, P1O not_fed: 6 0 1 5"
+  expect summary(collator) == "P1 not_fed, P10 not_fed, P1O not_fed: 6 0 1 5"
   expect collator.withdraw(" P1O ") == entry("P1O", 3, 1)
-  expect collator.summary() == "P1 not_fed, P10 not_fed: 3 0 0 3"
-  expect collator.feed(stack("P1O", 2, [1]) + end) == ["unlisted_batch", "stray_page", "stray_page"]
+  expect summary(collator) == "P1 not_fed, P10 not_fed: 3 0 0 3"
+  expect feed(edit collator, stack("P1O", 2, [1]) + end)
+    == ["unlisted_batch", "stray_page", "stray_page"]
 }
 
 test "a withdrawal gives back the latest entry, under any padding" (padding: Padding) {
@@ -465,7 +399,7 @@ test "a withdrawal is refused for a name that isn't listed, or with no manifest"
   var collator = mislisted(["X"])
   _ = collator.withdraw("P1O")
   expect collator.withdraw(each("P1O", "p1", "P9", " ", "X")) fails :not_listed
-  expect collator.summary() == "P1 not_fed, P10 not_fed: 3 0 0 3"
+  expect summary(collator) == "P1 not_fed, P10 not_fed: 3 0 0 3"
 
   collator = Collator(disjoint_styles, [])
   expect collator.withdraw("P1") fails :no_manifest
@@ -475,42 +409,42 @@ test "a withdrawn name that's listed again starts afresh" {
   var collator = mislisted()
   _ = collator.withdraw("P1O")
   _ = collator.list(entry("P1O", 1, 0, ["rural"]))
-  expect collator.feed([card("P1O", 1)]) == [] and collator.open_batches() == ["P1O"]
-  expect collator.feed(rural(1) + end) == ["released P1O rural"]
-  expect collator.summary() == "P1 not_fed, P10 not_fed, P1O released: 4 1 0 3"
+  expect feed(edit collator, [card("P1O", 1)]) == [] and collator.open_batches() == ["P1O"]
+  expect feed(edit collator, rural(1) + end) == ["released P1O rural"]
+  expect summary(collator) == "P1 not_fed, P10 not_fed, P1O released: 4 1 0 3"
 }
 
 test "a withdrawal leaves other batches open or held" {
   var collator = mislisted()
-  expect collator.feed(stack("P1", 2, [1]), "north") == []
-  expect collator.feed([card("P10", 1), :jam], "south") == ["held P10 jammed 1-1"]
+  expect feed(edit collator, stack("P1", 2, [1]), "north") == []
+  expect feed(edit collator, [card("P10", 1), :jam], "south") == ["held P10 jammed 1-1"]
   holds = collator.holds()
   _ = collator.withdraw("P1O")
   expect collator.holds() == holds
-  expect collator.feed(city(2) + end, "north") == ["released P1 city,city"]
-  expect collator.summary() == "P1 released, P10 held: 3 2 0 1"
+  expect feed(edit collator, city(2) + end, "north") == ["released P1 city,city"]
+  expect summary(collator) == "P1 released, P10 held: 3 2 0 1"
 }
 
 test "withdrawing the last entry leaves an empty manifest" {
   var collator = mislisted()
   for name in ["P1", "P10", "P1O"] { expect collator.withdraw(name).batch == name }
-  expect collator.summary() == ": 0 0 0 0"
-  expect collator.feed([card("P1", 2)]) == ["unlisted_batch"]
+  expect summary(collator) == ": 0 0 0 0"
+  expect feed(edit collator, [card("P1", 2)]) == ["unlisted_batch"]
 }
 
 test "a batch that's open, held, released or counted can't be withdrawn, and goes on as it was" {
   name = each("P1", " P1 ")
   var collator = mislisted(["P10"])
-  expect collator.feed(stack("P1", 2, [1])) == []
+  expect feed(edit collator, stack("P1", 2, [1])) == []
   expect collator.withdraw(name) fails :withdrawing_open
-  expect collator.feed([:jam]) == ["held P1 jammed 1-2"]
+  expect feed(edit collator, [:jam]) == ["held P1 jammed 1-2"]
 
   holds = collator.holds()
   expect collator.withdraw(name) fails :withdrawing_held
   expect collator.holds() == holds
-  expect collator.feed(stack("P1", 2, [1, 2]) + end) == ["rescan", "released P1 city,city"]
+  expect feed(edit collator, stack("P1", 2, [1, 2]) + end) == ["rescan", "released P1 city,city"]
 
   expect collator.withdraw(name) fails :withdrawing_released
   expect collator.withdraw("P10") fails :withdrawing_released
-  expect collator.summary() == "P1 released, P10 released, P1O not_fed: 6 3 1 2"
+  expect summary(collator) == "P1 released, P10 released, P1O not_fed: 6 3 1 2"
 }
