@@ -1,7 +1,10 @@
+// How batches are closed, released, held and rescanned. The collator's other subjects each have a
+// file in tests/.
+
 import ./samples { back, bad_entries, clean, disjoint_styles, entry, front, overlapping_styles }
 import ./tests/feeding {
-  Filler, Padding, card, city, county_manifest, end, feed, held_batches, listed, pages, rural,
-  stack, summary,
+  card, city, county_manifest, end, feed, held_batches, listed, mislisted, pages, rural, stack,
+  summary,
 }
 
 test "a batch is closed by the next card or the end of the stack, and not by reaching its count" {
@@ -70,36 +73,6 @@ test "a rescan on another scanner takes the batch from the first" {
   expect feed(edit collator, end, "south") == ["released A city"]
 }
 
-test "readings with no usable card are reported" {
-  var collator = Collator(overlapping_styles, [])
-  expect feed(edit collator, pages([front(1)]) + end) == ["stray_page"]
-  expect feed(edit collator, stack("A", 1, [1]) + stack(each("", " "), 1, [1]) + end)
-    == ["released A city", "unreadable_card", "stray_page", "stray_page"]
-}
-
-test "a stack is counted once if its card is unread or garbled, and then read" (
-  fillers: List<Filler>,
-  before: Text,
-  after: Text,
-) {
-  nothing = fillers.map(filler => filler.chars).join("")
-  name = each("P", "7", "#", "ñ", "區")
-  var collator = Collator(overlapping_styles, [])
-  expect feed(edit collator, stack(each(nothing, "{before}\u{fffd}{after}"), 1, [1]) + end)
-    == ["unreadable_card", "stray_page", "stray_page"]
-  expect feed(edit collator, stack("{nothing}{name}", 1, [1]) + end) == ["released {name} city"]
-}
-
-test "no collator is made with a counted name that's unread or garbled" (
-  fillers: List<Filler>,
-  before: Text,
-  after: Text,
-) {
-  name = each(fillers.map(filler => filler.chars).join(""), "{before}\u{fffd}{after}")
-  expect Collator(disjoint_styles, ["P0", name, ""]) fails BadCounted { at: 1 }
-  expect Collator(disjoint_styles, ["P0", name], [entry("P0", 1)]) fails BadCounted { at: 1 }
-}
-
 test "a jam holds the batch at once, and only a whole rescan releases it" {
   var collator = Collator(overlapping_styles, [])
   expect feed(edit collator, stack("A", 2, [1]) + [Record.jam]) == ["held A jammed 1-2"]
@@ -119,67 +92,6 @@ test "an unread sheet just before the next card holds the batch" {
   var collator = Collator(overlapping_styles, [])
   expect feed(edit collator, stack("A", 1, [1]) + [card("B", 1, feed: 3)])
     == ["held A unread 2-2,too_many 2-2"]
-}
-
-test "a stack isn't counted again on a scanner that pads its name" {
-  var collator = Collator(disjoint_styles, [])
-  expect feed(edit collator, stack("P1", 1, [1]) + end) == ["released P1 city"]
-  expect feed(edit collator, [card("P1 ", 1), card(" P1", 1), card("P1\u{0}\u{0}", 1)], "south")
-    == ["already_released", "already_released", "already_released"]
-  expect feed(edit collator, [card("p1", 1)], "south") == []
-  expect feed(edit collator, [card("P 1", 1)], "east") == []
-  expect collator.open_batches() == ["P 1", "p1"]
-}
-
-test "a batch is one batch under any padding, whether it's open, held, released or counted" (
-  pads: [Padding; 7],
-  inner: Filler,
-) {
-  name = each("P", "區", "P{inner.chars}1")
-  written = pads.map(padding => padding.around(name))
-  var collator = Collator(overlapping_styles, [])
-  expect feed(edit collator, stack(written[0], 1, [1])) == [] and collator.open_batches() == [name]
-  expect feed(edit collator, [card(written[1], 1), :jam]) == ["rescan", "held {name} jammed 1-1"]
-  expect held_batches(collator) == [name]
-  expect feed(edit collator, stack(written[2], 1, [1]) + end, "south")
-    == ["rescan", "released {name} city"]
-
-  if each(false, true) { collator = Collator(overlapping_styles, [written[3]]) }
-  expect collator.is_released(written[4])
-  expect feed(edit collator, [card(written[5], 1)]) == ["already_released"]
-  for other in ["p", "P1", "{name}{inner.chars}2"] {
-    expect not collator.is_released(pads[6].around(other))
-  }
-}
-
-test "padding is no part of a name that's counted, asked about or held" {
-  var collator = Collator(disjoint_styles, ["P2 "])
-  expect feed(edit collator, [card("P2", 1)]) == ["already_released"]
-  expect collator.is_released(" P2")
-  expect feed(edit collator, [card(" P3 ", 1), :jam]) == ["held P3 jammed 1-1"]
-  expect held_batches(collator) == ["P3"]
-  expect feed(edit collator, [card("P3", 1)]) == ["rescan"]
-}
-
-test "a card that's read as 0 doesn't lock its batch's ballots out" {
-  var collator = Collator(disjoint_styles, [])
-  expect feed(edit collator, stack("P1", 2, [1]) + [Record.jam]) == ["held P1 jammed 1-2"]
-  holds = collator.holds()
-  expect feed(edit collator, [card("P1", 0)] + end) == ["unreadable_card"]
-  expect collator.holds() == holds and not collator.is_released("P1")
-  expect feed(edit collator, stack("P1", 2, [1, 2]) + end) == ["rescan", "released P1 city,city"]
-}
-
-test "a card that counts 0 closes its scanner's batch and touches no other, whatever it names" {
-  zero = card(each("A", "B", "counted", "new"), 0)
-  var collator = Collator(overlapping_styles, ["counted"])
-  expect feed(edit collator, stack("A", 1, [1]), "north") == []
-  expect feed(edit collator, stack("B", 2, [1]), "south") == []
-  expect feed(edit collator, [zero] + pages([front(1)]), "north")
-    == ["released A city", "unreadable_card", "stray_page"]
-  expect collator.open_batches() == ["B"]
-  expect feed(edit collator, [zero], "south") == ["held B too_few 1-2", "unreadable_card"]
-  expect held_batches(collator) == ["B"] and collator.open_batches() == []
 }
 
 test "staff are told when a rescan's card has a different count" {
@@ -220,18 +132,6 @@ test "a stack under a misread name isn't counted, and is counted once under its 
   expect feed(edit collator, [card(" P10 ", 1)] + rural(1) + end) == ["released P10 rural"]
   expect summary(collator) == "P1 not_fed, P10 released, P2 not_fed: 6 1 0 5"
   expect feed(edit collator, [card("P10", 7)]) == ["already_released"]
-}
-
-test "a card that's misread gets a notice that mentions the part to check" {
-  (misread, subject) = each(
-    (card("P1", each(0, 1, 3)), "count"),
-    (card(each("", " ", "P\u{fffd}"), 2), "name"),
-    (card("P1O", 2), "manifest"),
-  )
-
-  var collator = listed()
-  notice = collator.push("north", misread).notice else panic("the card was accepted")
-  expect notice.description.replace(",", "").words().has(subject)
 }
 
 test "a card that the manifest rejects closes its scanner's batch, and touches no other" {
@@ -371,15 +271,6 @@ test "after a restart, a counted batch is released with what its entry expects, 
     == ["X", "Y"]
 }
 
-// P1O, with a letter O, is a mistake for P10.
-fn mislisted(counted: [Text] = []) -> Collator {
-  Collator(disjoint_styles, counted, [
-    entry("P1", 2),
-    entry("P10", 1, 0, ["rural"]),
-    entry("P1O", 3, 1),
-  ])
-}
-
 test "a withdrawal gives back the entry, and its batch is then off the manifest" {
   var collator = mislisted()
   expect summary(collator) == "P1 not_fed, P10 not_fed, P1O not_fed: 6 0 1 5"
@@ -387,12 +278,6 @@ test "a withdrawal gives back the entry, and its batch is then off the manifest"
   expect summary(collator) == "P1 not_fed, P10 not_fed: 3 0 0 3"
   expect feed(edit collator, stack("P1O", 2, [1]) + end)
     == ["unlisted_batch", "stray_page", "stray_page"]
-}
-
-test "a withdrawal gives back the latest entry, under any padding" (padding: Padding) {
-  var collator = mislisted()
-  _ = collator.list(entry("P1O", 5, 2, ["rural", "city"]))
-  expect collator.withdraw(padding.around("P1O")) == entry("P1O", 5, 2, ["rural", "city"])
 }
 
 test "a withdrawal is refused for a name that isn't listed, or with no manifest" {

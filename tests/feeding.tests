@@ -35,6 +35,15 @@ pub const county_manifest: List<Entry> = [
 
 pub fn listed() -> Collator { Collator(disjoint_styles, [], county_manifest) }
 
+// P1O, with a letter O, is a mistake for P10.
+pub fn mislisted(counted: [Text] = []) -> Collator {
+  Collator(disjoint_styles, counted, [
+    entry("P1", 2),
+    entry("P10", 1, 0, ["rural"]),
+    entry("P1O", 3, 1),
+  ])
+}
+
 // Pushes the records, and returns a line for each verdict and notice.
 pub fn feed(edit collator: Collator, records: [Record], scanner: Str = "north") -> List<Text> {
   var lines = List<Text>()
