@@ -1,11 +1,8 @@
 // How batches are closed, released, held and rescanned. The collator's other subjects each have a
 // file in tests/.
 
-import ./samples { back, bad_entries, clean, disjoint_styles, entry, front, overlapping_styles }
-import ./tests/feeding {
-  card, city, county_manifest, end, feed, held_batches, listed, mislisted, pages, rural, stack,
-  summary,
-}
+import ./samples { back, clean, disjoint_styles, entry, front, overlapping_styles }
+import ./tests/feeding { card, city, end, feed, held_batches, listed, pages, rural, stack, summary }
 
 test "a batch is closed by the next card or the end of the stack, and not by reaching its count" {
   var collator = Collator(overlapping_styles, [])
@@ -191,76 +188,6 @@ test "a batch may mix the styles of its entry" {
     == ["released P2 city,rural,rural"]
 }
 
-test "a damaged sheet is set aside by a new entry, and its batch stays held until it's rescanned" {
-  var collator = listed()
-  expect feed(edit collator, [card("P2", 3)] + city(1) + city(2, 200) + city(3) + end)
-    == ["held P2 too_short 2-2"]
-  holds = collator.holds()
-  expect feed(edit collator, [card("P2", 2)]) == ["unexpected_count"] and collator.holds() == holds
-
-  _ = collator.list(entry("P2", 3, 1, ["city", "rural"]))
-  expect collator.holds() == holds
-  expect summary(collator) == "P1 not_fed, P10 not_fed, P2 held: 6 0 1 5"
-  expect feed(edit collator, [card("P2", 3)]) == ["unexpected_count"] and collator.holds() == holds
-  expect feed(edit collator, stack("P2", 2, [1, 2]) + end)
-    == ["changed_count", "released P2 city,city"]
-  expect summary(collator) == "P1 not_fed, P10 not_fed, P2 released: 6 2 1 3"
-}
-
-test "a late batch may be listed, and one that's open or released may not" {
-  var collator = listed()
-  expect feed(edit collator, stack("P1", 2, [1]), "north") == []
-  expect collator.list(entry(each("P1", " P1"), 1)) fails :batch_open
-  expect feed(edit collator, [card("P1", 5)], "south") == ["unexpected_count"]
-  expect collator.open_batches() == ["P1"]
-  expect feed(edit collator, city(2) + [card("P9", 1, feed: 3)], "north")
-    == ["released P1 city,city", "unlisted_batch"]
-  expect collator.list(entry("P1 ", 2)) fails :batch_released
-
-  _ = collator.list(entry(each("P9", "P9 "), 1))
-  expect feed(edit collator, [card("P9", 1)]) == [] and collator.open_batches() == ["P9"]
-  expect summary(collator) == "P1 released, P10 not_fed, P2 not_fed, P9 open: 7 2 0 5"
-}
-
-test "a listing gives back the entry that it replaced, even if the two are the same" {
-  var collator = Collator(disjoint_styles, [], [entry("P1", 50)])
-  both: List<Text> = ["city", "rural"]
-  expect collator.list(entry(" P1 ", 50, 1, both)) == entry("P1", 50)
-  expect collator.list(entry(" P1 ", 50, 1, both)) == entry("P1", 50, 1, both)
-  expect collator.list(entry("P2", 1, 0, ["rural"])) is none
-  expect collator.list(entry("P1", 50, 0, [])) fails :no_style
-  expect summary(collator) == "P1 not_fed, P2 not_fed: 51 0 1 50"
-
-  _ = collator.withdraw("P2")
-  expect collator.list(entry("P2", 1, 0, ["rural"])) is none
-}
-
-test "a rescan goes by the styles of the new entry alone" {
-  var collator = listed()
-  expect feed(edit collator, [card("P1", 2)] + city(1) + rural(2) + end)
-    == ["held P1 foreign_style 2-2"]
-  _ = collator.list(entry("P1", 2, 0, ["rural"]))
-  expect feed(edit collator, [card("P1", 2)] + city(1) + rural(2) + end)
-    == ["rescan", "held P1 foreign_style 1-1"]
-}
-
-test "a bad entry is refused during the night too, and changes nothing" {
-  var collator = listed()
-  for (bad, reason) in bad_entries {
-    expect collator.list(bad) fails reason
-    expect collator.manifest == listed().manifest
-  }
-}
-
-test "an entry is refused with no manifest, or for a batch that was counted before a restart" {
-  var collator = Collator(disjoint_styles, [])
-  expect collator.list(entry("P2", 3)) fails :no_manifest
-
-  collator = Collator(disjoint_styles, ["P2 ", "X"], county_manifest)
-  expect feed(edit collator, [card("X", 1)]) == ["already_released"]
-  expect collator.list(entry(each("X", "P2"), 1)) fails :batch_released
-}
-
 test "after a restart, a counted batch is released with what its entry expects, or is given apart" {
   entries = [entry("P1", 2), entry("P2", 3, 1, ["city", "rural"]), entry("P10", 1, 0, ["rural"])]
   collator = Collator(disjoint_styles, ["P2 ", "X"], entries)
@@ -269,67 +196,4 @@ test "after a restart, a counted batch is released with what its entry expects, 
   expect collator.reconcile().unlisted == ["X"]
   expect Collator(disjoint_styles, ["Y", " X", "P1", "X "], entries).reconcile().unlisted
     == ["X", "Y"]
-}
-
-test "a withdrawal gives back the entry, and its batch is then off the manifest" {
-  var collator = mislisted()
-  expect summary(collator) == "P1 not_fed, P10 not_fed, P1O not_fed: 6 0 1 5"
-  expect collator.withdraw(" P1O ") == entry("P1O", 3, 1)
-  expect summary(collator) == "P1 not_fed, P10 not_fed: 3 0 0 3"
-  expect feed(edit collator, stack("P1O", 2, [1]) + end)
-    == ["unlisted_batch", "stray_page", "stray_page"]
-}
-
-test "a withdrawal is refused for a name that isn't listed, or with no manifest" {
-  var collator = mislisted(["X"])
-  _ = collator.withdraw("P1O")
-  expect collator.withdraw(each("P1O", "p1", "P9", " ", "X")) fails :not_listed
-  expect summary(collator) == "P1 not_fed, P10 not_fed: 3 0 0 3"
-
-  collator = Collator(disjoint_styles, [])
-  expect collator.withdraw("P1") fails :no_manifest
-}
-
-test "a withdrawn name that's listed again starts afresh" {
-  var collator = mislisted()
-  _ = collator.withdraw("P1O")
-  _ = collator.list(entry("P1O", 1, 0, ["rural"]))
-  expect feed(edit collator, [card("P1O", 1)]) == [] and collator.open_batches() == ["P1O"]
-  expect feed(edit collator, rural(1) + end) == ["released P1O rural"]
-  expect summary(collator) == "P1 not_fed, P10 not_fed, P1O released: 4 1 0 3"
-}
-
-test "a withdrawal leaves other batches open or held" {
-  var collator = mislisted()
-  expect feed(edit collator, stack("P1", 2, [1]), "north") == []
-  expect feed(edit collator, [card("P10", 1), :jam], "south") == ["held P10 jammed 1-1"]
-  holds = collator.holds()
-  _ = collator.withdraw("P1O")
-  expect collator.holds() == holds
-  expect feed(edit collator, city(2) + end, "north") == ["released P1 city,city"]
-  expect summary(collator) == "P1 released, P10 held: 3 2 0 1"
-}
-
-test "withdrawing the last entry leaves an empty manifest" {
-  var collator = mislisted()
-  for name in ["P1", "P10", "P1O"] { expect collator.withdraw(name).batch == name }
-  expect summary(collator) == ": 0 0 0 0"
-  expect feed(edit collator, [card("P1", 2)]) == ["unlisted_batch"]
-}
-
-test "a batch that's open, held, released or counted can't be withdrawn, and goes on as it was" {
-  name = each("P1", " P1 ")
-  var collator = mislisted(["P10"])
-  expect feed(edit collator, stack("P1", 2, [1])) == []
-  expect collator.withdraw(name) fails :withdrawing_open
-  expect feed(edit collator, [:jam]) == ["held P1 jammed 1-2"]
-
-  holds = collator.holds()
-  expect collator.withdraw(name) fails :withdrawing_held
-  expect collator.holds() == holds
-  expect feed(edit collator, stack("P1", 2, [1, 2]) + end) == ["rescan", "released P1 city,city"]
-
-  expect collator.withdraw(name) fails :withdrawing_released
-  expect collator.withdraw("P10") fails :withdrawing_released
-  expect summary(collator) == "P1 released, P10 released, P1O not_fed: 6 3 1 2"
 }
