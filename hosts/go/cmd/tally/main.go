@@ -1,18 +1,25 @@
 // Tally is a small caller of the collator. It reads scanners' records from standard input, tells
-// staff what to inspect, and counts the released sheets by style. night.txt shows the format.
+// staff what to inspect, and counts the released sheets by style.
 //
 // Usage:
 //
 //	tally [--manifest FILE] [COUNTED...] [-- COUNTED...]
 //
-// COUNTED names a batch that was counted in an earlier run. It has to be one word, and may start with
-// "-" only after --. Tally exits with 1 if a batch is left held or open, or a reading came with no batch
-// open. It exits with 2 instead if it couldn't go on, after it has reported what it counted.
+// FILE is the manifest that each batch is checked against, and its lines are BATCH SHEETS ASIDE
+// STYLE... Each COUNTED names a batch that was counted in an earlier run. It has to be one readable
+// word, and may start with "-" only after the first --. Any other argument is refused.
 //
-// If its first two arguments are --manifest FILE, it checks each batch against that file's lines,
-// which are BATCH SHEETS ASIDE STYLE..., and the input line WHO list BATCH SHEETS ASIDE STYLE...
-// lists another. It then also exits with 1 if a sheet is outstanding, or a counted batch isn't listed.
-// The input line WHO withdraw BATCH takes a batch off the manifest.
+// Each line of the input is a scanner's record, or a change that staff make to the manifest:
+//
+//	SCANNER FEED card BATCH COUNT
+//	SCANNER FEED front|back STYLE LENGTH
+//	SCANNER end|jam
+//	WHO list BATCH SHEETS ASIDE STYLE...
+//	WHO withdraw BATCH
+//
+// Tally exits with 2 if it couldn't start, or couldn't go on, though it still reports what it had
+// counted. Otherwise it exits with 1 if a batch is left held or open, a reading came with no batch open,
+// a listed sheet is outstanding, or a counted batch isn't on its manifest.
 package main
 
 import (
