@@ -36,9 +36,6 @@ These are the ones that neither SPEC.md nor README.md gives.
   argument from Go is refused, and changes nothing.
 
 ### Cards and readings
-- A card has a feed number, and its first sheet has the next one. A scanner that starts again at 1 for
-  each batch gives its cards 0.
-- A reading's side is the printed side, and the scanner reports the face that was up first.
 - Sides are paired by feed number, so different sheets' readings may be interleaved. A sheet's second
   side may arrive any time before its batch closes.
 - A blank back still has to be reported, with its sheet's style. Each sheet of a longer ballot is
@@ -90,7 +87,6 @@ These are the ones that neither SPEC.md nor README.md gives.
   batch that's released or counted (rule 10), held (rules 6 and 8) or open (rules 5 and 10).
 - A held batch can't be withdrawn even if its paper goes to another center. Its hold is a discrepancy
   that has to stay in the report, and its sheets stay outstanding.
-- A hold doesn't outlast a restart. Its batch is then not fed, and can be withdrawn.
 - In the reconciliation, a batch is not fed, open, held or released, and one that was already counted
   is released. Sheets that are set aside are in that total whatever their batch's state. Outstanding
   sheets are expected, but not released. Names that were counted but aren't listed are in no total.
@@ -99,9 +95,6 @@ These are the ones that neither SPEC.md nor README.md gives.
 - FILE is whatever follows `--manifest`, even if it starts with "-". A counted name's padding is no
   part of its one word. The caller stops at one refused argument, so it may take several runs to see
   them all.
-- It exits with 2, before it reads a record, if the manifest's file is bad or missing or isn't named.
-  It exits with 1 if a sheet is outstanding, or a batch is counted but not listed, or a reading came
-  with no batch open, unless it has cause to exit with 2.
 - A `list` line that's accepted prints "WHO listed BATCH SHEETS ASIDE STYLE...", in the line's own
   words. If it replaced an entry, that follows ", in place of ", in the same form but as it was kept,
   with no padding or leading zeros. A `withdraw` line prints its entry's name and numbers at once.

@@ -9,6 +9,32 @@ import (
 	"testing/iotest"
 )
 
+// README.md begins with this night.
+func TestADoubleFeedAndItsRescan(t *testing.T) {
+	const input = `north 1 card P1 1
+north 2 back city 280
+north 2 front city 280
+north 3 card P2 2
+north 4 front city 402
+north 4 back city 402
+north end
+north 5 card P2 2
+north 6 front city 280
+north 6 back city 280
+north 7 front rural 356
+north 7 back rural 356
+north end
+`
+	expectRun(t, input, nil, settled(`north released P1: 1 counted, 1 flipped
+north HELD P2: 1 fed, and the card says 2
+  inspect positions 1 to 2: suspected double feed: too long for its style
+north 5 card P2 2: this rescan replaces the batch's earlier attempt
+north released P2: 2 counted, 0 flipped
+counted city: 2
+counted rural: 1
+`))
+}
+
 func TestTheSampleNight(t *testing.T) {
 	expectRun(t, night, nil, unsettled(`north released P1: 2 counted, 1 flipped
 south HELD P3: 1 fed, and the card says 2
