@@ -307,3 +307,19 @@ At run time, the Go package checks that a record's kind and side are valid, and 
   findings far below the real stack. A feed is taken for one sheet, or at most two if it's a suspected
   double feed. If a counter starts again within a batch, only the sheets that left two readings are
   allowed for.
+- It doesn't suspect every double feed, so later findings can be too shallow, and the stack may be called
+  short. That's so for two fronts of which one has no readable style, for three sides of two styles, and
+  for a feed with no readable style that's too long only for its own batch's styles. It's also so for a
+  feed of three sheets, and for any feed after a counter starts again. Each such batch is still held.
+- It can't tell a late side from a new one, if the scanner numbers each batch from 1. A side from before
+  a rescan that arrives after the rescan's card can then reach the count, if the rescan also loses its
+  own reading of that side. A scanner whose numbers run on gets that batch held.
+
+## Other limits
+- A reading that's refused with `ErrInvalid`, as when it has no `Side`, holds nothing. The library never
+  sees it, so its batch is released if the rest balances. There's no way to report an unreadable side.
+- A manifest whose entries each name thousands of styles is slow to load. With 10,000 entries that each
+  named 4,000 styles, `NewWithManifest` took 37 seconds and 3.4 GB. Listing them one at a time took 7
+  seconds and 1.5 GB.
+- The Go package can't be vendored, since `go mod vendor` leaves out lib/collator.h. The `replace` line
+  above works without vendoring.
